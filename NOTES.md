@@ -1,0 +1,16 @@
+# Notes
+
+## Open questions about the spec
+- **What is a "small" motion?** It's taken to be the first instant of a slide or a turn, which is what determinants can judge. So an arrangement is rejected if the part can start to turn, even where it would bind straight afterward, as when three pegs all push toward one point.
+- **Can a corner be a contact?** It has no single pushing direction, so no peg or clamp is put on one, whether it points out or in.
+- **How large is a clamp?** Pegs are points, so a clamp is taken to be a line with no width, from its tip back to the hole that it's mounted in.
+- **Does touching the cutter's area count as entering it?** Yes, since a real peg on its border would be cut.
+- **Is a peg or clamp that's in the way a "rejected arrangement"?** No. There may be no motion to show for it, so it's ruled out with its own reason before arrangements are formed.
+
+## Rules that must always hold
+1. If I'm told that an arrangement holds, my part can't slide or turn in it, even with no friction.
+2. If an arrangement is rejected, I'm shown a real motion that none of its four contacts blocks.
+3. Every peg stands in a hole and touches my part. Every clamp lies along a grid line and touches my part.
+4. No peg or clamp is inside my part, in the cutter's way, or on top of another.
+5. No arrangement that holds my part in one of my placements is missed.
+6. Nothing is rounded: a hole that nearly touches my part doesn't touch it.
