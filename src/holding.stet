@@ -2,6 +2,8 @@
 import big { Integer }
 import ./vectors { Triple, Vector, cross_product, determinant, dot_product, is_nonzero, opposite }
 
+part proofs/holding
+
 // The part's velocity as it starts to move: the point at the origin moves by (x, y), while the part
 // turns counterclockwise by z. Only the proportions matter.
 pub type Motion = Vector
@@ -59,6 +61,7 @@ pub type Nest {
   pub readonly c: Contact,
   exits: List<Motion>,
 }
+  claim are_exits(@exits, row_of(@a), row_of(@b), row_of(@c))
 
 pub fn Nest.new(a: Wrench, b: Wrench, c: Wrench) -> Nest {
   claim result.a == a.contact and result.b == b.contact and result.c == c.contact
@@ -68,6 +71,11 @@ pub fn Nest.new(a: Wrench, b: Wrench, c: Wrench) -> Nest {
 
 // Returns a motion that neither the pegs nor the clamp block, or none if they hold the part.
 pub fn Nest.escape(self, clamp: Wrench) -> read Motion? {
+  claim if result is some(motion) { escapes(motion.value(), @a, @b, @c, clamp.contact) }
+  claim if result is none { hold_still(@a, @b, @c, clamp.contact) }
+
+  proof exits_decide(@exits, @a, @b, @c, clamp.contact)
+
   // An exit is the cross product of two pegs' rows, so this is their determinant with the clamp's.
   @exits.first_where(exit => clamp.row.dot_sign(exit) >= 0)
 }
@@ -76,6 +84,9 @@ pub fn Nest.escape(self, clamp: Wrench) -> read Motion? {
 // motion that the pegs allow is a mix of those three. If it's 0, some motion grazes all three pegs,
 // and no clamp can block both that and its reverse.
 fn find_exits(a: Vector, b: Vector, c: Vector) -> List<Motion> {
+  proved require has_force(a.value())
+  claim are_exits(result, a.value(), b.value(), c.value())
+
   sign = a.dot_sign(b.cross(c))
   if sign == 0 {
     motion = grazing_motion(a, b, c)
@@ -85,13 +96,20 @@ fn find_exits(a: Vector, b: Vector, c: Vector) -> List<Motion> {
   if sign < 0 { exits_in_order(a, c, b) } else { exits_in_order(a, b, c) }
 }
 
-// The rows are in an order that makes their determinant positive.
 fn exits_in_order(a: Vector, b: Vector, c: Vector) -> List<Motion> {
+  proved require determinant(a.value(), b.value(), c.value()) > 0
+  claim are_exits(result, a.value(), b.value(), c.value()) by {
+    cross_products_are_exits(result, a.value(), b.value(), c.value())
+  }
+
   [b.cross(c), c.cross(a), a.cross(b)]
 }
 
 // Returns a motion that neither presses on nor leaves any of three pegs whose determinant is 0.
 fn grazing_motion(a: Vector, b: Vector, c: Vector) -> Motion {
+  proved require has_force(a.value()), determinant(a.value(), b.value(), c.value()) == 0
+  claim grazes(result.value(), a.value(), b.value(), c.value())
+
   past_b = a.cross(b)
   if not past_b.is_zero() { return past_b }
   past_c = a.cross(c)
