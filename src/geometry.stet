@@ -1,0 +1,103 @@
+// Exact plane geometry on whole numbers. x runs to the right, and y runs up.
+
+// A product of three differences of these fits in an i128.
+const max_coordinate = 1_000_000_000_000
+
+pub type Coordinate = Int where -max_coordinate <= it <= max_coordinate
+pub data Point { x: Coordinate, y: Coordinate }
+pub data Edge { from: Point, to: Point } where from != to
+
+// Positive if the path from a through b to c bends left, negative if right, and 0 if it's in a
+// line.
+fn bend(a: Point, b: Point, c: Point) -> i128 {
+  i128(b.x - a.x) * (c.y - a.y) - i128(b.y - a.y) * (c.x - a.x)
+}
+
+// An edge includes its ends.
+pub fn Edge.has(self, point: Point) -> Bool {
+  min(@from.x, @to.x) <= point.x <= max(@from.x, @to.x)
+    and min(@from.y, @to.y) <= point.y <= max(@from.y, @to.y)
+    and bend(@from, @to, point) == 0
+}
+
+fn Edge.separates_ends_of(self, other: Edge) -> Bool {
+  bend(@from, @to, other.from).sign() * bend(@from, @to, other.to).sign() < 0
+}
+
+// True if the two edges have any point in common.
+pub fn Edge.meets(self, other: Edge) -> Bool {
+  @has(other.from)
+    or @has(other.to)
+    or other.has(@from)
+    or other.has(@to)
+    or (@separates_ends_of(other) and other.separates_ends_of(self))
+}
+
+// An outline that doesn't touch itself, and that bends at every corner. Its edges run
+// counterclockwise, so the inside is on their left.
+pub type Polygon { pub readonly edges: List<Edge> } where edges.size >= 3
+
+pub table BadOutline | message: Str {
+  too_few_corners    | "needs at least three corners that aren't in a line"
+  touches_itself     | "crosses or touches itself"
+}
+
+// The points may run either way around. Repeats, and points in the middle of an edge, are dropped.
+pub fn Polygon.new(points: [Point]) -> Polygon {
+  var corners = true_corners(points)
+  if corners.size < 3 { fail BadOutline.too_few_corners }
+  twice_area = edges_around(corners).sum(edge => bend(corners[0], edge.from, edge.to))
+  if twice_area < 0 { corners.reverse() }
+  edges = edges_around(corners)
+  if touches_itself(edges) { fail BadOutline.touches_itself }
+  Polygon { edges }
+}
+
+fn true_corners(points: [Point]) -> List<Point> {
+  var distinct = copy points
+  distinct.dedup()
+  if distinct.first() == distinct.last() { _ = distinct.pop() }
+
+  var corners = List<Point>()
+  for at, point in distinct {
+    from = distinct[(at - 1).floor_mod(distinct.size)]
+    to = distinct[(at + 1) % distinct.size]
+    if from == to or not Edge { from, to }.has(point) { corners.push(point) }
+  }
+
+  corners
+}
+
+fn edges_around(corners: [Point]) -> List<Edge> {
+  List.filled_by(corners.size, at => Edge {
+    from: corners[at],
+    to: corners[(at + 1) % corners.size],
+  })
+}
+
+fn touches_itself(edges: [Edge]) -> Bool {
+  for at, edge in edges {
+    // Neighbors always share a corner, and share more only if one doubles back along the other.
+    if bend(edge.from, edge.to, edges[(at + 1) % edges.size].to) == 0 { return true }
+    end = if at == 0 { edges.size - 1 } else { edges.size }
+    for later in at + 2..end {
+      if edge.meets(edges[later]) { return true }
+    }
+  }
+
+  false
+}
+
+pub fn Polygon.corners(self) -> List<Point> { @edges.map(edge => edge.from) }
+
+// True if the point is inside the polygon or on its outline.
+pub fn Polygon.covers(self, point: Point) -> Bool {
+  @edges.any(edge => edge.has(point)) or @edges.count(edge => edge.passes_right_of(point)) % 2 == 1
+}
+
+// An edge's upper end is left out, so that a corner that's level with the point isn't counted
+// twice.
+fn Edge.passes_right_of(self, point: Point) -> Bool {
+  (low, high) = if @from.y < @to.y { (@from, @to) } else { (@to, @from) }
+  low.y <= point.y < high.y and bend(low, high, point) > 0
+}
