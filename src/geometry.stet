@@ -90,6 +90,13 @@ fn touches_itself(edges: [Edge]) -> Bool {
 
 pub fn Polygon.corners(self) -> List<Point> { @edges.map(edge => edge.from) }
 
+// `move` may shift, turn and enlarge, but not mirror or distort.
+pub fn Polygon.moved<E>(self, move: fn(Point) -> Point fails E) -> Polygon {
+  var corners = List<Point>()
+  for edge in @edges { corners.push(move(edge.from)) }
+  Polygon { edges: edges_around(corners) }
+}
+
 // True if the point is inside the polygon or on its outline.
 pub fn Polygon.covers(self, point: Point) -> Bool {
   @edges.any(edge => edge.has(point)) or @edges.count(edge => edge.passes_right_of(point)) % 2 == 1
