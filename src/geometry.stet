@@ -13,6 +13,9 @@ fn bend(a: Point, b: Point, c: Point) -> i128 {
   i128(b.x - a.x) * (c.y - a.y) - i128(b.y - a.y) * (c.x - a.x)
 }
 
+// The direction that's square to the edge and on its left, which is into a polygon.
+pub fn Edge.inward(self) -> (Int, Int) { (@from.y - @to.y, @to.x - @from.x) }
+
 // An edge includes its ends.
 pub fn Edge.has(self, point: Point) -> Bool {
   min(@from.x, @to.x) <= point.x <= max(@from.x, @to.x)

@@ -1,0 +1,62 @@
+// The board's rows and columns of holes, and where edges cross them.
+import ./geometry { Coordinate, Edge, Point }
+import ./placing { Distance }
+
+pub type Axis = row | column
+
+// How far a point is along a row or a column.
+pub fn Axis.along(self, point: Point) -> Coordinate {
+  if self is :row { point.x } else { point.y }
+}
+
+// Which row or column a point is level with.
+pub fn Axis.level(self, point: Point) -> Coordinate {
+  if self is :row { point.y } else { point.x }
+}
+
+pub data Line { axis: Axis, level: Coordinate }
+
+pub fn Line.point(self, along: Coordinate) -> Point {
+  if @axis is :row { Point { x: along, y: @level } } else { Point { x: @level, y: along } }
+}
+
+// A position along a line, which may fall between whole numbers.
+pub data Fraction { numerator: i128, divisor: Int = 1 } where divisor > 0
+
+pub fn Fraction.whole(self) -> Int? {
+  if @numerator % @divisor == 0 { Int(@numerator / @divisor) } else { none }
+}
+
+// True if the edge has just one point on the line, which may be one of its ends.
+pub fn Line.is_crossed_by(self, edge: Edge) -> Bool {
+  (from, to) = (@axis.level(edge.from), @axis.level(edge.to))
+  from != to and min(from, to) <= @level <= max(from, to)
+}
+
+// How far along the line the edge crosses it.
+pub fn Line.crossing(self, edge: Edge) -> Fraction {
+  require @is_crossed_by(edge)
+
+  start = @axis.along(edge.from)
+  run = @axis.along(edge.to) - start
+  rise = @axis.level(edge.to) - @axis.level(edge.from)
+  numerator = i128(start) * rise + i128(@level - @axis.level(edge.from)) * run
+  if rise > 0 {
+    Fraction { numerator, divisor: rise }
+  } else {
+    Fraction { numerator: -numerator, divisor: -rise }
+  }
+}
+
+// The rows or the columns that an edge crosses, from its start to its end.
+pub fn lines_crossed(edge: Edge, axis: Axis, pitch: Distance) -> List<Line> {
+  (from, to) = (axis.level(edge.from), axis.level(edge.to))
+  var lines = List<Line>()
+  if from == to { return lines }
+  for index in min(from, to).ceil_div(pitch)..max(from, to).floor_div(pitch) + 1 {
+    lines.push(Line { axis, level: index * pitch })
+  }
+
+  if from > to { lines.reverse() }
+  lines
+}
