@@ -27,6 +27,10 @@ pub fn Fraction.whole(self) -> Int? {
   if @numerator % @divisor == 0 { Int(@numerator / @divisor) } else { none }
 }
 
+fn Fraction.is_at_most(self, other: Fraction) -> Bool {
+  @numerator * other.divisor <= other.numerator * @divisor
+}
+
 // True if the edge has just one point on the line, which may be one of its ends.
 pub fn Line.is_crossed_by(self, edge: Edge) -> Bool {
   (from, to) = (@axis.level(edge.from), @axis.level(edge.to))
@@ -59,4 +63,23 @@ pub fn lines_crossed(edge: Edge, axis: Axis, pitch: Distance) -> List<Line> {
 
   if from > to { lines.reverse() }
   lines
+}
+
+// A stretch of a line, including both of its ends.
+pub data Span { line: Line, low: Fraction, high: Fraction }
+
+pub fn Span.meets(self, edge: Edge) -> Bool {
+  if @line.is_crossed_by(edge) {
+    crossing = @line.crossing(edge)
+    return @overlaps(crossing, crossing)
+  }
+
+  // Otherwise the edge either misses the line or lies along it.
+  (from, to) = (@line.axis.along(edge.from), @line.axis.along(edge.to))
+  @line.axis.level(edge.from) == @line.level
+    and @overlaps(Fraction { numerator: min(from, to) }, Fraction { numerator: max(from, to) })
+}
+
+fn Span.overlaps(self, low: Fraction, high: Fraction) -> Bool {
+  @low.is_at_most(high) and low.is_at_most(@high)
 }
