@@ -9,7 +9,7 @@ pub data Edge { from: Point, to: Point } where from != to
 
 // Positive if the path from a through b to c bends left, negative if right, and 0 if it's in a
 // line.
-fn bend(a: Point, b: Point, c: Point) -> i128 {
+pub fn bend(a: Point, b: Point, c: Point) -> i128 {
   i128(b.x - a.x) * (c.y - a.y) - i128(b.y - a.y) * (c.x - a.x)
 }
 
