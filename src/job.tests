@@ -1,0 +1,47 @@
+import ./shapes { polygon }
+
+const sample = `{"pitch": 0.5, "part": [[0, 0], [2, 0], [0, 1.0625]], `
+  + `"cutter_areas": [[[0, 0], [1, 0], [1, 1]]], "placements": [{"at": [1, 0], "turn": [0, 1]}]}`
+
+fn complaint(before: Str, after: Str) -> Text {
+  _ = parse(sample.replace(before, after)) catch e { return e.message }
+  "accepted"
+}
+
+test "decimals are read exactly, and a clamp is one pitch long unless the job says" {
+  expect parse(sample).map(trial => trial.setup) == [
+    Setup {
+      pitch: 5000,
+      clamp_length: 5000,
+      outline: polygon([(10_000, 0), (10_000, 20_000), (-625, 0)]),
+      cutter_areas: [polygon([(10_000, 0), (10_000, 10_000), (0, 10_000)])],
+    },
+  ]
+  expect parse(sample.replace("0.5", `0.5, "clamp_length": 2`))[0].setup.clamp_length == 20_000
+}
+
+test "a number is refused, and not rounded, if it's too fine or out of range" {
+  expect complaint("0.5", each("0", "-1", "0.00001", "10000001", "1e30")).contains("pitch")
+  expect complaint("1.0625", each("1.03125", "-10000001")).contains("part[2][1]")
+}
+
+test "a misspelled name doesn't lose the cutter's areas" {
+  expect complaint("cutter_areas", "cutter_area").contains("cutter_area")
+}
+
+test "a mistake is named" {
+  expect complaint("1.0625", "0") == "the part needs at least three corners that aren't in a line"
+  expect complaint("[1, 1]", "[0, 1], [1, 1]") == "cutter area 1 crosses or touches itself"
+  expect complaint(`{"at": [1, 0], "turn": [0, 1]}`, "") == "there are no placements to try"
+  expect complaint("[0, 1]", "[1, 1]")
+    == "placement 1 needs a turn whose length is a whole number above 0, such as [0, 1] or [4, 3]"
+  expect complaint("[0, 1]", "[8999999, 6000]")
+    == "placement 1 is too large: with its turn, nothing may exceed 10000000 / 9000001"
+}
+
+test "a damaged job is read or refused, with no panic" (position: u16, new_byte: u8?) {
+  var source = copy sample.bytes
+  index = Int(position) % source.size
+  if new_byte is some(byte) { source[index] = byte } else { source.truncate(index) }
+  _ = parse(source) catch e { expect not e.message.is_empty() }
+}
