@@ -53,9 +53,9 @@ pub fn each_verdict<E>(pegs: [Peg], clamps: [Clamp], visit: fn(Verdict) -> Bool 
   }
 }
 
-fn Arrangement.has_clamp_on_peg(self) -> Bool {
-  @clamp.has_tip_at(@a.hole) or @clamp.has_tip_at(@b.hole) or @clamp.has_tip_at(@c.hole)
-}
+pub fn Arrangement.holes(self) -> [geometry.Point; 3] { [@a.hole, @b.hole, @c.hole] }
+
+fn Arrangement.has_clamp_on_peg(self) -> Bool { @holes().any(hole => @clamp.has_tip_at(hole)) }
 
 pub data Survey { best: List<Fixture> = [], accepted: Int = 0, rejected: Int = 0 }
 

@@ -1,0 +1,22 @@
+fn length_of(count: Int, divisor: Int) -> Text {
+  length(Integer.from_int(count), Integer.from_int(divisor))
+}
+
+fn motion_of(x: Int, y: Int, z: Int, scale: Distance = 1) -> Text {
+  motion(Motion { x: Integer.from_int(x), y: Integer.from_int(y), z: Integer.from_int(z) }, scale)
+}
+
+test "a length is a decimal only if that's exact" {
+  expect length_of(0, -3) == "0"
+  expect length_of(1_000_000, 1) == "100"
+  expect length_of(1250, -2) == "-0.0625"
+  expect length_of(-700_000, -6) == "35/3"
+  expect length_of(-1, 2) == "-1/20000"
+}
+
+test "a motion is a slide, or a turn about a point" {
+  expect motion_of(-40, 60, 0) == "slide in direction (-2, 3)"
+  expect motion_of(0, -7, 0) == "slide in direction (0, -1)"
+  expect motion_of(20_000, -50_000, 1) == "turn counterclockwise about (5, 2)"
+  expect motion_of(-40_000, 100_000, -2, scale: 5) == "turn clockwise about (1, 0.4)"
+}
