@@ -30,7 +30,7 @@ spec fn Arrangement.allows(self, motion: Motion) -> Bool {
 pub type Verdict = accepted(Fixture) | rejected(Rejection)
 
 // Judges each arrangement in turn, for as long as `visit` returns true.
-pub fn each_verdict<E>(pegs: [Peg], clamps: [Clamp], visit: fn(Verdict) -> Bool fails E) {
+pub fn each_verdict(pegs: [Peg], clamps: [Clamp], visit: fn(Verdict) -> Bool) {
   shared_pegs = pegs.map(peg => Frozen.of(peg))
   shared_clamps = clamps.map(clamp => Frozen.of(clamp))
   for first, a in shared_pegs {
