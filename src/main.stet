@@ -1,7 +1,8 @@
-// pegs JOB [-n COUNT | --all]
+// pegs JOB [-o FILE.svg] [-n N | --all]
 import cli
 import io
 import system
+import ./drawing { Panel }
 import ./job
 import ./report
 
@@ -16,34 +17,62 @@ type Count = Int where it >= 1
 //    "placements": [{"at": [0, 0]}, {"at": [0, 0], "turn": [4, 3]}]}
 data Options {
   job: cli.FileOrDash,  // the job's file, or - for standard input
+  svg: cli.File?,       // draw the listed arrangements that hold, in this file
   show: Count?,         // list N entries under each heading, in place of 4
   all: Bool,            // list every arrangement
 } where not (all and show is not none), "choose either --show or --all"
 
-Options is cli.Cli { job as "JOB", show as "-n --show" }
+Options is cli.Cli { job as "JOB", svg as "-o --svg", show as "-n --show" }
 
-// Returns true if any arrangement holds the part.
-fn run(options: Options) -> Bool {
-  trials = job.parse(io.reader_or_stdin(options.job.path()).read_all())
+data Failure { exit_code: u8, message: Text }
+
+fn read_trials(options: Options) -> List<job.Trial> {
+  if options.job.path() is some(input)
+      and options.svg is some(output)
+      and io.is_same_file(input, output.path()) {
+    fail job.Invalid { message: "the drawing would overwrite the job" }
+  }
+
+  job.parse(io.reader_or_stdin(options.job.path()).read_all())
+}
+
+fn run(options: Options) {
+  trials = read_trials(options) catch e {
+    message: Text = match e {
+      job.Invalid(invalid) => invalid.message
+      io.Error(error) => "{error}"
+    }
+
+    fail Failure { exit_code: 2, message }
+  }
+
   limit = if options.all { Int.max_value() } else { options.show else default_count }
-  var is_held = false
+  var panels = List<Panel>()
   for index, trial in trials {
     if index > 0 { Console.print("") }
     fixtures = report.try_placement(index + 1, trial, limit, line => Console.print(line))
-    if not fixtures.is_empty() { is_held = true }
+    for rank, fixture in fixtures {
+      panels.push(Panel { label: report.label(index + 1, rank), trial, fixture })
+    }
   }
 
-  is_held
+  // An empty sheet is saved too, so that an earlier job's drawing isn't taken for this one's.
+  if options.svg is some(file) {
+    io.save(file.path(), drawing.sheet(panels)) catch e {
+      fail Failure { exit_code: 3, message: "{e}" }
+    }
+  }
+
+  if panels.is_empty() {
+    fail Failure { exit_code: 1, message: "no arrangement holds the part" }
+  }
 }
 
 fn main() -> u8 {
   options = cli.read<Options>("pegs") catch e { return cli.report(e) }
-  is_held = run(options) catch e {
-    return match e {
-      job.Invalid(invalid) => io.report(2, "pegs: {system.unquoted_line(invalid.message)}")
-      io.Error(error) => io.report(2, "pegs: {error}")
-    }
+  run(options) catch e {
+    return io.report(e.exit_code, "pegs: {system.unquoted_line(e.message)}")
   }
 
-  if is_held { 0 } else { io.report(1, "pegs: no arrangement holds the part") }
+  0
 }

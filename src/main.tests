@@ -1,5 +1,5 @@
 // These tests run the real main on a simulated machine.
-import server/scenarios { CommandResult, run_command }
+import server/scenarios { CommandResult, read_file, run_command }
 
 const square = `{"pitch": 10, "part": [[0, 0], [30, 0], [30, 30], [0, 30]], `
   + `"cutter_areas": [[[5, -5], [15, -5], [10, 5]]], "placements": [{"at": [0, 0]}, {"at": [1, 1]}]}`
@@ -57,5 +57,38 @@ test "a bad job or option exits with 2" with scenarios {
       == CommandResult { exit_code: 2, stderr: "pegs: the part crosses or touches itself\n" }
     expect run_command("square.json -n 0").exit_code == 2
     expect run_command("square.json -n 1 --all").exit_code == 2
+  })
+}
+
+fn saved_drawing() -> Text { read_file("out.svg") else panic("nothing was drawn") }
+
+test "the drawing has a panel for each listed fixture" with scenarios {
+  with_tool(() => {
+    expect run_command("square.json --svg out.svg -n 3").exit_code == 0
+    expect saved_drawing().count(">pegs ") == 3
+
+    // The view runs from x = -15 to 35, and from y = 40 down to -10, at 7.2 pixels to a unit.
+    expect run_command("square.json -o out.svg -n 1").exit_code == 0
+    picture = saved_drawing()
+    expect picture.contains(">pegs (20, 0) (30, 10) (10, 30)<")
+    expect picture.contains("translate(252.0,288.0) rotate(-90.0)")
+    expect picture.contains("M36.0,144.0L108.0,144.0")
+  })
+}
+
+test "an old drawing doesn't outlive a job that can't be held" with scenarios {
+  with_tool(() => {
+    expect run_command("square.json -o out.svg").exit_code == 0
+    expect run_command("- -o out.svg", input: square.replace("30", "20")).exit_code == 1
+    expect saved_drawing().contains("No arrangement holds the part.")
+  })
+}
+
+test "a drawing that can't be saved, or would replace the job, is an error" with scenarios {
+  with_tool(() => {
+    expect run_command("square.json -o missing/out.svg").exit_code == 3
+    expect run_command("square.json -o ./square.json")
+      == CommandResult { exit_code: 2, stderr: "pegs: the drawing would overwrite the job\n" }
+    expect read_file("square.json") == square
   })
 }

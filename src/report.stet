@@ -20,7 +20,7 @@ pub fn try_placement(number: Int, trial: Trial, limit: Int, print: fn(Str)) -> L
   survey = search.survey(all_pegs.usable, all_clamps.usable, limit)
   print(heading("Holding", survey.accepted, limit))
   for index, fixture in survey.best {
-    print("    {number}.{index + 1}  {describe(fixture.arrangement, scale)}")
+    print("    {label(number, index)}  {describe(fixture.arrangement, scale)}")
   }
 
   // There can be millions of rejections, so they're found again here and never kept.
@@ -38,6 +38,9 @@ pub fn try_placement(number: Int, trial: Trial, limit: Int, print: fn(Str)) -> L
 
   survey.best
 }
+
+// What a fixture is called, in the report and in the drawing.
+pub fn label(placement_number: Int, index: Int) -> Text { "{placement_number}.{index + 1}" }
 
 fn heading(title: Str, count: Int, limit: Int) -> Text {
   if count > limit { "  {title}: {count} ({limit} shown)" } else { "  {title}: {count}" }

@@ -1,0 +1,138 @@
+// Draws fixtures as a sheet of panels, in SVG. This is the only module that rounds.
+import markup
+import ./geometry { Point, Polygon }
+import ./holding { Contact }
+import ./job { Trial }
+import ./placing { Setup }
+import ./search { Arrangement, Fixture }
+import ./wording
+
+// These are in pixels.
+const board_size = 360.0
+const margin = 20
+const panel_width = 380
+const panel_height = 448
+const legend_height = 44
+const min_hole_spacing = 6.0
+
+const max_columns = 3
+
+pub data Panel { label: Text, trial: read Trial, fixture: Fixture }
+
+// The square of the board that a panel shows.
+data View { left: F64, top: F64, zoom: F64 }
+
+fn View.around(points: [Point]) -> View {
+  (xs, ys) = (points.map(point => point.x).sorted(), points.map(point => point.y).sorted())
+  last = points.size - 1
+  side = F64(max(xs[last] - xs[0], ys[last] - ys[0])) * 1.25
+  View {
+    left: (F64(xs[0] + xs[last]) - side) / 2.0,
+    top: (F64(ys[0] + ys[last]) + side) / 2.0,
+    zoom: board_size / side,
+  }
+}
+
+fn View.pixel(self, x: F64, y: F64) -> Text {
+  "{((x - @left) * @zoom).to_fixed(1)},{((@top - y) * @zoom).to_fixed(1)}"
+}
+
+fn View.point(self, at: Point) -> Text { @pixel(F64(at.x), F64(at.y)) }
+
+fn View.contact(self, at: Contact) -> Text {
+  @pixel(F64(at.x) / F64(at.divisor), F64(at.y) / F64(at.divisor))
+}
+
+fn View.outline(self, shape: Polygon) -> Text {
+  shape.corners().map(corner => @point(corner)).join(" ")
+}
+
+// Each row of holes is one dotted line. Holes that are too close to tell apart are left out.
+fn holes(view: View, pitch: F64) -> Html {
+  spacing = pitch * view.zoom
+  if spacing < min_hole_spacing { return "" }
+  x = (view.left / pitch).ceil() * pitch
+  var y = (view.top / pitch).floor() * pitch, rows = ""
+  while (view.top - y) * view.zoom <= board_size {
+    rows.add("M{view.pixel(x, y)}H{board_size}")
+    y -= pitch
+  }
+
+  "<path d='{rows}' stroke-dasharray='0 {spacing.to_fixed(3)}'/>"
+}
+
+fn push_arrow(view: View, contact: Contact) -> Html {
+  degrees = F64(-contact.push_y).atan2(F64(contact.push_x)).to_degrees()
+  transform = "translate({view.contact(contact)}) rotate({degrees.to_fixed(1)})"
+  "<path transform='{transform}' d='M0-1H17V-5L27 0 17 5V1H0Z'/>"
+}
+
+fn board(setup: Setup, arrangement: Arrangement) -> Html {
+  mount = arrangement.clamp.mount
+  tip = arrangement.clamp.wrench.contact
+  view = View.around(setup.outline.corners() + [mount])
+  var areas = List<Html>(), pegs = List<Html>()
+  for area in setup.cutter_areas { areas.push("<polygon points='{view.outline(area)}'/>") }
+  for peg in [arrangement.a, arrangement.b, arrangement.c] {
+    pegs.push("<circle transform='translate({view.point(peg.hole)})' r='6'/>")
+    pegs.push(push_arrow(view, peg.wrench.contact))
+  }
+
+  """
+    <rect class='plate' width='100%' height='100%' rx='6'/>
+    <g class='holes'>{holes(view, F64(setup.pitch))}</g>
+    <polygon class='part' points='{view.outline(setup.outline)}'/>
+    <g class='cutter area'>{areas}</g>
+    <g class='peg'>{pegs}</g>
+    <path class='body' d='M{view.point(mount)}L{view.contact(tip)}'/>
+    <circle class='body' transform='translate({view.point(mount)})' r='6'/>
+    <g class='clamp'>{push_arrow(view, tip)}</g>
+    """
+}
+
+fn Panel.draw(self, x: Int, y: Int) -> Html {
+  arrangement = @fixture.arrangement
+  scale = @trial.setup.scale
+  size = board_size.to_fixed(0)
+  """
+    <g transform='translate({x},{y})'>
+    <text class='title' y='18'>{@label}: {wording.placement(@trial.placement)}</text>
+    <svg y='28' width='{size}' height='{size}'>{board(@trial.setup, arrangement)}</svg>
+    <text y='407'>{wording.pegs(arrangement, scale)}</text>
+    <text y='424'>{wording.clamp(arrangement.clamp.value, scale)}</text>
+    </g>
+
+    """
+}
+
+const style: Html = embed "drawing_style.html"
+
+const legend: Html = """
+  <tspan class='peg'>Blue: pegs.</tspan>
+  <tspan class='clamp' dx='4'>Orange: clamp.</tspan>
+  <tspan class='cutter' dx='4'>Red: cutter.</tspan>
+  <tspan dx='4'>Arrows: pushes.</tspan>
+  """
+
+pub fn sheet(panels: [Panel]) -> Text {
+  columns = panels.size.clamp(1, max_columns)
+  width = margin + columns * panel_width
+  height = legend_height + panels.size.ceil_div(columns) * panel_height
+  var drawn = List<Html>()
+  for index, panel in panels {
+    (column, row) = (index % columns, index / columns)
+    drawn.push(panel.draw(margin + column * panel_width, legend_height + row * panel_height))
+  }
+
+  caption: Html = if panels.is_empty() { "No arrangement holds the part." } else { legend }
+  picture: Html = """
+    <svg xmlns='http://www.w3.org/2000/svg'
+      width='{width}' height='{height}' viewBox='0 0 {width} {height}'>
+    {style}
+    <rect width='100%' height='100%' fill='white'/>
+    <text x='{margin}' y='26'>{caption}</text>
+    {drawn}</svg>
+
+    """
+  picture.xml()
+}
