@@ -3,6 +3,8 @@ import ./geometry { Coordinate, Edge, Point }
 import ./grid { Axis, Fraction, Line, Span }
 import ./holding { Contact, Wrench }
 import ./placing { Setup }
+import ./proofs/placement { body_covers_clamp }
+import ./rules { clamp_fits, is_at, presses_on, reaches, spot_of }
 
 // The way that a clamp moves as it's tightened.
 pub table Heading | is_forward: Bool {
@@ -25,6 +27,10 @@ pub table Obstacle | message: Str {
 pub data Clamps { usable: List<Clamp> = [], ruled_out: List<(Clamp, Obstacle)> = [] }
 
 pub fn find(setup: Setup) -> Clamps {
+  claim every clamp in result.usable {
+    any edge in setup.outline.edges { clamp_fits(clamp, edge, setup) }
+  }
+
   var clamps = Clamps {}
   for edge in setup.outline.edges {
     for line in Axis.all.flat_map(axis => grid.lines_crossed(edge, axis, setup.pitch)) {
@@ -41,13 +47,26 @@ pub fn find(setup: Setup) -> Clamps {
 
 // Returns the clamp that comes along a line to an edge, and whatever is in its way.
 fn try_clamp(setup: Setup, edge: Edge, line: Line) -> (Clamp, Obstacle?) {
+  proved require line.is_crossed_by(edge), line.level % setup.pitch == 0
+  claim if result.1 is none { clamp_fits(result.0, edge, setup) }
+
   heading = heading_into(edge, line.axis)
   tip = line.crossing(edge)
   mount = mount_behind(tip, heading, setup)
   back = Fraction { numerator: mount }
   (low, high) = if heading.is_forward { (back, tip) } else { (tip, back) }
   clamp = Clamp { mount: line.point(mount), heading, wrench: Wrench(contact_at(edge, line, tip)) }
-  (clamp, obstacle_to(Span { line, low, high }, clamp.mount, edge, setup))
+  body = Span { line, low, high }
+  obstacle = obstacle_to(body, clamp.mount, edge, setup)
+  prove spot_of(clamp.wrench.contact) == line.spot(tip)
+  prove if obstacle is none {
+    not is_at(line.spot(tip), edge.from) and not is_at(line.spot(tip), edge.to)
+  }
+
+  prove if obstacle is none { presses_on(clamp.wrench.contact, edge) }
+  prove if obstacle is none { reaches(clamp, edge) } by { cases heading }
+  proof body_covers_clamp(body, clamp, mount, tip)
+  (clamp, obstacle)
 }
 
 fn heading_into(edge: Edge, axis: Axis) -> Heading {
@@ -60,6 +79,13 @@ fn heading_into(edge: Edge, axis: Axis) -> Heading {
 
 // The nearest hole that leaves room for the clamp's length.
 fn mount_behind(tip: Fraction, heading: Heading, setup: Setup) -> Coordinate {
+  claim result % setup.pitch == 0
+  claim if heading.is_forward {
+    result * tip.divisor < tip.numerator
+  } else {
+    result * tip.divisor > tip.numerator
+  }
+
   sign = if heading.is_forward { 1 } else { -1 }
   limit = tip.numerator * sign - i128(setup.clamp_length) * tip.divisor
   Int(limit.floor_div(i128(setup.pitch) * tip.divisor)) * sign * setup.pitch
@@ -73,6 +99,15 @@ fn contact_at(edge: Edge, line: Line, tip: Fraction) -> Contact {
 }
 
 fn obstacle_to(body: Span, mount: Point, edge: Edge, setup: Setup) -> Obstacle? {
+  claim if result is none {
+    body.line.level != body.line.axis.level(edge.from)
+      and body.line.level != body.line.axis.level(edge.to)
+      and (every other in setup.outline.edges { other == edge or body.misses(other) })
+      and every area in setup.cutter_areas {
+        not area.covers(mount) and every border in area.edges { body.misses(border) }
+      }
+  }
+
   Line { axis, level } = body.line
   if level == axis.level(edge.from) or level == axis.level(edge.to) { return :corner }
 

@@ -1,6 +1,8 @@
 // The board's rows and columns of holes, and where edges cross them.
 import ./geometry { Coordinate, Edge, Point }
 import ./placing { Distance }
+import ./proofs/placement { lies_along, part_way, shared_spot_overlaps }
+import ./rules { Spot, is_on_edge }
 
 pub type Axis = row | column
 
@@ -24,11 +26,27 @@ pub fn Line.point(self, along: Coordinate) -> Point {
 pub data Fraction { numerator: i128, divisor: Int = 1 } where divisor > 0
 
 pub fn Fraction.whole(self) -> Int? {
+  claim if result is some(number) { number * @divisor == @numerator }
+
   if @numerator % @divisor == 0 { Int(@numerator / @divisor) } else { none }
 }
 
 fn Fraction.is_at_most(self, other: Fraction) -> Bool {
   @numerator * other.divisor <= other.numerator * @divisor
+}
+
+pub spec fn Line.spot(self, along: Fraction) -> Spot {
+  level = @level * along.divisor
+  (x, y) = if @axis is :row { (along.numerator, level) } else { (level, along.numerator) }
+  Spot { x, y, divisor: along.divisor }
+}
+
+pub spec fn Line.has(self, spot: Spot) -> Bool {
+  @level * spot.divisor == if @axis is :row { spot.y } else { spot.x }
+}
+
+pub spec fn Line.along(self, spot: Spot) -> Int {
+  if @axis is :row { spot.x } else { spot.y }
 }
 
 // True if the edge has just one point on the line, which may be one of its ends.
@@ -40,11 +58,19 @@ pub fn Line.is_crossed_by(self, edge: Edge) -> Bool {
 // How far along the line the edge crosses it.
 pub fn Line.crossing(self, edge: Edge) -> Fraction {
   require @is_crossed_by(edge)
+  claim is_on_edge(@spot(result), edge)
+  claim every spot: Spot {
+    if @has(spot) and is_on_edge(spot, edge) {
+      @along(spot) * result.divisor == result.numerator * spot.divisor
+    }
+  }
 
   start = @axis.along(edge.from)
   run = @axis.along(edge.to) - start
   rise = @axis.level(edge.to) - @axis.level(edge.from)
   numerator = i128(start) * rise + i128(@level - @axis.level(edge.from)) * run
+  proof part_way(@level - @axis.level(edge.from), rise, run)
+  proof part_way(@axis.level(edge.from) - @level, -rise, run)
   if rise > 0 {
     Fraction { numerator, divisor: rise }
   } else {
@@ -54,6 +80,8 @@ pub fn Line.crossing(self, edge: Edge) -> Fraction {
 
 // The rows or the columns that an edge crosses, from its start to its end.
 pub fn lines_crossed(edge: Edge, axis: Axis, pitch: Distance) -> List<Line> {
+  claim every line in result { line.is_crossed_by(edge) and line.level % pitch == 0 }
+
   (from, to) = (axis.level(edge.from), axis.level(edge.to))
   var lines = List<Line>()
   if from == to { return lines }
@@ -68,7 +96,19 @@ pub fn lines_crossed(edge: Edge, axis: Axis, pitch: Distance) -> List<Line> {
 // A stretch of a line, including both of its ends.
 pub data Span { line: Line, low: Fraction, high: Fraction }
 
+pub spec fn Span.has(self, spot: Spot) -> Bool {
+  @line.has(spot)
+    and @low.numerator * spot.divisor <= @line.along(spot) * @low.divisor
+    and @line.along(spot) * @high.divisor <= @high.numerator * spot.divisor
+}
+
+pub spec fn Span.misses(self, edge: Edge) -> Bool {
+  every spot: Spot { not (is_on_edge(spot, edge) and @has(spot)) }
+}
+
 pub fn Span.meets(self, edge: Edge) -> Bool {
+  claim result or @misses(edge)
+
   if @line.is_crossed_by(edge) {
     crossing = @line.crossing(edge)
     return @overlaps(crossing, crossing)
@@ -76,8 +116,16 @@ pub fn Span.meets(self, edge: Edge) -> Bool {
 
   // Otherwise the edge either misses the line or lies along it.
   (from, to) = (@line.axis.along(edge.from), @line.axis.along(edge.to))
-  @line.axis.level(edge.from) == @line.level
-    and @overlaps(Fraction { numerator: min(from, to) }, Fraction { numerator: max(from, to) })
+  (low, high) = (Fraction { numerator: min(from, to) }, Fraction { numerator: max(from, to) })
+  is_met = @line.axis.level(edge.from) == @line.level and @overlaps(low, high)
+  prove every spot: Spot {
+    if is_on_edge(spot, edge) and @has(spot) { is_met }
+  } by {
+    lies_along(@line, edge, spot)
+    shared_spot_overlaps(self, spot, low, high)
+  }
+
+  is_met
 }
 
 fn Span.overlaps(self, low: Fraction, high: Fraction) -> Bool {
