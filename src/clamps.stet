@@ -64,7 +64,7 @@ fn try_clamp(setup: Setup, edge: Edge, line: Line) -> (Clamp, Obstacle?) {
   }
 
   prove if obstacle is none { presses_on(clamp.wrench.contact, edge) }
-  prove if obstacle is none { reaches(clamp, edge) } by { cases heading }
+  prove if obstacle is none { reaches(clamp, edge) }
   proof body_covers_clamp(body, clamp, mount, tip)
   (clamp, obstacle)
 }

@@ -121,7 +121,7 @@ pub fn Span.meets(self, edge: Edge) -> Bool {
   prove every spot: Spot {
     if is_on_edge(spot, edge) and @has(spot) { is_met }
   } by {
-    lies_along(@line, edge, spot)
+    lies_along(@line, edge, spot)  // So the spot is between low and high.
     shared_spot_overlaps(self, spot, low, high)
   }
 

@@ -27,11 +27,7 @@ pub fn find(setup: Setup) -> Pegs {
 
   var pegs = Pegs {}
   for edge in setup.outline.edges {
-    invariant all_fit(pegs.usable, setup)
-
     for hole in holes_on(edge, setup.pitch) {
-      invariant all_fit(pegs.usable, setup)
-
       if hole == edge.to { continue }  // The next edge starts here.
       match obstacle(hole, edge, setup.cutter_areas) {
         some(reason) => pegs.ruled_out.push((hole, reason))
@@ -55,8 +51,6 @@ fn holes_on(edge: Edge, pitch: Distance) -> List<Point> {
   axis: grid.Axis = if edge.from.x == edge.to.x { :row } else { :column }
   var holes = List<Point>()
   for line in grid.lines_crossed(edge, axis, pitch) {
-    invariant every hole in holes { is_on_edge(Spot { x: hole.x, y: hole.y, divisor: 1 }, edge) }
-
     crossing = line.crossing(edge)
     along = crossing.whole() else continue
     point = line.point(along)

@@ -72,6 +72,7 @@ proof fn cross_products_are_exits(exits: [Motion], a: Triple, b: Triple, c: Trip
       }
     }
   } by {
+    // The motion is a mix of the exits, weighted by how fast it leaves each peg.
     cramers_rule(a, b, c, clamp, motion)
     nothing_grazes(a, b, c, motion)
     mix_is_negative(
@@ -87,9 +88,11 @@ proof fn cross_products_are_exits(exits: [Motion], a: Triple, b: Triple, c: Trip
   }
 }
 
-proof fn row_decides(contact: Contact) {
-  claim every motion: Triple {
-    blocks(contact, motion) == (dot_product(row_of(contact), motion) < 0)
+proof fn rows_decide() {
+  claim every contact: Contact {
+    every motion: Triple {
+      blocks(contact, motion) == (dot_product(row_of(contact), motion) < 0)
+    }
   }
 }
 
@@ -100,8 +103,5 @@ proof fn exits_decide(exits: [Motion], a: Contact, b: Contact, c: Contact, clamp
     if dot_product(row_of(clamp), exit.value()) >= 0 { escapes(exit.value(), a, b, c, clamp) }
   }
 
-  row_decides(a)
-  row_decides(b)
-  row_decides(c)
-  row_decides(clamp)
+  rows_decide()  // This turns what's known of the rows into facts about the contacts.
 }

@@ -9,11 +9,6 @@ pub proof fn part_way(done: Int, whole: Int, run: Int) {
   claim if 0 <= done <= whole { are_either_side_of_zero(done * run, (done - whole) * run) }
 }
 
-// If a / b <= c / d <= e / f, then a / b <= e / f.
-proof fn fractions_in_order(a: Int, b: Int, c: Int, d: Int, e: Int, f: Int) {
-  claim if b > 0 and d > 0 and f > 0 and a * d <= c * b and c * f <= e * d { a * f <= e * b }
-}
-
 proof fn scaling_keeps_sign(number: Int, scale: Int) {
   claim if scale > 0 {
     (number * scale < 0) == (number < 0) and (number * scale > 0) == (number > 0)
@@ -25,20 +20,6 @@ pub proof fn shared_spot_overlaps(span: Span, spot: Spot, low: Fraction, high: F
   claim if spot.divisor > 0 and span.has(spot) and Span { line: span.line, low, high }.has(spot) {
     span.low.numerator * high.divisor <= high.numerator * span.low.divisor
       and low.numerator * span.high.divisor <= span.high.numerator * low.divisor
-  }
-
-  along = span.line.along(spot)
-  fractions_in_order(
-    span.low.numerator, span.low.divisor, along, spot.divisor, high.numerator, high.divisor,
-  )
-  fractions_in_order(
-    low.numerator, low.divisor, along, spot.divisor, span.high.numerator, span.high.divisor,
-  )
-}
-
-proof fn between_ends(value: Int, divisor: Int, from: Int, to: Int) {
-  claim if divisor > 0 and are_either_side_of_zero(value - from * divisor, value - to * divisor) {
-    min(from, to) * divisor <= value <= max(from, to) * divisor
   }
 }
 
@@ -52,22 +33,11 @@ pub proof fn lies_along(line: Line, edge: Edge, spot: Spot) {
     line.axis.level(edge.from) == line.level
       and min(from, to) * spot.divisor <= line.along(spot) <= max(from, to) * spot.divisor
   }
-
-  between_ends(line.along(spot), spot.divisor, from, to)
-  scaling_keeps_sign(line.level - line.axis.level(edge.from), spot.divisor)
-  scaling_keeps_sign(line.level - line.axis.level(edge.to), spot.divisor)
 }
 
 pub proof fn same_spot_in_lowest_terms(x: Int, y: Int, divisor: Int, edge: Edge) {
   require is_on_edge(Spot { x: x * divisor, y: y * divisor, divisor }, edge)
   claim is_on_edge(Spot { x, y, divisor: 1 }, edge)
-
-  Edge { from, to } = edge
-  scaling_keeps_sign(x - from.x, divisor)
-  scaling_keeps_sign(x - to.x, divisor)
-  scaling_keeps_sign(y - from.y, divisor)
-  scaling_keeps_sign(y - to.y, divisor)
-  scaling_keeps_sign((x - from.x) * (to.y - from.y) - (y - from.y) * (to.x - from.x), divisor)
 }
 
 // The span runs between the clamp's mount and its tip, lowest first.
