@@ -14,3 +14,16 @@
 4. No peg or clamp is inside my part, in the cutter's way, or on top of another.
 5. No arrangement that holds my part in one of my placements is missed.
 6. Nothing is rounded: a hole that nearly touches my part doesn't touch it.
+
+## Other rules
+- The board has no edge, and the part has no holes.
+- A point given in the middle of a straight edge isn't a corner, and can take a peg or a clamp.
+- A clamp pushes square to the edge that it touches, whichever way it's tightened.
+- A clamp is mounted in the nearest hole that's at least `clamp_length` behind its tip.
+- A clamp whose tip is on one of the three pegs makes no arrangement, and isn't counted.
+- The same four points count again for each different clamp that can stand at one of them.
+- Arrangements that hold are listed by the area of their pegs' triangle, largest first. How hard the pegs are loaded plays no part.
+- A position that four decimal places can't give exactly is printed as a fraction, such as 130/3.
+- An unknown field or one bad placement refuses the whole job, before any search.
+- If nothing holds, the drawing is still saved, and says so. It may not replace the named job's file.
+- A drawing leaves out the board's holes if they're too close together to tell apart.
