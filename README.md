@@ -51,7 +51,7 @@ These are proved of the part and the cutter's areas as they lie on the board:
 ## What's only tested
 - Reading the job, refusing outlines that touch themselves, and turning and shifting the part.
 - Finding which side of an outline is the inner one, and whether a point is in a cutter's area.
-- That no place or arrangement is missed, and that no two contacts share a point.
+- That no place or arrangement is missed, that arrangements use only the places that were found, and that no two contacts share a point.
 - The report's words and numbers, its order, and the drawing.
 - That no number within the limits overflows. That's also checked at run time, and would stop the program.
 
