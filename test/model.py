@@ -1,0 +1,119 @@
+"""The spec, worked in fractions. It shares no code with the program, and not its methods either."""
+import math
+from fractions import Fraction
+from itertools import combinations
+
+
+def minus(a, b):
+    return (a[0] - b[0], a[1] - b[1])
+
+
+def moved(point, direction, amount=1):
+    return (point[0] + direction[0] * amount, point[1] + direction[1] * amount)
+
+
+def dot(a, b):
+    return a[0] * b[0] + a[1] * b[1]
+
+
+def cross(a, b):
+    return a[0] * b[1] - a[1] * b[0]
+
+
+def edges(shape):
+    return list(zip(shape, shape[1:] + shape[:1]))
+
+
+def is_on(point, a, b):
+    to_a, to_b = minus(a, point), minus(b, point)
+    return cross(to_a, to_b) == 0 and dot(to_a, to_b) <= 0
+
+
+def meet(a, b, c, d):
+    first, second, gap = minus(b, a), minus(d, c), minus(c, a)
+    area = cross(first, second)
+    if area == 0:
+        return is_on(a, c, d) or is_on(b, c, d) or is_on(c, a, b)
+    return 0 <= cross(gap, second) / area <= 1 and 0 <= cross(gap, first) / area <= 1
+
+
+def covers(shape, point):
+    """Follows a slanted ray that passes through no corner, and counts the edges that it meets."""
+    if any(is_on(point, *edge) for edge in edges(shape)):
+        return True
+    rays = ((1, slope) for slope in range(1, len(shape) + 2))
+    ray = next(ray for ray in rays if all(cross(ray, minus(at, point)) != 0 for at in shape))
+    far = moved(point, ray, max(at[0] for at in shape) - point[0] + 1)
+    return sum(meet(point, far, *edge) for edge in edges(shape)) % 2 == 1
+
+
+def push_on(part, a, b):
+    """Finds the inner side of an edge by looking just beside it."""
+    middle, push = moved(a, minus(b, a), Fraction(1, 2)), (a[1] - b[1], b[0] - a[0])
+    while sum(meet(middle, moved(middle, push), *edge) for edge in edges(part)) > 1:
+        push = (push[0] / 2, push[1] / 2)
+    return push if covers(part, moved(middle, push)) else (-push[0], -push[1])
+
+
+def corners(points):
+    distinct = [a for a, b in edges(points) if a != b]
+    return [b for (a, b), (_, c) in edges(edges(distinct)) if not is_on(b, a, c)]
+
+
+def placed(shape, placement):
+    (run, rise), (at_x, at_y) = placement.get("turn", (1, 0)), placement["at"]
+    length = math.isqrt(run * run + rise * rise)
+    cos, sin = Fraction(run, length), Fraction(rise, length)
+    return [(x * cos - y * sin + at_x, x * sin + y * cos + at_y) for x, y in shape]
+
+
+class Board:
+    """One placement of a job, with the push of each usable peg and of each (mount, tip)."""
+
+    def __init__(self, job, placement):
+        self.pitch = job["pitch"]
+        self.clamp_length = job.get("clamp_length", self.pitch)
+        self.part = placed(corners(job["part"]), placement)
+        self.areas = [placed(corners(area), placement) for area in job.get("cutter_areas", [])]
+        self.pegs, self.clamps = {}, {}
+        for a, b in edges(self.part):
+            push = push_on(self.part, a, b)
+            for step in (1, 0), (-1, 0), (0, 1), (0, -1):
+                if dot(step, push) > 0:
+                    for tip in self.crossings(a, b, across=abs(step[0])):
+                        self.try_peg(tip, push)
+                        self.try_clamp(tip, step, push)
+
+    def crossings(self, a, b, across):
+        low, high = sorted((a[across] / self.pitch, b[across] / self.pitch))
+        for line in range(math.ceil(low), math.floor(high) + 1):
+            yield moved(a, minus(b, a), (line * self.pitch - a[across]) / (b[across] - a[across]))
+
+    def try_peg(self, hole, push):
+        if hole[0] % self.pitch or hole[1] % self.pitch:
+            return
+        if hole not in self.part and not any(covers(area, hole) for area in self.areas):
+            self.pegs[hole] = push
+
+    def try_clamp(self, tip, step, push):
+        nearest = moved(tip, step, -self.clamp_length)
+        mount = moved(nearest, step, -(dot(nearest, step) % self.pitch))
+        if sum(meet(mount, tip, *edge) for edge in edges(self.part)) > 1:
+            return
+        for area in self.areas:
+            if covers(area, tip) or any(meet(mount, tip, *edge) for edge in edges(area)):
+                return
+        self.clamps[mount, tip] = push
+
+    def arrangement_count(self):
+        return sum(math.comb(len(self.pegs) - (tip in self.pegs), 3) for _, tip in self.clamps)
+
+
+def hold(contacts):
+    """Four pushes hold a part if they can balance, with none of them idle."""
+    rows = [(*push, cross(point, push)) for point, push in contacts]
+    loads = [
+        (-1) ** index * (a[2] * cross(b, c) + b[2] * cross(c, a) + c[2] * cross(a, b))
+        for index, (a, b, c) in enumerate(combinations(rows, 3))
+    ]
+    return min(loads) > 0 or max(loads) < 0
