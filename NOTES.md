@@ -20,6 +20,7 @@
 - A point given in the middle of a straight edge isn't a corner, and can take a peg or a clamp.
 - A clamp pushes square to the edge that it touches, whichever way it's tightened.
 - A clamp is mounted in the nearest hole that's at least `clamp_length` behind its tip.
+- A place that's ruled out is listed once, with the first of these reasons that applies: a corner, the part, the cutter's area.
 - A clamp whose tip is on one of the three pegs makes no arrangement, and isn't counted.
 - The same four points count again for each different clamp that can stand at one of them.
 - Arrangements that hold are listed by the area of their pegs' triangle, largest first. How hard the pegs are loaded plays no part.

@@ -3,6 +3,8 @@ import math
 from fractions import Fraction
 from itertools import combinations
 
+HEADINGS = {(1, 0): "right", (-1, 0): "left", (0, 1): "up", (0, -1): "down"}
+
 
 def minus(a, b):
     return (a[0] - b[0], a[1] - b[1])
@@ -68,17 +70,20 @@ def placed(shape, placement):
 
 
 class Board:
-    """One placement of a job, with the push of each usable peg and of each (mount, tip)."""
+    """One placement of a job. A place is a peg's hole, or a clamp's (mount, heading, tip).
+
+    `pegs` and `clamps` give the push of each usable place, and `ruled_out` why the rest aren't.
+    """
 
     def __init__(self, job, placement):
         self.pitch = job["pitch"]
         self.clamp_length = job.get("clamp_length", self.pitch)
         self.part = placed(corners(job["part"]), placement)
         self.areas = [placed(corners(area), placement) for area in job.get("cutter_areas", [])]
-        self.pegs, self.clamps = {}, {}
+        self.pegs, self.clamps, self.ruled_out = {}, {}, {}
         for a, b in edges(self.part):
             push = push_on(self.part, a, b)
-            for step in (1, 0), (-1, 0), (0, 1), (0, -1):
+            for step in HEADINGS:
                 if dot(step, push) > 0:
                     for tip in self.crossings(a, b, across=abs(step[0])):
                         self.try_peg(tip, push)
@@ -92,21 +97,31 @@ class Board:
     def try_peg(self, hole, push):
         if hole[0] % self.pitch or hole[1] % self.pitch:
             return
-        if hole not in self.part and not any(covers(area, hole) for area in self.areas):
+        if hole in self.part:
+            self.ruled_out[hole] = "on a corner"
+        elif any(covers(area, hole) for area in self.areas):
+            self.ruled_out[hole] = "in the cutter's area"
+        else:
             self.pegs[hole] = push
 
     def try_clamp(self, tip, step, push):
         nearest = moved(tip, step, -self.clamp_length)
         mount = moved(nearest, step, -(dot(nearest, step) % self.pitch))
-        if sum(meet(mount, tip, *edge) for edge in edges(self.part)) > 1:
-            return
-        for area in self.areas:
-            if covers(area, tip) or any(meet(mount, tip, *edge) for edge in edges(area)):
-                return
-        self.clamps[mount, tip] = push
+        clamp = (mount, HEADINGS[step], tip)
+        borders = [edge for area in self.areas for edge in edges(area)]
+        if tip in self.part:
+            self.ruled_out[clamp] = "on a corner"
+        elif sum(meet(mount, tip, *edge) for edge in edges(self.part)) > 1:
+            self.ruled_out[clamp] = "through the part"
+        elif any(covers(area, tip) for area in self.areas) or any(
+            meet(mount, tip, *border) for border in borders
+        ):
+            self.ruled_out[clamp] = "in the cutter's area"
+        else:
+            self.clamps[clamp] = push
 
     def arrangement_count(self):
-        return sum(math.comb(len(self.pegs) - (tip in self.pegs), 3) for _, tip in self.clamps)
+        return sum(math.comb(len(self.pegs) - (tip in self.pegs), 3) for *_, tip in self.clamps)
 
 
 def hold(contacts):
