@@ -98,3 +98,8 @@ def run(job, *options):
 
 def points_in(text):
     return [(Fraction(x), Fraction(y)) for x, y in re.findall(r"\((\S+), (\S+)\)", text)]
+
+
+def read_clamp(text):
+    [(mount, heading, tip)] = re.findall(r"clamp from (\(.*?\)) (\w+) to (\(.*?\))", text)
+    return (*points_in(mount), heading, *points_in(tip))

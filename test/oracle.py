@@ -4,7 +4,7 @@ import math
 import re
 from collections import Counter
 
-from jobs import points_in, random_job, run, source
+from jobs import points_in, random_job, read_clamp, run, source
 from model import cross, dot, hold, minus
 
 tried = Counter()
@@ -28,11 +28,6 @@ def sections(report):
         else:
             entries = found[line.strip()] = []
     return found
-
-
-def read_clamp(text):
-    [(mount, heading, tip)] = re.findall(r"clamp from (\(.*?\)) (\w+) to (\(.*?\))", text)
-    return (*points_in(mount), heading, *points_in(tip))
 
 
 def check_title(number, placement, title):
