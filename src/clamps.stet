@@ -3,8 +3,9 @@ import ./geometry { Coordinate, Edge, Point }
 import ./grid { Axis, Fraction, Line, Span }
 import ./holding { Contact, Wrench }
 import ./placing { Setup }
-import ./proofs/placement { body_covers_clamp }
-import ./rules { clamp_fits, is_at, presses_on, reaches, spot_of }
+import ./plane { is_at, is_covered, spot_at }
+import ./proofs/placement { body_covers_clamp, stays_out_of }
+import ./rules { avoids, clamp_fits, presses_on, reaches, spot_of }
 
 // The way that a clamp moves as it's tightened.
 pub table Heading | is_forward: Bool {
@@ -66,6 +67,12 @@ fn try_clamp(setup: Setup, edge: Edge, line: Line) -> (Clamp, Obstacle?) {
   prove if obstacle is none { presses_on(clamp.wrench.contact, edge) }
   prove if obstacle is none { reaches(clamp, edge) }
   proof body_covers_clamp(body, clamp, mount, tip)
+  prove every area in setup.cutter_areas {
+    if obstacle is none { avoids(clamp, area) }
+  } by {
+    stays_out_of(clamp, area)
+  }
+
   (clamp, obstacle)
 }
 
@@ -104,7 +111,7 @@ fn obstacle_to(body: Span, mount: Point, edge: Edge, setup: Setup) -> Obstacle? 
       and body.line.level != body.line.axis.level(edge.to)
       and (every other in setup.outline.edges { other == edge or body.misses(other) })
       and every area in setup.cutter_areas {
-        not area.covers(mount) and every border in area.edges { body.misses(border) }
+        not is_covered(spot_at(mount), area) and every border in area.edges { body.misses(border) }
       }
   }
 

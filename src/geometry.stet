@@ -1,4 +1,5 @@
 // Exact plane geometry on whole numbers. x runs to the right, and y runs up.
+import ./plane { crosses_ray, is_closed, is_covered, is_on_edge, spot_at }
 
 // A product of three differences of these fits in an i128.
 const max_coordinate = 1_000_000_000_000
@@ -18,6 +19,8 @@ pub fn Edge.inward(self) -> (Int, Int) { (@from.y - @to.y, @to.x - @from.x) }
 
 // An edge includes its ends.
 pub fn Edge.has(self, point: Point) -> Bool {
+  claim result == is_on_edge(spot_at(point), self)
+
   min(@from.x, @to.x) <= point.x <= max(@from.x, @to.x)
     and min(@from.y, @to.y) <= point.y <= max(@from.y, @to.y)
     and bend(@from, @to, point) == 0
@@ -39,6 +42,7 @@ pub fn Edge.meets(self, other: Edge) -> Bool {
 // An outline that doesn't touch itself, and that bends at every corner. Its edges run
 // counterclockwise, so the inside is on their left.
 pub type Polygon { pub readonly edges: List<Edge> } where edges.size >= 3
+  claim is_closed(@edges)
 
 pub table BadOutline | message: Str {
   too_few_corners    | "needs at least three corners that aren't in a line"
@@ -72,6 +76,8 @@ fn true_corners(points: [Point]) -> List<Point> {
 }
 
 fn edges_around(corners: [Point]) -> List<Edge> {
+  claim is_closed(result)
+
   List.filled_by(corners.size, at => Edge {
     from: corners[at],
     to: corners[(at + 1) % corners.size],
@@ -102,12 +108,16 @@ pub fn Polygon.moved<E>(self, move: fn(Point) -> Point fails E) -> Polygon {
 
 // True if the point is inside the polygon or on its outline.
 pub fn Polygon.covers(self, point: Point) -> Bool {
+  claim result == is_covered(spot_at(point), self)
+
   @edges.any(edge => edge.has(point)) or @edges.count(edge => edge.passes_right_of(point)) % 2 == 1
 }
 
 // An edge's upper end is left out, so that a corner that's level with the point isn't counted
 // twice.
 fn Edge.passes_right_of(self, point: Point) -> Bool {
+  claim result == crosses_ray(spot_at(point), spot_at(@from), spot_at(@to))
+
   (low, high) = if @from.y < @to.y { (@from, @to) } else { (@to, @from) }
   low.y <= point.y < high.y and bend(low, high, point) > 0
 }

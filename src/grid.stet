@@ -1,8 +1,8 @@
 // The board's rows and columns of holes, and where edges cross them.
 import ./geometry { Coordinate, Edge, Point }
 import ./placing { Distance }
+import ./plane { Spot, is_on_edge }
 import ./proofs/placement { lies_along, part_way, shared_spot_overlaps }
-import ./rules { Spot, is_on_edge }
 
 pub type Axis = row | column
 
@@ -69,13 +69,14 @@ pub fn Line.crossing(self, edge: Edge) -> Fraction {
   run = @axis.along(edge.to) - start
   rise = @axis.level(edge.to) - @axis.level(edge.from)
   numerator = i128(start) * rise + i128(@level - @axis.level(edge.from)) * run
-  proof part_way(@level - @axis.level(edge.from), rise, run)
-  proof part_way(@axis.level(edge.from) - @level, -rise, run)
-  if rise > 0 {
+  found = if rise > 0 {
     Fraction { numerator, divisor: rise }
   } else {
     Fraction { numerator: -numerator, divisor: -rise }
   }
+
+  proof part_way(@spot(found), edge, @level - @axis.level(edge.from), @axis.level(edge.to) - @level)
+  found
 }
 
 // The rows or the columns that an edge crosses, from its start to its end.

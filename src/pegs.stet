@@ -3,8 +3,9 @@ import ./geometry { Edge, Point, Polygon }
 import ./grid
 import ./holding { Contact, Wrench }
 import ./placing { Distance, Setup }
+import ./plane { Spot, is_on_edge }
 import ./proofs/placement { same_spot_in_lowest_terms }
-import ./rules { Spot, is_on_edge, peg_fits }
+import ./rules { peg_fits }
 
 pub data Peg { hole: Point, wrench: Wrench }
 

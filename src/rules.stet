@@ -1,29 +1,13 @@
 // What it means for a peg or a clamp to be properly placed. Only claims use these definitions.
 import ./clamps { Clamp }
-import ./geometry { Edge, Point }
+import ./geometry { Edge, Point, Polygon }
 import ./holding { Contact }
 import ./pegs { Peg }
 import ./placing { Setup }
-
-// Any point at all with rational coordinates, (x / divisor, y / divisor).
-pub spec data Spot { x: Int, y: Int, divisor: Int }
+import ./plane { Spot, is_at, is_between, is_covered, is_on_edge, misses, spot_at }
 
 pub spec fn spot_of(contact: Contact) -> Spot {
   Spot { x: contact.x, y: contact.y, divisor: contact.divisor }
-}
-
-pub spec fn is_at(spot: Spot, point: Point) -> Bool {
-  spot.x == point.x * spot.divisor and spot.y == point.y * spot.divisor
-}
-
-pub spec fn are_either_side_of_zero(a: Int, b: Int) -> Bool { a <= 0 <= b or b <= 0 <= a }
-
-pub spec fn is_on_edge(spot: Spot, edge: Edge) -> Bool {
-  (x, y) = (spot.x - edge.from.x * spot.divisor, spot.y - edge.from.y * spot.divisor)
-  spot.divisor > 0
-    and x * (edge.to.y - edge.from.y) == y * (edge.to.x - edge.from.x)
-    and are_either_side_of_zero(x, spot.x - edge.to.x * spot.divisor)
-    and are_either_side_of_zero(y, spot.y - edge.to.y * spot.divisor)
 }
 
 // The contact is on the edge but not at either end, and pushes square to it, toward its left.
@@ -44,7 +28,7 @@ pub spec fn peg_fits(peg: Peg, edge: Edge, setup: Setup) -> Bool {
   is_hole(peg.hole, setup)
     and is_at(spot_of(peg.wrench.contact), peg.hole)
     and presses_on(peg.wrench.contact, edge)
-    and every area in setup.cutter_areas { not area.covers(peg.hole) }
+    and every area in setup.cutter_areas { not is_covered(spot_at(peg.hole), area) }
 }
 
 // The clamp runs along a grid line, and comes at the edge from outside.
@@ -55,26 +39,23 @@ pub spec fn reaches(clamp: Clamp, edge: Edge) -> Bool {
 }
 
 pub spec fn is_on_clamp(spot: Spot, clamp: Clamp) -> Bool {
-  tip = clamp.wrench.contact
-  are_either_side_of_zero(
-    spot.x - clamp.mount.x * spot.divisor,
-    spot.x * tip.divisor - tip.x * spot.divisor,
-  )
-    and are_either_side_of_zero(
-      spot.y - clamp.mount.y * spot.divisor,
-      spot.y * tip.divisor - tip.y * spot.divisor,
-    )
+  is_between(spot, spot_at(clamp.mount), spot_of(clamp.wrench.contact))
 }
 
 pub spec fn clears(clamp: Clamp, edge: Edge) -> Bool {
-  every spot: Spot { not (is_on_edge(spot, edge) and is_on_clamp(spot, clamp)) }
+  misses(spot_at(clamp.mount), spot_of(clamp.wrench.contact), edge)
+}
+
+// No point of the clamp is inside the area or on its border.
+pub spec fn avoids(clamp: Clamp, area: Polygon) -> Bool {
+  every spot: Spot {
+    if is_on_clamp(spot, clamp) { not is_covered(spot, area) }
+  }
 }
 
 pub spec fn clamp_fits(clamp: Clamp, edge: Edge, setup: Setup) -> Bool {
   is_hole(clamp.mount, setup)
     and reaches(clamp, edge)
     and (every other in setup.outline.edges { other == edge or clears(clamp, other) })
-    and every area in setup.cutter_areas {
-      not area.covers(clamp.mount) and every border in area.edges { clears(clamp, border) }
-    }
+    and every area in setup.cutter_areas { avoids(clamp, area) }
 }

@@ -1,12 +1,25 @@
 // Lemmas for the proofs that pegs and clamps are properly placed.
 import ../clamps { Clamp }
-import ../geometry { Coordinate, Edge }
+import ../geometry { Coordinate, Edge, Polygon }
 import ../grid { Fraction, Line, Span }
-import ../rules { Spot, are_either_side_of_zero, clears, is_on_clamp, is_on_edge, spot_of }
+import ../plane { Spot, is_between, is_covered, is_on_edge, spot_at }
+import ../rules { avoids, clears, is_on_clamp, spot_of }
+import ./crossing { no_way_in }
+import ./paths { Weights, is_mix, mix_is_between, stays_between }
 
-// Going part of the way along a run leaves its start on one side and its end on the other.
-pub proof fn part_way(done: Int, whole: Int, run: Int) {
-  claim if 0 <= done <= whole { are_either_side_of_zero(done * run, (done - whole) * run) }
+// A spot that's `done` of the way from an edge's start, with `left` to go, is on it.
+pub proof fn part_way(spot: Spot, edge: Edge, done: Int, left: Int) {
+  spec weights = if done + left > 0 {
+    Weights { first: left, second: done, total: 1 }
+  } else {
+    Weights { first: -left, second: -done, total: 1 }
+  }
+
+  require is_mix(spot, spot_at(edge.from), spot_at(edge.to), weights)
+
+  claim is_on_edge(spot, edge)
+
+  mix_is_between(spot, spot_at(edge.from), spot_at(edge.to), weights)
 }
 
 proof fn scaling_keeps_sign(number: Int, scale: Int) {
@@ -32,6 +45,11 @@ pub proof fn lies_along(line: Line, edge: Edge, spot: Spot) {
   claim if is_on_edge(spot, edge) and line.has(spot) {
     line.axis.level(edge.from) == line.level
       and min(from, to) * spot.divisor <= line.along(spot) <= max(from, to) * spot.divisor
+  }
+
+  if spot.divisor > 0 {
+    scaling_keeps_sign(line.level - line.axis.level(edge.from), spot.divisor)
+    scaling_keeps_sign(line.level - line.axis.level(edge.to), spot.divisor)
   }
 }
 
@@ -69,5 +87,25 @@ pub proof fn body_covers_clamp(body: Span, clamp: Clamp, mount: Coordinate, tip:
     if spot.divisor > 0 and is_on_clamp(spot, clamp) { body.has(spot) }
   } by {
     body_has_spot(body, clamp, mount, tip, spot)
+  }
+}
+
+// A clamp that's mounted outside an area, and misses its border, is outside it all along.
+pub proof fn stays_out_of(clamp: Clamp, area: Polygon) {
+  require not is_covered(spot_at(clamp.mount), area)
+  require every border in area.edges { clears(clamp, border) }
+  claim avoids(clamp, area)
+
+  (mount, tip) = (spot_at(clamp.mount), spot_of(clamp.wrench.contact))
+  prove every spot: Spot {
+    if is_on_clamp(spot, clamp) { not is_covered(spot, area) }
+  } by {
+    prove every near: Spot {
+      if is_between(near, mount, spot) { is_between(near, mount, tip) }
+    } by {
+      stays_between(near, spot, mount, tip)
+    }
+
+    no_way_in(area.edges, mount, spot)
   }
 }
