@@ -49,7 +49,7 @@ test "a clamp may not cross, touch or lie within the cutter's area" {
 }
 
 fn enlarged(shape: Polygon, scale: Int) -> Polygon {
-  shape.moved(corner => point(corner.x * scale, corner.y * scale))
+  Polygon(shape.corners().map(corner => point(corner.x * scale, corner.y * scale)))
 }
 
 // The mounts of the usable clamps on one edge that move by (step_x, step_y). This enlarges the

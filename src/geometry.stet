@@ -99,11 +99,12 @@ fn touches_itself(edges: [Edge]) -> Bool {
 
 pub fn Polygon.corners(self) -> List<Point> { @edges.map(edge => edge.from) }
 
-// `move` may shift, turn and enlarge, but not mirror or distort.
-pub fn Polygon.moved<E>(self, move: fn(Point) -> Point fails E) -> Polygon {
-  var corners = List<Point>()
-  for edge in @edges { corners.push(move(edge.from)) }
-  Polygon { edges: edges_around(corners) }
+// For edges that are already known to make an outline, such as another polygon's once it's moved.
+pub fn Polygon.of_edges(take edges: List<Edge>) -> Polygon {
+  proved require edges.size >= 3, is_closed(edges)
+  claim result.edges == edges
+
+  Polygon { edges }
 }
 
 // True if the point is inside the polygon or on its outline.

@@ -1,6 +1,10 @@
 // Puts the part on the board. A turn divides by a hypotenuse, so to stay in whole numbers,
 // everything else is multiplied by it.
-import ./geometry { Point, Polygon }
+import ./geometry { Edge, Point, Polygon }
+import ./plane { Spot, is_between, is_on_outline, is_same, side, spot_at }
+import ./proofs/paths { Weights, between_is_mix, mix_is_between, weights_of }
+
+part proofs/placing
 
 // A tenth of a coordinate's range, which leaves room to mount a clamp beyond the part.
 const max_extent = 100_000_000_000
@@ -22,6 +26,10 @@ pub data Turn { run: i32, rise: i32, hypotenuse: Distance }
 
 // The turn that points the part's x axis along (run, rise), or none if it can't be made exactly.
 pub fn Turn.toward(run: i32, rise: i32) -> Turn? {
+  claim if result is some(turn) {
+    turn.run * rise == turn.rise * run and turn.run * run + turn.rise * rise > 0
+  }
+
   if run == 0 and rise == 0 { return none }
   factor = Int(run).gcd(rise)
   (x, y) = (Int(run) / factor, Int(rise) / factor)
@@ -33,6 +41,23 @@ pub fn Turn.toward(run: i32, rise: i32) -> Turn? {
 // The part is turned about its own origin, and that's then put `at` a point of the board.
 pub data Placement { turn: Turn, at: Point }
 
+// The point of the part that comes to rest on a spot of the board, once that's been scaled up.
+pub spec fn Placement.source(self, spot: Spot) -> Spot {
+  scale = @turn.hypotenuse * spot.divisor
+  (x, y) = (spot.x - @at.x * scale, spot.y - @at.y * scale)
+  Spot {
+    x: x * @turn.run + y * @turn.rise,
+    y: y * @turn.run - x * @turn.rise,
+    divisor: @turn.hypotenuse * scale,
+  }
+}
+
+pub spec fn Placement.puts(self, drawn: Polygon, placed: Polygon) -> Bool {
+  every spot: Spot {
+    is_on_outline(spot, placed.edges) == is_on_outline(@source(spot), drawn.edges)
+  }
+}
+
 pub data TooLarge {}
 
 fn in_range(length: i128) -> Int {
@@ -41,6 +66,8 @@ fn in_range(length: i128) -> Int {
 }
 
 fn Placement.move(self, point: Point) -> Point {
+  claim if succeeds { @carries(point, result) }
+
   Turn { run, rise, hypotenuse } = @turn
   Point {
     x: in_range(i128(point.x) * run - i128(point.y) * rise + i128(@at.x) * hypotenuse),
@@ -48,18 +75,39 @@ fn Placement.move(self, point: Point) -> Point {
   }
 }
 
+fn Placement.move_shape(self, shape: Polygon) -> Polygon {
+  claim if succeeds { @puts(shape, result) }
+
+  var edges = List<Edge>()
+  for at, edge in shape.edges {
+    invariant carries_edges(self, shape.edges[..at], edges)
+
+    edges.push(Edge { from: @move(edge.from), to: @move(edge.to) })
+  }
+
+  proof outline_is_carried(self, shape.edges, edges)
+  Polygon.of_edges(edges)
+}
+
 // The cutter's areas belong to the part, so they move with it.
 pub fn Setup.placed(self, placement: Placement) -> Setup {
+  claim if succeeds {
+    result.scale == @scale * placement.turn.hypotenuse
+      and result.pitch * @scale == @pitch * result.scale
+      and result.clamp_length * @scale == @clamp_length * result.scale
+      and placement.puts(@outline, result.outline)
+      and result.cutter_areas.size == @cutter_areas.size
+      and every at, area in @cutter_areas { placement.puts(area, result.cutter_areas[at]) }
+  }
+
   scale = i128(placement.turn.hypotenuse)
   var cutter_areas = List<Polygon>()
-  for area in @cutter_areas {
-    cutter_areas.push(area.moved(point => placement.move(point)))
-  }
+  for area in @cutter_areas { cutter_areas.push(placement.move_shape(area)) }
 
   Setup {
     pitch: in_range(scale * @pitch),
     clamp_length: in_range(scale * @clamp_length),
-    outline: @outline.moved(point => placement.move(point)),
+    outline: placement.move_shape(@outline),
     cutter_areas,
     scale: in_range(scale * @scale),
   }

@@ -1,0 +1,96 @@
+// Why moving a polygon's corners moves its whole outline, and doesn't distort it.
+part of placing
+
+spec fn Placement.carries(self, point: Point, placed: Point) -> Bool {
+  placed.x == point.x * @turn.run - point.y * @turn.rise + @at.x * @turn.hypotenuse
+    and placed.y == point.x * @turn.rise + point.y * @turn.run + @at.y * @turn.hypotenuse
+}
+
+spec fn carries_edges(placement: Placement, drawn: [Edge], placed: [Edge]) -> Bool {
+  drawn.size == placed.size and every at, edge in drawn {
+    placement.carries(edge.from, placed[at].from) and placement.carries(edge.to, placed[at].to)
+  }
+}
+
+spec fn squared_length(x: Int, y: Int) -> Int { x * x + y * y }
+
+// The part's origin goes to `at`, and a step along its x axis becomes a step along the turn.
+pub proof fn axis_is_placed(placement: Placement, steps: Int) {
+  spec turn = placement.turn
+  spec x = placement.at.x * turn.hypotenuse + steps * turn.run
+  spec y = placement.at.y * turn.hypotenuse + steps * turn.rise
+  claim is_same(placement.source(Spot { x, y, divisor: 1 }), Spot { x: steps, y: 0, divisor: 1 })
+}
+
+// The part is neither stretched nor mirrored. A length on it, times the hypotenuse, is the length
+// on the scaled board, and a triangle keeps its area and its direction in the same way.
+pub proof fn part_is_rigid(placement: Placement, a: Point, b: Point, c: Point) {
+  spec square = placement.turn.hypotenuse * placement.turn.hypotenuse
+  spec from = placement.source(spot_at(a))
+  spec to_b = placement.source(spot_at(b))
+  spec to_c = placement.source(spot_at(c))
+  claim from.divisor == square and to_b.divisor == square and to_c.divisor == square
+  claim squared_length(to_b.x - from.x, to_b.y - from.y)
+    == squared_length(b.x - a.x, b.y - a.y) * square
+  claim (to_b.x - from.x) * (to_c.y - from.y) - (to_b.y - from.y) * (to_c.x - from.x)
+    == side(spot_at(a), spot_at(b), spot_at(c)) * square
+
+  unit = squared_length(placement.turn.run, placement.turn.rise)
+  same_factor(squared_length(b.x - a.x, b.y - a.y), unit, square)
+  same_factor(side(spot_at(a), spot_at(b), spot_at(c)), unit, square)
+}
+
+proof fn same_factor(number: Int, a: Int, b: Int) {
+  require a == b
+  claim number * a == number * b
+}
+
+proof fn path_is_carried(placement: Placement, drawn: Edge, placed: Edge, spot: Spot) {
+  require placement.carries(drawn.from, placed.from), placement.carries(drawn.to, placed.to)
+  claim plane.is_on_edge(spot, placed) == plane.is_on_edge(placement.source(spot), drawn)
+
+  (a, b, source) = (spot_at(drawn.from), spot_at(drawn.to), placement.source(spot))
+  (placed_a, placed_b) = (spot_at(placed.from), spot_at(placed.to))
+  square = placement.turn.hypotenuse * placement.turn.hypotenuse
+  if is_between(spot, placed_a, placed_b) {
+    between_is_mix(spot, placed_a, placed_b)
+    Weights { first, second, total } = weights_of(spot, placed_a, placed_b)
+    mix_is_between(source, a, b, Weights { first: first * square, second: second * square, total })
+  }
+
+  if is_between(source, a, b) {
+    between_is_mix(source, a, b)
+    Weights { first, second, total } = weights_of(source, a, b)
+
+    // Turning the source forward again gives the spot.
+    Turn { run, rise, hypotenuse } = placement.turn
+    same_factor(
+      total * (spot.x - placement.at.x * hypotenuse * spot.divisor),
+      run * run + rise * rise,
+      square,
+    )
+    same_factor(
+      total * (spot.y - placement.at.y * hypotenuse * spot.divisor),
+      run * run + rise * rise,
+      square,
+    )
+    mix_is_between(spot, placed_a, placed_b, Weights { first, second, total: total * square })
+  }
+}
+
+proof fn outline_is_carried(placement: Placement, drawn: [Edge], placed: [Edge]) {
+  require carries_edges(placement, drawn, placed)
+  claim every spot: Spot {
+    is_on_outline(spot, placed) == is_on_outline(placement.source(spot), drawn)
+  }
+
+  prove every spot: Spot {
+    is_on_outline(spot, placed) == is_on_outline(placement.source(spot), drawn)
+  } by {
+    prove every at, edge in drawn {
+      plane.is_on_edge(spot, placed[at]) == plane.is_on_edge(placement.source(spot), edge)
+    } by {
+      path_is_carried(placement, edge, placed[at], spot)
+    }
+  }
+}
