@@ -1,5 +1,11 @@
 // Exact plane geometry on whole numbers. x runs to the right, and y runs up.
-import ./plane { crosses_ray, is_closed, is_covered, is_on_edge, spot_at }
+import ./plane {
+  Spot, are_apart, crosses_ray, is_closed, is_covered, is_on_edge, is_simple, follows, lie_properly,
+  spot_at,
+}
+import ./proofs/paths { how_paths_meet, touch_or_cross }
+
+part proofs/geometry
 
 // A product of three differences of these fits in an i128.
 const max_coordinate = 1_000_000_000_000
@@ -32,6 +38,9 @@ fn Edge.separates_ends_of(self, other: Edge) -> Bool {
 
 // True if the two edges have any point in common.
 pub fn Edge.meets(self, other: Edge) -> Bool {
+  claim result or are_apart(self, other)
+
+  proof how_edges_meet(self, other)
   @has(other.from)
     or @has(other.to)
     or other.has(@from)
@@ -42,7 +51,7 @@ pub fn Edge.meets(self, other: Edge) -> Bool {
 // An outline that doesn't touch itself, and that bends at every corner. Its edges run
 // counterclockwise, so the inside is on their left.
 pub type Polygon { pub readonly edges: List<Edge> } where edges.size >= 3
-  claim is_closed(@edges)
+  claim is_simple(@edges)
 
 pub table BadOutline | message: Str {
   too_few_corners    | "needs at least three corners that aren't in a line"
@@ -85,11 +94,18 @@ fn edges_around(corners: [Point]) -> List<Edge> {
 }
 
 fn touches_itself(edges: [Edge]) -> Bool {
+  proved require edges.size >= 3, is_closed(edges)
+  claim result or is_simple(edges)
+
   for at, edge in edges {
+    invariant is_checked(edges, at)
+
     // Neighbors always share a corner, and share more only if one doubles back along the other.
     if bend(edge.from, edge.to, edges[(at + 1) % edges.size].to) == 0 { return true }
     end = if at == 0 { edges.size - 1 } else { edges.size }
     for later in at + 2..end {
+      invariant every other in at + 2..later { are_apart(edge, edges[other]) }
+
       if edge.meets(edges[later]) { return true }
     }
   }
@@ -101,7 +117,7 @@ pub fn Polygon.corners(self) -> List<Point> { @edges.map(edge => edge.from) }
 
 // For edges that are already known to make an outline, such as another polygon's once it's moved.
 pub fn Polygon.of_edges(take edges: List<Edge>) -> Polygon {
-  proved require edges.size >= 3, is_closed(edges)
+  proved require is_simple(edges)
   claim result.edges == edges
 
   Polygon { edges }

@@ -1,7 +1,10 @@
 // Puts the part on the board. A turn divides by a hypotenuse, so to stay in whole numbers,
 // everything else is multiplied by it.
 import ./geometry { Edge, Point, Polygon }
-import ./plane { Spot, is_between, is_on_outline, is_same, side, spot_at }
+import ./plane {
+  Spot, is_between, is_on_outline, is_same, is_simple, lie_properly, are_apart, is_on_edge, side,
+  spot_at,
+}
 import ./proofs/paths { Weights, between_is_mix, mix_is_between, weights_of }
 
 part proofs/placing
@@ -86,6 +89,7 @@ fn Placement.move_shape(self, shape: Polygon) -> Polygon {
   }
 
   proof outline_is_carried(self, shape.edges, edges)
+  proof stays_simple(self, shape.edges, edges)
   Polygon.of_edges(edges)
 }
 

@@ -73,3 +73,26 @@ pub spec fn is_closed(edges: [Edge]) -> Bool {
     }
   }
 }
+
+// The outline is closed, bends at every corner, and has no two edges that touch unless they're
+// neighbors.
+pub spec fn is_simple(edges: [Edge]) -> Bool {
+  edges.size >= 3 and is_closed(edges) and every at in 0..edges.size {
+    every other in 0..edges.size { lie_properly(edges, at, other) }
+  }
+}
+
+pub spec fn lie_properly(edges: [Edge], at: Int, other: Int) -> Bool {
+  require 0 <= at < edges.size, 0 <= other < edges.size
+
+  (from, to) = (spot_at(edges[at].from), spot_at(edges[at].to))
+  if follows(at, other, edges.size) {
+    side(from, to, spot_at(edges[other].to)) != 0
+  } else {
+    at == other or follows(other, at, edges.size) or are_apart(edges[at], edges[other])
+  }
+}
+
+pub spec fn are_apart(a: Edge, b: Edge) -> Bool {
+  every spot: Spot { not (is_on_edge(spot, a) and is_on_edge(spot, b)) }
+}

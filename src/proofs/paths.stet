@@ -184,3 +184,57 @@ proof fn meet_from_the_right(p: Spot, q: Spot, a: Spot, b: Spot) {
   mix_is_between(spot, a, b, Weights { first: -side(p, q, b), second: side(p, q, a), total: 1 })
   prove is_between(spot, q, p)
 }
+
+// An end of one path is on the other, or else each has its ends on opposite sides of the other.
+pub spec fn touch_or_cross(a: Spot, b: Spot, p: Spot, q: Spot) -> Bool {
+  is_between(p, a, b)
+    or is_between(q, a, b)
+    or is_between(a, p, q)
+    or is_between(b, p, q)
+    or (product_sign(side(a, b, p), side(a, b, q)) < 0
+      and product_sign(side(p, q, a), side(p, q, b)) < 0)
+}
+
+pub proof fn how_paths_meet(spot: Spot, a: Spot, b: Spot, p: Spot, q: Spot) {
+  require a.divisor > 0, b.divisor > 0, p.divisor > 0, q.divisor > 0
+  require is_between(spot, a, b), is_between(spot, p, q)
+  claim touch_or_cross(a, b, p, q)
+
+  if side(a, b, p) == 0 { end_in_line(spot, a, b, p, q) }
+  if side(a, b, q) == 0 { end_in_line(spot, a, b, q, p) }
+  if side(p, q, a) == 0 { end_in_line(spot, p, q, a, b) }
+  if side(p, q, b) == 0 { end_in_line(spot, p, q, b, a) }
+  between_is_mix(spot, a, b)
+  between_is_mix(spot, p, q)
+  mix_keeps_side(spot, a, b, weights_of(spot, a, b), p, q)
+  mix_keeps_side(spot, p, q, weights_of(spot, p, q), a, b)
+}
+
+// If p is in line with a and b, but isn't between them, a path from p can only meet theirs by
+// running along it.
+proof fn end_in_line(spot: Spot, a: Spot, b: Spot, p: Spot, q: Spot) {
+  require a.divisor > 0, b.divisor > 0, p.divisor > 0, q.divisor > 0
+  require is_between(spot, a, b), is_between(spot, p, q), side(a, b, p) == 0
+  claim is_between(p, a, b) or is_between(a, p, q) or is_between(b, p, q)
+
+  if not is_between(p, a, b) {
+    passes_an_end(spot, a, b, p)
+    if is_between(a, p, spot) { stays_between(a, spot, p, q) } else { stays_between(b, spot, p, q) }
+  }
+}
+
+proof fn passes_an_end(spot: Spot, a: Spot, b: Spot, p: Spot) {
+  require a.divisor > 0, b.divisor > 0, p.divisor > 0
+  require is_between(spot, a, b), side(a, b, p) == 0, not is_between(p, a, b)
+  claim is_between(a, p, spot) or is_between(b, p, spot)
+
+  between_is_mix(spot, a, b)
+  weights = weights_of(spot, a, b)
+  mix_keeps_side(spot, a, b, weights, a, p)
+  mix_keeps_side(spot, a, b, weights, b, p)
+  mix_keeps_order(spot, a, b, weights, a)
+  mix_keeps_order(spot, a, b, weights, b)
+  in_order(a, b, p)
+  products_cancel(-p.divisor, side(p, a, b), run(p, a), rise(p, b), -rise(p, a), run(p, b))
+  products_cancel(-a.divisor, side(p, a, b), run(a, b), rise(a, p), -rise(a, b), run(a, p))
+}

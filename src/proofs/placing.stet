@@ -47,7 +47,7 @@ proof fn same_factor(number: Int, a: Int, b: Int) {
 
 proof fn path_is_carried(placement: Placement, drawn: Edge, placed: Edge, spot: Spot) {
   require placement.carries(drawn.from, placed.from), placement.carries(drawn.to, placed.to)
-  claim plane.is_on_edge(spot, placed) == plane.is_on_edge(placement.source(spot), drawn)
+  claim is_on_edge(spot, placed) == is_on_edge(placement.source(spot), drawn)
 
   (a, b, source) = (spot_at(drawn.from), spot_at(drawn.to), placement.source(spot))
   (placed_a, placed_b) = (spot_at(placed.from), spot_at(placed.to))
@@ -88,9 +88,48 @@ proof fn outline_is_carried(placement: Placement, drawn: [Edge], placed: [Edge])
     is_on_outline(spot, placed) == is_on_outline(placement.source(spot), drawn)
   } by {
     prove every at, edge in drawn {
-      plane.is_on_edge(spot, placed[at]) == plane.is_on_edge(placement.source(spot), edge)
+      is_on_edge(spot, placed[at]) == is_on_edge(placement.source(spot), edge)
     } by {
       path_is_carried(placement, edge, placed[at], spot)
+    }
+  }
+}
+
+proof fn bend_is_carried(
+  placement: Placement,
+  drawn: Edge,
+  placed: Edge,
+  point: Point,
+  moved: Point,
+) {
+  require placement.carries(drawn.from, placed.from), placement.carries(drawn.to, placed.to)
+  require placement.carries(point, moved)
+
+  spec before = side(spot_at(drawn.from), spot_at(drawn.to), spot_at(point))
+  spec after = side(spot_at(placed.from), spot_at(placed.to), spot_at(moved))
+  claim (after == 0) == (before == 0)
+
+  unit = squared_length(placement.turn.run, placement.turn.rise)
+  prove after == before * unit
+  paths.signs_multiply(before, unit)
+}
+
+proof fn stays_simple(placement: Placement, drawn: [Edge], placed: [Edge]) {
+  require carries_edges(placement, drawn, placed), is_simple(drawn)
+  claim is_simple(placed)
+
+  prove every at in 0..placed.size {
+    every other in 0..placed.size { lie_properly(placed, at, other) }
+  } by {
+    prove lie_properly(drawn, at, other)
+    bend_is_carried(placement, drawn[at], placed[at], drawn[other].to, placed[other].to)
+    prove every spot: Spot {
+      if is_on_edge(spot, placed[at]) and is_on_edge(spot, placed[other]) {
+        not are_apart(drawn[at], drawn[other])
+      }
+    } by {
+      path_is_carried(placement, drawn[at], placed[at], spot)
+      path_is_carried(placement, drawn[other], placed[other], spot)
     }
   }
 }
