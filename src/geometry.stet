@@ -1,9 +1,10 @@
 // Exact plane geometry on whole numbers. x runs to the right, and y runs up.
 import ./plane {
-  Spot, are_apart, crosses_ray, is_closed, is_covered, is_on_edge, is_simple, follows, lie_properly,
-  spot_at,
+  Spot, are_apart, crosses_ray, is_closed, is_covered, is_on_edge, is_simple, follows,
+  has_inside_on_left, is_on_outline, lie_properly, spot_at,
 }
 import ./proofs/paths { how_paths_meet, touch_or_cross }
+import ./proofs/sides { inside_is_on_left }
 
 part proofs/geometry
 
@@ -51,7 +52,7 @@ pub fn Edge.meets(self, other: Edge) -> Bool {
 // An outline that doesn't touch itself, and that bends at every corner. Its edges run
 // counterclockwise, so the inside is on their left.
 pub type Polygon { pub readonly edges: List<Edge> } where edges.size >= 3
-  claim is_simple(@edges)
+  claim is_simple(@edges), has_inside_on_left(@edges)
 
 pub table BadOutline | message: Str {
   too_few_corners    | "needs at least three corners that aren't in a line"
@@ -60,13 +61,11 @@ pub table BadOutline | message: Str {
 
 // The points may run either way around. Repeats, and points in the middle of an edge, are dropped.
 pub fn Polygon.new(points: [Point]) -> Polygon {
-  var corners = true_corners(points)
+  corners = true_corners(points)
   if corners.size < 3 { fail BadOutline.too_few_corners }
-  twice_area = edges_around(corners).sum(edge => bend(corners[0], edge.from, edge.to))
-  if twice_area < 0 { corners.reverse() }
   edges = edges_around(corners)
   if touches_itself(edges) { fail BadOutline.touches_itself }
-  Polygon { edges }
+  Polygon.of_edges(edges)
 }
 
 fn true_corners(points: [Point]) -> List<Point> {
@@ -118,9 +117,34 @@ pub fn Polygon.corners(self) -> List<Point> { @edges.map(edge => edge.from) }
 // For edges that are already known to make an outline, such as another polygon's once it's moved.
 pub fn Polygon.of_edges(take edges: List<Edge>) -> Polygon {
   proved require is_simple(edges)
-  claim result.edges == edges
+  claim every spot: Spot {
+    is_on_outline(spot, result.edges) == is_on_outline(spot, edges)
+  }
 
-  Polygon { edges }
+  // At its highest corner, an outline bends the way that it runs.
+  top = edges.find_max_by(edge => edge.to.y) else panic("an outline has edges")
+  next = (top + 1) % edges.size
+  proof no_start_is_higher(edges, top)
+  if bend(edges[top].from, edges[top].to, edges[next].to) > 0 {
+    proof inside_is_on_left(edges, top, next)
+    return Polygon { edges }
+  }
+
+  backward = reversed(edges)
+  proof reversal_keeps_outline(edges, backward)
+  proof reversal_bends_left(edges, backward, top, next)
+  Polygon { edges: backward }
+}
+
+// The same corners in the opposite order.
+fn reversed(edges: [Edge]) -> List<Edge> {
+  claim is_reversal(edges, result)
+
+  last = edges.size - 1
+  List.filled_by(edges.size, at => {
+    edge = edges[if at == last { last } else { last - 1 - at }]
+    Edge { from: edge.to, to: edge.from }
+  })
 }
 
 // True if the point is inside the polygon or on its outline.

@@ -96,3 +96,30 @@ pub spec fn lie_properly(edges: [Edge], at: Int, other: Int) -> Bool {
 pub spec fn are_apart(a: Edge, b: Edge) -> Bool {
   every spot: Spot { not (is_on_edge(spot, a) and is_on_edge(spot, b)) }
 }
+
+// The spot is on the edge, but not at either end.
+pub spec fn is_within(spot: Spot, edge: Edge) -> Bool {
+  is_on_edge(spot, edge) and not is_at(spot, edge.from) and not is_at(spot, edge.to)
+}
+
+// A straight path from a spot within an edge to another that's off its line, meeting no other edge.
+pub spec fn steps_off(edges: [Edge], edge: Edge, from: Spot, to: Spot) -> Bool {
+  is_within(from, edge)
+    and to.divisor > 0
+    and side(spot_at(edge.from), spot_at(edge.to), to) != 0
+    and every other in edges { other == edge or misses(from, to, other) }
+}
+
+// A step off any edge leads inside if it's to the left, and outside if it's to the right.
+pub spec fn has_inside_on_left(edges: [Edge]) -> Bool {
+  opaque
+  every edge in edges {
+    every from: Spot {
+      every to: Spot {
+        if steps_off(edges, edge, from, to) {
+          is_inside(to, edges) == (side(spot_at(edge.from), spot_at(edge.to), to) > 0)
+        }
+      }
+    }
+  }
+}

@@ -97,3 +97,12 @@ pub proof fn no_way_in(edges: [Edge], p: Spot, q: Spot) {
 
   crossings_decide(edges, p, q)
 }
+
+pub proof fn one_crossing_decides(edges: [Edge], at: Int, p: Spot, q: Spot) {
+  require is_closed(edges), 0 <= at < edges.size
+  require every other, edge in edges { other == at or not edge_crosses_path(edge, p, q) }
+  claim (is_inside(p, edges) != is_inside(q, edges)) == edge_crosses_path(edges[at], p, q)
+
+  crossings_decide(edges, p, q)
+  count_differs_at(edges, at, edge => edge_crosses_path(edge, p, q), _ => false)
+}

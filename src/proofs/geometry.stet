@@ -1,4 +1,4 @@
-// Why a Polygon's outline doesn't touch itself.
+// Why a Polygon's outline doesn't touch itself, whichever way it runs.
 part of geometry
 
 proof fn how_edges_meet(first: Edge, second: Edge) {
@@ -20,4 +20,65 @@ spec fn is_checked(edges: [Edge], count: Int) -> Bool {
       if other > at or follows(at, other, edges.size) { lie_properly(edges, at, other) }
     }
   }
+}
+
+proof fn no_start_is_higher(edges: [Edge], top: Int) {
+  require is_closed(edges), 0 <= top < edges.size
+  require every edge in edges { edge.to.y <= edges[top].to.y }
+  claim every edge in edges { edge.from.y <= edges[top].to.y }
+
+  prove every at, edge in edges {
+    edge.from == edges[if at == 0 { edges.size - 1 } else { at - 1 }].to
+  }
+}
+
+// Where an edge goes when the corners are reversed, and where it came from.
+spec fn opposite(at: Int, size: Int) -> Int {
+  if at == size - 1 { at } else { size - 2 - at }
+}
+
+spec fn is_reversal(edges: [Edge], backward: [Edge]) -> Bool {
+  backward.size == edges.size and every at, edge in backward {
+    edge.from == edges[opposite(at, edges.size)].to
+      and edge.to == edges[opposite(at, edges.size)].from
+  }
+}
+
+proof fn reversal_keeps_outline(edges: [Edge], backward: [Edge]) {
+  require is_reversal(edges, backward), is_simple(edges)
+  claim is_simple(backward)
+  claim every spot: Spot { is_on_outline(spot, backward) == is_on_outline(spot, edges) }
+
+  size = edges.size
+  prove every at in 0..size {
+    every spot: Spot {
+      is_on_edge(spot, backward[at]) == is_on_edge(spot, edges[opposite(at, size)])
+    }
+  }
+
+  prove every at in 0..size {
+    every other in 0..size { lie_properly(backward, at, other) }
+  } by {
+    prove lie_properly(edges, opposite(other, size), opposite(at, size))
+  }
+
+  prove every spot: Spot {
+    if is_on_outline(spot, edges) { is_on_outline(spot, backward) }
+  } by {
+    prove every at, edge in edges {
+      is_on_edge(spot, edge) == is_on_edge(spot, backward[opposite(at, size)])
+    }
+  }
+}
+
+proof fn reversal_bends_left(edges: [Edge], backward: [Edge], top: Int, next: Int) {
+  require is_reversal(edges, backward), is_simple(edges), is_simple(backward)
+  require 0 <= top < edges.size, follows(top, next, edges.size)
+  require every edge in edges { max(edge.from.y, edge.to.y) <= edges[top].to.y }
+  require bend(edges[top].from, edges[top].to, edges[next].to) <= 0
+  claim has_inside_on_left(backward)
+
+  prove lie_properly(edges, top, next)
+
+  inside_is_on_left(backward, opposite(next, edges.size), opposite(top, edges.size))
 }
