@@ -4,8 +4,8 @@ import ./grid { Axis, Fraction, Line, Span }
 import ./holding { Contact, Wrench }
 import ./placing { Setup }
 import ./plane { is_at, is_covered, spot_at }
-import ./proofs/placement { body_covers_clamp, stays_out_of }
-import ./rules { avoids, clamp_fits, presses_on, reaches, spot_of }
+import ./proofs/placement { body_covers_clamp, clear_clamp_fits }
+import ./rules { clamp_fits, presses_on, reaches, spot_of }
 
 // The way that a clamp moves as it's tightened.
 pub table Heading | is_forward: Bool {
@@ -49,6 +49,7 @@ pub fn find(setup: Setup) -> Clamps {
 // Returns the clamp that comes along a line to an edge, and whatever is in its way.
 fn try_clamp(setup: Setup, edge: Edge, line: Line) -> (Clamp, Obstacle?) {
   proved require line.is_crossed_by(edge), line.level % setup.pitch == 0
+  proved require setup.outline.edges.has(edge)
   claim if result.1 is none { clamp_fits(result.0, edge, setup) }
 
   heading = heading_into(edge, line.axis)
@@ -67,12 +68,7 @@ fn try_clamp(setup: Setup, edge: Edge, line: Line) -> (Clamp, Obstacle?) {
   prove if obstacle is none { presses_on(clamp.wrench.contact, edge) }
   prove if obstacle is none { reaches(clamp, edge) }
   proof body_covers_clamp(body, clamp, mount, tip)
-  prove every area in setup.cutter_areas {
-    if obstacle is none { avoids(clamp, area) }
-  } by {
-    stays_out_of(clamp, area)
-  }
-
+  proof if obstacle is none { clear_clamp_fits(clamp, edge, setup) }
   (clamp, obstacle)
 }
 

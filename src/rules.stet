@@ -4,7 +4,7 @@ import ./geometry { Edge, Point, Polygon }
 import ./holding { Contact }
 import ./pegs { Peg }
 import ./placing { Setup }
-import ./plane { Spot, is_at, is_between, is_covered, is_on_edge, misses, spot_at }
+import ./plane { Spot, is_at, is_between, is_covered, is_same, is_within, misses, spot_at }
 
 pub spec fn spot_of(contact: Contact) -> Spot {
   Spot { x: contact.x, y: contact.y, divisor: contact.divisor }
@@ -12,10 +12,8 @@ pub spec fn spot_of(contact: Contact) -> Spot {
 
 // The contact is on the edge but not at either end, and pushes square to it, toward its left.
 pub spec fn presses_on(contact: Contact, edge: Edge) -> Bool {
-  spot = spot_of(contact)
   (run, rise) = (edge.to.x - edge.from.x, edge.to.y - edge.from.y)
-  is_on_edge(spot, edge)
-    and not (is_at(spot, edge.from) or is_at(spot, edge.to))
+  is_within(spot_of(contact), edge)
     and run * contact.push_x + rise * contact.push_y == 0
     and run * contact.push_y - rise * contact.push_x > 0
 }
@@ -53,9 +51,19 @@ pub spec fn avoids(clamp: Clamp, area: Polygon) -> Bool {
   }
 }
 
+// Apart from its tip, no point of the clamp is inside the part or on its outline.
+pub spec fn stays_outside(clamp: Clamp, outline: Polygon) -> Bool {
+  every spot: Spot {
+    if is_on_clamp(spot, clamp) and not is_same(spot, spot_of(clamp.wrench.contact)) {
+      not is_covered(spot, outline)
+    }
+  }
+}
+
 pub spec fn clamp_fits(clamp: Clamp, edge: Edge, setup: Setup) -> Bool {
   is_hole(clamp.mount, setup)
     and reaches(clamp, edge)
     and (every other in setup.outline.edges { other == edge or clears(clamp, other) })
+    and stays_outside(clamp, setup.outline)
     and every area in setup.cutter_areas { avoids(clamp, area) }
 }

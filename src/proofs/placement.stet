@@ -2,10 +2,18 @@
 import ../clamps { Clamp }
 import ../geometry { Coordinate, Edge, Polygon }
 import ../grid { Fraction, Line, Span }
-import ../plane { Spot, is_between, is_covered, is_on_edge, spot_at }
-import ../rules { avoids, clears, is_on_clamp, spot_of }
+import ../plane {
+  Spot, is_between, is_covered, is_inside, is_on_edge, is_same, misses, rise, run, side, spot_at,
+  steps_off,
+}
+import ../holding { Contact }
+import ../placing { Setup }
+import ../rules { avoids, clamp_fits, clears, is_hole, is_on_clamp, presses_on, reaches, spot_of }
 import ./crossing { no_way_in }
-import ./paths { Weights, is_mix, mix_is_between, stays_between }
+import ./paths {
+  Weights, between_is_mix, is_mix, mix_is_between, mix_keeps_order, mix_keeps_side, products_cancel,
+  weights_of, stays_between,
+}
 
 // A spot that's `done` of the way from an edge's start, with `left` to go, is on it.
 pub proof fn part_way(spot: Spot, edge: Edge, done: Int, left: Int) {
@@ -91,7 +99,7 @@ pub proof fn body_covers_clamp(body: Span, clamp: Clamp, mount: Coordinate, tip:
 }
 
 // A clamp that's mounted outside an area, and misses its border, is outside it all along.
-pub proof fn stays_out_of(clamp: Clamp, area: Polygon) {
+proof fn stays_out_of(clamp: Clamp, area: Polygon) {
   require not is_covered(spot_at(clamp.mount), area)
   require every border in area.edges { clears(clamp, border) }
   claim avoids(clamp, area)
@@ -107,5 +115,93 @@ pub proof fn stays_out_of(clamp: Clamp, area: Polygon) {
     }
 
     no_way_in(area.edges, mount, spot)
+  }
+}
+
+// Positive if the spot is ahead of the contact, in the direction of its push.
+pub spec fn ahead(contact: Contact, spot: Spot) -> Int {
+  run(spot_of(contact), spot) * contact.push_x + rise(spot_of(contact), spot) * contact.push_y
+}
+
+proof fn ahead_is_left(contact: Contact, edge: Edge, spot: Spot) {
+  require presses_on(contact, edge)
+  claim ahead(contact, spot).sign() == side(spot_at(edge.from), spot_at(edge.to), spot).sign()
+
+  (a, b, tip) = (spot_at(edge.from), spot_at(edge.to), spot_of(contact))
+  (x, y) = (contact.push_x, contact.push_y)
+  left = run(a, b) * rise(tip, spot) - rise(a, b) * run(tip, spot)
+  products_cancel(-1, left, side(a, b, spot), tip.divisor, -side(a, b, tip), spot.divisor)
+  prove x * x + y * y > 0
+  products_cancel(
+    -left,
+    x * x + y * y,
+    ahead(contact, spot),
+    run(a, b) * y - rise(a, b) * x,
+    x * rise(tip, spot) - y * run(tip, spot),
+    run(a, b) * x + rise(a, b) * y,
+  )
+}
+
+// A contact pushes into the part: what's straight ahead of it is inside, and what's behind it
+// isn't.
+pub proof fn pushes_inward(contact: Contact, edge: Edge, outline: Polygon, spot: Spot) {
+  require outline.edges.has(edge), presses_on(contact, edge)
+  require spot.divisor > 0, ahead(contact, spot) != 0
+  require every other in outline.edges { other == edge or misses(spot_of(contact), spot, other) }
+  claim is_inside(spot, outline.edges) == (ahead(contact, spot) > 0)
+
+  ahead_is_left(contact, edge, spot)
+  prove steps_off(outline.edges, edge, spot_of(contact), spot)
+}
+
+proof fn spot_is_outside(clamp: Clamp, edge: Edge, outline: Polygon, spot: Spot) {
+  spec (mount, tip) = (spot_at(clamp.mount), spot_of(clamp.wrench.contact))
+
+  require outline.edges.has(edge), reaches(clamp, edge)
+  require every other in outline.edges { other == edge or clears(clamp, other) }
+  require is_on_clamp(spot, clamp), not is_same(spot, tip)
+
+  claim not is_covered(spot, outline)
+
+  // The mount is on the edge's right, and so is all of the clamp but its tip.
+  ahead_is_left(clamp.wrench.contact, edge, mount)
+  between_is_mix(spot, mount, tip)
+  mix_keeps_order(spot, mount, tip, weights_of(spot, mount, tip), tip)
+  mix_keeps_side(
+    spot,
+    mount,
+    tip,
+    weights_of(spot, mount, tip),
+    spot_at(edge.from),
+    spot_at(edge.to),
+  )
+  prove side(spot_at(edge.from), spot_at(edge.to), spot) < 0
+  prove every near: Spot {
+    if is_between(near, tip, spot) { is_between(near, mount, tip) }
+  } by {
+    stays_between(near, spot, tip, mount)
+  }
+
+  prove steps_off(outline.edges, edge, tip, spot)
+}
+
+// A clamp that comes from an edge's outer side, and meets no other edge, is properly placed.
+pub proof fn clear_clamp_fits(clamp: Clamp, edge: Edge, setup: Setup) {
+  require setup.outline.edges.has(edge), is_hole(clamp.mount, setup), reaches(clamp, edge)
+  require every other in setup.outline.edges { other == edge or clears(clamp, other) }
+  require every area in setup.cutter_areas {
+    not is_covered(spot_at(clamp.mount), area)
+      and every border in area.edges { clears(clamp, border) }
+  }
+
+  claim clamp_fits(clamp, edge, setup)
+
+  prove every area in setup.cutter_areas { avoids(clamp, area) } by { stays_out_of(clamp, area) }
+  prove every spot: Spot {
+    if is_on_clamp(spot, clamp) and not is_same(spot, spot_of(clamp.wrench.contact)) {
+      not is_covered(spot, setup.outline)
+    }
+  } by {
+    spot_is_outside(clamp, edge, setup.outline, spot)
   }
 }
