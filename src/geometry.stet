@@ -1,9 +1,9 @@
 // Exact plane geometry on whole numbers. x runs to the right, and y runs up.
 import ./plane {
-  Spot, are_apart, crosses_ray, is_closed, is_covered, is_on_edge, is_simple, follows,
-  has_inside_on_left, is_on_outline, lie_properly, spot_at,
+  Spot, are_apart, crosses_ray, is_closed, is_covered, is_between, is_on_edge, is_on_leg,
+  is_on_loop, is_simple, follows, has_inside_on_left, is_on_outline, lie_properly, spot_at,
 }
-import ./proofs/paths { how_paths_meet, touch_or_cross }
+import ./proofs/paths { how_paths_meet, splits_in_two, touch_or_cross }
 import ./proofs/sides { inside_is_on_left }
 
 part proofs/geometry
@@ -61,30 +61,46 @@ pub table BadOutline | message: Str {
 
 // The points may run either way around. Repeats, and points in the middle of an edge, are dropped.
 pub fn Polygon.new(points: [Point]) -> Polygon {
+  claim if succeeds {
+    every spot: Spot {
+      is_on_outline(spot, result.edges) == is_on_loop(spot, points)
+    }
+  }
+
   corners = true_corners(points)
   if corners.size < 3 { fail BadOutline.too_few_corners }
   edges = edges_around(corners)
   if touches_itself(edges) { fail BadOutline.touches_itself }
+  proof edges_trace_loop(edges, corners)
   Polygon.of_edges(edges)
 }
 
 fn true_corners(points: [Point]) -> List<Point> {
-  var distinct = copy points
-  distinct.dedup()
-  if distinct.first() == distinct.last() { _ = distinct.pop() }
+  claim trace_same_loop(result, points)
 
-  var corners = List<Point>()
-  for at, point in distinct {
-    from = distinct[(at - 1).floor_mod(distinct.size)]
-    to = distinct[(at + 1) % distinct.size]
-    if from == to or not Edge { from, to }.has(point) { corners.push(point) }
+  var corners = copy points
+  for at in reverse 0..points.size {
+    invariant at <= corners.size and trace_same_loop(corners, points)
+
+    from = corners[if at == 0 { corners.size - 1 } else { at - 1 }]
+    to = corners[if at == corners.size - 1 { 0 } else { at + 1 }]
+    is_on_the_way = if from == to {
+      corners[at] == from
+    } else {
+      Edge { from, to }.has(corners[at])
+    }
+
+    if is_on_the_way and corners.size >= 3 {
+      proof shortcut_keeps_loop(corners, at)
+      _ = corners.remove(at)
+    }
   }
 
   corners
 }
 
 fn edges_around(corners: [Point]) -> List<Edge> {
-  claim is_closed(result)
+  claim is_closed(result), joins(result, corners)
 
   List.filled_by(corners.size, at => Edge {
     from: corners[at],

@@ -1,4 +1,4 @@
-import ./shapes { point, polygon, rectangle }
+import ./shapes { Sketch, point, polygon, rectangle }
 
 test "an outline runs counterclockwise, whichever way it was given" {
   expect polygon([(0, 3), (4, 0), (0, 0)]).corners() == [point(0, 0), point(4, 0), point(0, 3)]
@@ -7,6 +7,30 @@ test "an outline runs counterclockwise, whichever way it was given" {
 test "repeated points, and points in the middle of an edge, aren't corners" {
   expect polygon([(0, 1), (0, 0), (1, 0), (2, 0), (4, 0), (4, 0), (4, 3), (0, 3), (0, 1)])
     == rectangle(0, 0, 4, 3)
+}
+
+// How often a corner is repeated, and how often the middle of the edge after it is given.
+type Repeats = Int where 0 <= it <= 2
+
+test "extra points and a different start change no outline" (
+  sketch: Sketch,
+  repeats: [Repeats; 14],
+  start: u8,
+) {
+  corners = sketch.setup().outline.corners().map(corner => point(2 * corner.x, 2 * corner.y))
+  var points = List<Point>()
+  for at, edge in Polygon(corners).edges {
+    points.grow_by(1 + repeats[2 * at], edge.from)
+    points.grow_by(
+      repeats[2 * at + 1],
+      point((edge.from.x + edge.to.x) / 2, (edge.from.y + edge.to.y) / 2),
+    )
+  }
+
+  split = Int(start) % points.size
+  points = points[split..] + points[..split]
+  edges = Polygon(each(points, points.reversed())).edges
+  expect edges.size == corners.size and edges.all(edge => Polygon(corners).edges.has(edge))
 }
 
 test "an outline with no area is refused" {

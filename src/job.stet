@@ -2,6 +2,7 @@
 import json { Json }
 import ./geometry { Point, Polygon }
 import ./placing { Placement, Setup, Turn }
+import ./plane { Spot, is_on_loop, is_on_outline }
 
 // Once it's read, a length is a whole number of its smallest units.
 pub const decimal_places = 4
@@ -24,37 +25,97 @@ data PlacementEntry { at: Pair, turn: (i32, i32) = (1, 0) }
 pub data Trial { placement: Placement, setup: Setup }
 pub data Invalid { message: Text }
 
+spec fn points_of(corners: [Pair]) -> [Point] {
+  corners.map(pair => Point { x: pair.0.units, y: pair.1.units })
+}
+
+// The shape on the board has just the points of the job's outline, turned and shifted.
+spec fn is_placed(shape: Polygon, corners: [Pair], placement: Placement) -> Bool {
+  every spot: Spot {
+    is_on_outline(spot, shape.edges) == is_on_loop(placement.source(spot), points_of(corners))
+  }
+}
+
+spec fn Trial.is_asked_for(self, file: JobFile, entry: PlacementEntry) -> Bool {
+  @placement.at == Point { x: entry.at.0.units, y: entry.at.1.units }
+    and @placement.turn.points_along(entry.turn.0, entry.turn.1)
+    and @setup.scale == @placement.turn.hypotenuse
+    and @setup.pitch == file.pitch.units * @setup.scale
+    and @setup.clamp_length == (file.clamp_length else file.pitch).units * @setup.scale
+    and is_placed(@setup.outline, file.part, @placement)
+    and @setup.cutter_areas.size == file.cutter_areas.size
+    and every at, area in file.cutter_areas { is_placed(@setup.cutter_areas[at], area, @placement) }
+}
+
 // Returns a trial for each placement, so that a mistake in any is found before a search begins.
 pub fn parse(source: [u8]) -> List<Trial> {
+  claim if succeeds {
+    file = json.decode_strict<JobFile>(source)
+    result.size == file.placements.size
+      and every at, entry in file.placements { result[at].is_asked_for(file, entry) }
+  }
+
   file = json.decode_strict<JobFile>(source) catch e { fail Invalid { message: "{e}" } }
-  var cutter_areas = List<Polygon>()
-  for index, area in file.cutter_areas {
-    cutter_areas.push(to_polygon(area, "cutter area {index + 1}"))
-  }
-
-  drawn = Setup {
-    pitch: file.pitch.units,
-    clamp_length: (file.clamp_length else file.pitch).units,
-    outline: to_polygon(file.part, "the part"),
-    cutter_areas,
-  }
-
+  drawn = to_setup(file)
   if file.placements.is_empty() { fail Invalid { message: "there are no placements to try" } }
   var trials = List<Trial>()
   for index, entry in file.placements {
+    invariant trials.size == index
+      and every at, trial in trials { trial.is_asked_for(file, file.placements[at]) }
+
     trials.push(to_trial(drawn, entry, "placement {index + 1}"))
   }
 
   trials
 }
 
+spec fn traces(shape: Polygon, corners: [Pair]) -> Bool {
+  every spot: Spot {
+    is_on_outline(spot, shape.edges) == is_on_loop(spot, points_of(corners))
+  }
+}
+
+// The setup is the job's, with the part as it was drawn.
+spec fn JobFile.describes(self, drawn: Setup) -> Bool {
+  drawn.scale == 1
+    and drawn.pitch == @pitch.units
+    and drawn.clamp_length == (@clamp_length else @pitch).units
+    and traces(drawn.outline, @part)
+    and drawn.cutter_areas.size == @cutter_areas.size
+    and every at, area in @cutter_areas { traces(drawn.cutter_areas[at], area) }
+}
+
+fn to_setup(file: JobFile) -> Setup {
+  claim if succeeds { file.describes(result) }
+
+  var cutter_areas = List<Polygon>()
+  for index, area in file.cutter_areas {
+    cutter_areas.push(to_polygon(area, "cutter area {index + 1}"))
+  }
+
+  Setup {
+    pitch: file.pitch.units,
+    clamp_length: (file.clamp_length else file.pitch).units,
+    outline: to_polygon(file.part, "the part"),
+    cutter_areas,
+  }
+}
+
 fn to_point(pair: Pair) -> Point { Point { x: pair.0.units, y: pair.1.units } }
 
 fn to_polygon(corners: [Pair], name: Str) -> Polygon {
+  claim if succeeds { traces(result, corners) }
+
   Polygon(corners.map(to_point)) catch e { fail Invalid { message: "{name} {e.message}" } }
 }
 
 fn to_trial(drawn: Setup, entry: PlacementEntry, name: Str) -> Trial {
+  claim if succeeds {
+    every file: JobFile {
+      if file.describes(drawn) { result.is_asked_for(file, entry) }
+    }
+  }
+
   (run, rise) = entry.turn
   turn = Turn.toward(run, rise) else fail Invalid {
     message: "{name} needs a turn whose length is a whole number above 0, such as [0, 1] or [4, 3]",

@@ -27,11 +27,13 @@ pub data Setup {
 pub data Turn { run: i32, rise: i32, hypotenuse: Distance }
   where i128(run) * run + i128(rise) * rise == i128(hypotenuse) * hypotenuse
 
+pub spec fn Turn.points_along(self, run: Int, rise: Int) -> Bool {
+  @run * rise == @rise * run and @run * run + @rise * rise > 0
+}
+
 // The turn that points the part's x axis along (run, rise), or none if it can't be made exactly.
 pub fn Turn.toward(run: i32, rise: i32) -> Turn? {
-  claim if result is some(turn) {
-    turn.run * rise == turn.rise * run and turn.run * run + turn.rise * rise > 0
-  }
+  claim if result is some(turn) { turn.points_along(run, rise) }
 
   if run == 0 and rise == 0 { return none }
   factor = Int(run).gcd(rise)

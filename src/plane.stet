@@ -123,3 +123,17 @@ pub spec fn has_inside_on_left(edges: [Edge]) -> Bool {
     }
   }
 }
+
+// The spot is on the path that joins the points in order, and then returns to the first.
+pub spec fn is_on_loop(spot: Spot, points: [Point]) -> Bool {
+  any at in 0..points.size { is_on_leg(spot, points, at) }
+}
+
+pub spec fn is_on_leg(spot: Spot, points: [Point], at: Int) -> Bool {
+  0 <= at < points.size
+    and is_between(
+      spot,
+      spot_at(points[at]),
+      spot_at(points[if at == points.size - 1 { 0 } else { at + 1 }]),
+    )
+}

@@ -1,4 +1,5 @@
-// Why a Polygon's outline doesn't touch itself, whichever way it runs.
+// Why a Polygon's outline is the one that was given, and doesn't touch itself, whichever way it
+// runs.
 part of geometry
 
 proof fn how_edges_meet(first: Edge, second: Edge) {
@@ -81,4 +82,55 @@ proof fn reversal_bends_left(edges: [Edge], backward: [Edge], top: Int, next: In
   prove lie_properly(edges, top, next)
 
   inside_is_on_left(backward, opposite(next, edges.size), opposite(top, edges.size))
+}
+
+spec fn trace_same_loop(a: [Point], b: [Point]) -> Bool {
+  every spot: Spot { is_on_loop(spot, a) == is_on_loop(spot, b) }
+}
+
+proof fn shortcut_keeps_loop(points: [Point], at: Int) {
+  require points.size >= 3, 0 <= at < points.size
+
+  spec before = if at == 0 { points.size - 1 } else { at - 1 }
+  spec after = if at == points.size - 1 { 0 } else { at + 1 }
+
+  require is_between(spot_at(points[at]), spot_at(points[before]), spot_at(points[after]))
+
+  claim trace_same_loop(points.without(at), points)
+
+  shorter = points.without(at)
+  shortcut = if at == 0 { before - 1 } else { before }
+  prove every spot: Spot { is_on_loop(spot, shorter) == is_on_loop(spot, points) } by {
+    splits_in_two(spot, spot_at(points[before]), spot_at(points[at]), spot_at(points[after]))
+    prove is_on_leg(spot, shorter, shortcut)
+      == (is_on_leg(spot, points, before) or is_on_leg(spot, points, at))
+    prove every leg in 0..shorter.size {
+      if leg != shortcut {
+        is_on_leg(spot, shorter, leg)
+          == is_on_leg(spot, points, if leg < at { leg } else { leg + 1 })
+      }
+    }
+
+    prove every leg in 0..points.size {
+      if leg != at and leg != before {
+        is_on_leg(spot, points, leg)
+          == is_on_leg(spot, shorter, if leg < at { leg } else { leg - 1 })
+      }
+    }
+  }
+}
+
+spec fn joins(edges: [Edge], corners: [Point]) -> Bool {
+  edges.size == corners.size and every at, edge in edges {
+    edge.from == corners[at] and edge.to == corners[if at == corners.size - 1 { 0 } else { at + 1 }]
+  }
+}
+
+proof fn edges_trace_loop(edges: [Edge], corners: [Point]) {
+  require joins(edges, corners)
+  claim every spot: Spot { is_on_outline(spot, edges) == is_on_loop(spot, corners) }
+
+  prove every spot: Spot { is_on_outline(spot, edges) == is_on_loop(spot, corners) } by {
+    prove every at, edge in edges { is_on_edge(spot, edge) == is_on_leg(spot, corners, at) }
+  }
 }

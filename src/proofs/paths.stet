@@ -238,3 +238,38 @@ proof fn passes_an_end(spot: Spot, a: Spot, b: Spot, p: Spot) {
   products_cancel(-p.divisor, side(p, a, b), run(p, a), rise(p, b), -rise(p, a), run(p, b))
   products_cancel(-a.divisor, side(p, a, b), run(a, b), rise(a, p), -rise(a, b), run(a, p))
 }
+
+// A path is made up of the two stretches on either side of any spot on it.
+pub proof fn splits_in_two(spot: Spot, a: Spot, middle: Spot, b: Spot) {
+  require a.divisor > 0, b.divisor > 0, is_between(middle, a, b)
+  claim is_between(spot, a, b) == (is_between(spot, a, middle) or is_between(spot, middle, b))
+
+  if is_between(spot, a, middle) { stays_between(spot, middle, a, b) }
+  if is_between(spot, b, middle) { stays_between(spot, middle, b, a) }
+  if is_between(spot, a, b) {
+    between_is_mix(middle, a, b)
+    weights = weights_of(middle, a, b)
+    mix_keeps_side(middle, a, b, weights, spot, a)
+    mix_keeps_side(middle, a, b, weights, spot, b)
+    in_order(a, spot, middle)
+    in_order(b, spot, middle)
+    in_order(a, spot, b)
+    in_order(a, middle, b)
+    products_cancel(
+      -spot.divisor,
+      side(a, middle, spot),
+      run(spot, a),
+      rise(spot, middle),
+      -rise(spot, a),
+      run(spot, middle),
+    )
+    products_cancel(
+      -spot.divisor,
+      side(b, middle, spot),
+      run(spot, b),
+      rise(spot, middle),
+      -rise(spot, b),
+      run(spot, middle),
+    )
+  }
+}
