@@ -27,6 +27,9 @@ pub data Fraction { numerator: i128, divisor: Int = 1 } where divisor > 0
 
 pub fn Fraction.whole(self) -> Int? {
   claim if result is some(number) { number * @divisor == @numerator }
+  claim every number: Int {
+    if number * @divisor == @numerator { result == number }
+  }
 
   if @numerator % @divisor == 0 { Int(@numerator / @divisor) } else { none }
 }
@@ -81,13 +84,35 @@ pub fn Line.crossing(self, edge: Edge) -> Fraction {
 
 // The rows or the columns that an edge crosses, from its start to its end.
 pub fn lines_crossed(edge: Edge, axis: Axis, pitch: Distance) -> List<Line> {
-  claim every line in result { line.is_crossed_by(edge) and line.level % pitch == 0 }
+  claim every line in result {
+    line.axis == axis and line.is_crossed_by(edge) and line.level % pitch == 0
+  }
+
+  claim every line: Line {
+    if line.axis == axis and line.is_crossed_by(edge) and line.level % pitch == 0 {
+      result.has(line)
+    }
+  }
+
+  claim every at, line in result {
+    every earlier in 0..at { result[earlier].level != line.level }
+  }
 
   (from, to) = (axis.level(edge.from), axis.level(edge.to))
   var lines = List<Line>()
   if from == to { return lines }
-  for index in min(from, to).ceil_div(pitch)..max(from, to).floor_div(pitch) + 1 {
+  first = min(from, to).ceil_div(pitch)
+  for index in first..max(from, to).floor_div(pitch) + 1 {
+    invariant lines.size == index - first
+    invariant every at, line in lines { line.axis == axis and line.level == (first + at) * pitch }
+
     lines.push(Line { axis, level: index * pitch })
+  }
+
+  prove every line: Line {
+    if line.axis == axis and line.is_crossed_by(edge) and line.level % pitch == 0 {
+      0 <= line.level / pitch - first < lines.size and lines[line.level / pitch - first] == line
+    }
   }
 
   if from > to { lines.reverse() }

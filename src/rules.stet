@@ -22,11 +22,16 @@ pub spec fn is_hole(point: Point, setup: Setup) -> Bool {
   point.x % setup.pitch == 0 and point.y % setup.pitch == 0
 }
 
+pub spec fn takes_peg(hole: Point, edge: Edge, setup: Setup) -> Bool {
+  is_hole(hole, setup)
+    and is_within(spot_at(hole), edge)
+    and every area in setup.cutter_areas { not is_covered(spot_at(hole), area) }
+}
+
 pub spec fn peg_fits(peg: Peg, edge: Edge, setup: Setup) -> Bool {
-  is_hole(peg.hole, setup)
+  takes_peg(peg.hole, edge, setup)
     and is_at(spot_of(peg.wrench.contact), peg.hole)
     and presses_on(peg.wrench.contact, edge)
-    and every area in setup.cutter_areas { not is_covered(spot_at(peg.hole), area) }
 }
 
 // The clamp runs along a grid line, and comes at the edge from outside.
@@ -66,4 +71,21 @@ pub spec fn clamp_fits(clamp: Clamp, edge: Edge, setup: Setup) -> Bool {
     and (every other in setup.outline.edges { other == edge or clears(clamp, other) })
     and stays_outside(clamp, setup.outline)
     and every area in setup.cutter_areas { avoids(clamp, area) }
+}
+
+// Every hole that could take a peg has one.
+pub spec fn has_every_peg(pegs: [Peg], setup: Setup) -> Bool {
+  every edge in setup.outline.edges {
+    every hole: Point {
+      if takes_peg(hole, edge, setup) {
+        any peg in pegs { peg.hole == hole and peg_fits(peg, edge, setup) }
+      }
+    }
+  }
+}
+
+pub spec fn are_in_different_holes(pegs: [Peg]) -> Bool {
+  every at, peg in pegs {
+    every earlier in 0..at { pegs[earlier].hole != peg.hole }
+  }
 }
