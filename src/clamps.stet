@@ -3,9 +3,15 @@ import ./geometry { Coordinate, Edge, Point }
 import ./grid { Axis, Fraction, Line, Span }
 import ./holding { Contact, Wrench }
 import ./placing { Setup }
-import ./plane { is_at, is_covered, spot_at }
-import ./proofs/placement { body_covers_clamp, clear_clamp_fits }
-import ./rules { clamp_fits, presses_on, reaches, spot_of }
+import ./plane { Spot, is_covered, is_on_edge, is_same, rise, run, side, spot_at }
+import ./proofs/paths { in_order, products_cancel, stays_between }
+import ./proofs/placement { body_covers_clamp, clear_clamp_fits, is_body_of }
+import ./rules {
+  are_same_clamp, clamp_fits, clears, has_clamp, has_every_clamp, is_mounted, is_on_clamp,
+  presses_on, reaches, spot_of,
+}
+
+part proofs/clamps
 
 // The way that a clamp moves as it's tightened.
 pub table Heading | is_forward: Bool {
@@ -32,17 +38,39 @@ pub fn find(setup: Setup) -> Clamps {
     any edge in setup.outline.edges { clamp_fits(clamp, edge, setup) }
   }
 
+  claim has_every_clamp(result.usable, setup)
+
   var clamps = Clamps {}
-  for edge in setup.outline.edges {
-    for line in Axis.all.flat_map(axis => grid.lines_crossed(edge, axis, setup.pitch)) {
-      (clamp, obstacle) = try_clamp(setup, edge, line)
-      match obstacle {
-        some(reason) => clamps.ruled_out.push((clamp, reason))
-        none => clamps.usable.push(clamp)
-      }
+  for at, edge in setup.outline.edges {
+    invariant every done in setup.outline.edges[..at] { has_clamps_on(clamps.usable, done, setup) }
+
+    on_edge = find_on(edge, setup)
+    clamps.usable.append(on_edge.usable)
+    clamps.ruled_out.append(on_edge.ruled_out)
+  }
+
+  clamps
+}
+
+fn find_on(edge: Edge, setup: Setup) -> Clamps {
+  proved require setup.outline.edges.has(edge)
+  claim every clamp in result.usable { clamp_fits(clamp, edge, setup) }
+  claim has_clamps_on(result.usable, edge, setup)
+
+  lines =
+    grid.lines_crossed(edge, :row, setup.pitch) + grid.lines_crossed(edge, :column, setup.pitch)
+  var clamps = Clamps {}
+  for at, line in lines {
+    invariant has_clamps_along(clamps.usable, lines[..at], edge, setup)
+
+    (clamp, obstacle) = try_clamp(setup, edge, line)
+    match obstacle {
+      some(reason) => clamps.ruled_out.push((clamp, reason))
+      none => clamps.usable.push(clamp)
     }
   }
 
+  proof lines_have_every_clamp(lines, edge, setup)
   clamps
 }
 
@@ -51,6 +79,11 @@ fn try_clamp(setup: Setup, edge: Edge, line: Line) -> (Clamp, Obstacle?) {
   proved require line.is_crossed_by(edge), line.level % setup.pitch == 0
   proved require setup.outline.edges.has(edge)
   claim if result.1 is none { clamp_fits(result.0, edge, setup) }
+  claim every wanted: Clamp {
+    if clamp_fits(wanted, edge, setup) and line_of(wanted) == line {
+      result.1 is none and are_same_clamp(result.0, wanted)
+    }
+  }
 
   heading = heading_into(edge, line.axis)
   tip = line.crossing(edge)
@@ -59,17 +92,10 @@ fn try_clamp(setup: Setup, edge: Edge, line: Line) -> (Clamp, Obstacle?) {
   (low, high) = if heading.is_forward { (back, tip) } else { (tip, back) }
   clamp = Clamp { mount: line.point(mount), heading, wrench: Wrench(contact_at(edge, line, tip)) }
   body = Span { line, low, high }
-  obstacle = obstacle_to(body, clamp.mount, edge, setup)
   prove spot_of(clamp.wrench.contact) == line.spot(tip)
-  prove if obstacle is none {
-    not is_at(line.spot(tip), edge.from) and not is_at(line.spot(tip), edge.to)
-  }
-
-  prove if obstacle is none { presses_on(clamp.wrench.contact, edge) }
-  prove if obstacle is none { reaches(clamp, edge) }
-  proof body_covers_clamp(body, clamp, mount, tip)
-  proof if obstacle is none { clear_clamp_fits(clamp, edge, setup) }
-  (clamp, obstacle)
+  prove comes_along(clamp, line, edge, setup)
+  proof obstacles_decide(clamp, body, mount, tip, edge, setup)
+  (clamp, obstacle_to(body, clamp.mount, edge, setup))
 }
 
 fn heading_into(edge: Edge, axis: Axis) -> Heading {
@@ -83,11 +109,10 @@ fn heading_into(edge: Edge, axis: Axis) -> Heading {
 // The nearest hole that leaves room for the clamp's length.
 fn mount_behind(tip: Fraction, heading: Heading, setup: Setup) -> Coordinate {
   claim result % setup.pitch == 0
-  claim if heading.is_forward {
-    result * tip.divisor < tip.numerator
-  } else {
-    result * tip.divisor > tip.numerator
-  }
+  spec length = (tip.numerator - result * tip.divisor) * if heading.is_forward { 1 } else { -1 }
+  claim setup.clamp_length * tip.divisor
+    <= length
+    < (setup.clamp_length + setup.pitch) * tip.divisor
 
   sign = if heading.is_forward { 1 } else { -1 }
   limit = tip.numerator * sign - i128(setup.clamp_length) * tip.divisor
@@ -102,14 +127,8 @@ fn contact_at(edge: Edge, line: Line, tip: Fraction) -> Contact {
 }
 
 fn obstacle_to(body: Span, mount: Point, edge: Edge, setup: Setup) -> Obstacle? {
-  claim if result is none {
-    body.line.level != body.line.axis.level(edge.from)
-      and body.line.level != body.line.axis.level(edge.to)
-      and (every other in setup.outline.edges { other == edge or body.misses(other) })
-      and every area in setup.cutter_areas {
-        not is_covered(spot_at(mount), area) and every border in area.edges { body.misses(border) }
-      }
-  }
+  proved require body.is_in_order()
+  claim (result is none) == is_unobstructed(body, mount, edge, setup)
 
   Line { axis, level } = body.line
   if level == axis.level(edge.from) or level == axis.level(edge.to) { return :corner }

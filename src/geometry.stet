@@ -1,7 +1,7 @@
 // Exact plane geometry on whole numbers. x runs to the right, and y runs up.
 import ./plane {
-  Spot, are_apart, crosses_ray, is_closed, is_covered, is_between, is_on_edge, is_on_leg,
-  is_on_loop, is_simple, follows, has_inside_on_left, is_on_outline, lie_properly, spot_at,
+  Spot, are_apart, crosses_ray, follows, has_inside_on_left, is_between, is_closed, is_covered,
+  is_on_edge, is_on_leg, is_on_loop, is_on_outline, is_simple, lie_properly, spot_at,
 }
 import ./proofs/paths { how_paths_meet, splits_in_two, touch_or_cross }
 import ./proofs/sides { inside_is_on_left }

@@ -2,7 +2,7 @@
 import ./geometry { Coordinate, Edge, Point }
 import ./placing { Distance }
 import ./plane { Spot, is_on_edge }
-import ./proofs/placement { lies_along, part_way, shared_spot_overlaps }
+import ./proofs/placement { lies_along, overlap_has_spot, part_way, shared_spot_overlaps }
 
 pub type Axis = row | column
 
@@ -122,6 +122,10 @@ pub fn lines_crossed(edge: Edge, axis: Axis, pitch: Distance) -> List<Line> {
 // A stretch of a line, including both of its ends.
 pub data Span { line: Line, low: Fraction, high: Fraction }
 
+pub spec fn Span.is_in_order(self) -> Bool {
+  @low.numerator * @high.divisor <= @high.numerator * @low.divisor
+}
+
 pub spec fn Span.has(self, spot: Spot) -> Bool {
   @line.has(spot)
     and @low.numerator * spot.divisor <= @line.along(spot) * @low.divisor
@@ -133,10 +137,12 @@ pub spec fn Span.misses(self, edge: Edge) -> Bool {
 }
 
 pub fn Span.meets(self, edge: Edge) -> Bool {
-  claim result or @misses(edge)
+  proved require @is_in_order()
+  claim result == not @misses(edge)
 
   if @line.is_crossed_by(edge) {
     crossing = @line.crossing(edge)
+    prove @overlaps(crossing, crossing) == @has(@line.spot(crossing))
     return @overlaps(crossing, crossing)
   }
 
@@ -151,6 +157,7 @@ pub fn Span.meets(self, edge: Edge) -> Bool {
     shared_spot_overlaps(self, spot, low, high)
   }
 
+  proof if is_met { overlap_has_spot(self, edge) }
   is_met
 }
 

@@ -1,6 +1,6 @@
 // Decides whether three pegs and a clamp hold a part, with no friction.
 import big { Integer }
-import ./vectors { Triple, Vector, cross_product, determinant, dot_product, is_nonzero, opposite }
+import ./vectors { Triple, Vector, cross_product, determinant, dot_product, is_nonzero }
 
 part proofs/holding
 

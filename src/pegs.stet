@@ -5,8 +5,8 @@ import ./holding { Contact, Wrench }
 import ./placing { Distance, Setup }
 import ./plane { is_on_edge, is_within, spot_at }
 import ./proofs/placement { same_spot_in_lowest_terms }
-import ./rules { are_in_different_holes, has_every_peg, peg_fits, takes_peg }
 import ./proofs/sides { share_only_corners }
+import ./rules { are_in_different_holes, has_every_peg, peg_fits, takes_peg }
 
 part proofs/pegs
 

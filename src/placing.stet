@@ -2,7 +2,7 @@
 // everything else is multiplied by it.
 import ./geometry { Edge, Point, Polygon }
 import ./plane {
-  Spot, is_between, is_on_outline, is_same, is_simple, lie_properly, are_apart, is_on_edge, side,
+  Spot, are_apart, is_between, is_on_edge, is_on_outline, is_same, is_simple, lie_properly, side,
   spot_at,
 }
 import ./proofs/paths { Weights, between_is_mix, mix_is_between, weights_of }

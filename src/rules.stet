@@ -4,7 +4,9 @@ import ./geometry { Edge, Point, Polygon }
 import ./holding { Contact }
 import ./pegs { Peg }
 import ./placing { Setup }
-import ./plane { Spot, is_at, is_between, is_covered, is_same, is_within, misses, spot_at }
+import ./plane {
+  Spot, is_at, is_between, is_covered, is_same, is_within, misses, rise, run, spot_at,
+}
 
 pub spec fn spot_of(contact: Contact) -> Spot {
   Spot { x: contact.x, y: contact.y, divisor: contact.divisor }
@@ -12,10 +14,10 @@ pub spec fn spot_of(contact: Contact) -> Spot {
 
 // The contact is on the edge but not at either end, and pushes square to it, toward its left.
 pub spec fn presses_on(contact: Contact, edge: Edge) -> Bool {
-  (run, rise) = (edge.to.x - edge.from.x, edge.to.y - edge.from.y)
+  (x, y) = (edge.to.x - edge.from.x, edge.to.y - edge.from.y)
   is_within(spot_of(contact), edge)
-    and run * contact.push_x + rise * contact.push_y == 0
-    and run * contact.push_y - rise * contact.push_x > 0
+    and x * contact.push_x + y * contact.push_y == 0
+    and x * contact.push_y - y * contact.push_x > 0
 }
 
 pub spec fn is_hole(point: Point, setup: Setup) -> Bool {
@@ -39,6 +41,22 @@ pub spec fn reaches(clamp: Clamp, edge: Edge) -> Bool {
   tip = clamp.wrench.contact
   (x, y) = (tip.x - clamp.mount.x * tip.divisor, tip.y - clamp.mount.y * tip.divisor)
   presses_on(tip, edge) and (x == 0 or y == 0) and x * tip.push_x + y * tip.push_y > 0
+}
+
+// The clamp is mounted in the nearest hole that's at least its length behind its tip.
+pub spec fn is_mounted(clamp: Clamp, setup: Setup) -> Bool {
+  (mount, tip) = (spot_at(clamp.mount), spot_of(clamp.wrench.contact))
+  length = match clamp.heading {
+    :right => run(mount, tip)
+    :left => run(tip, mount)
+    :up => rise(mount, tip)
+    :down => rise(tip, mount)
+  }
+
+  is_hole(clamp.mount, setup)
+    and setup.clamp_length * tip.divisor
+      <= length
+      < (setup.clamp_length + setup.pitch) * tip.divisor
 }
 
 pub spec fn is_on_clamp(spot: Spot, clamp: Clamp) -> Bool {
@@ -66,7 +84,7 @@ pub spec fn stays_outside(clamp: Clamp, outline: Polygon) -> Bool {
 }
 
 pub spec fn clamp_fits(clamp: Clamp, edge: Edge, setup: Setup) -> Bool {
-  is_hole(clamp.mount, setup)
+  is_mounted(clamp, setup)
     and reaches(clamp, edge)
     and (every other in setup.outline.edges { other == edge or clears(clamp, other) })
     and stays_outside(clamp, setup.outline)
@@ -87,5 +105,24 @@ pub spec fn has_every_peg(pegs: [Peg], setup: Setup) -> Bool {
 pub spec fn are_in_different_holes(pegs: [Peg]) -> Bool {
   every at, peg in pegs {
     every earlier in 0..at { pegs[earlier].hole != peg.hole }
+  }
+}
+
+pub spec fn are_same_clamp(a: Clamp, b: Clamp) -> Bool {
+  a.mount == b.mount and is_same(spot_of(a.wrench.contact), spot_of(b.wrench.contact))
+}
+
+pub spec fn has_clamp(clamps: [Clamp], wanted: Clamp, edge: Edge, setup: Setup) -> Bool {
+  any clamp in clamps {
+    are_same_clamp(clamp, wanted) and clamp_fits(clamp, edge, setup)
+  }
+}
+
+// Every clamp that would fit is there.
+pub spec fn has_every_clamp(clamps: [Clamp], setup: Setup) -> Bool {
+  every edge in setup.outline.edges {
+    every wanted: Clamp {
+      if clamp_fits(wanted, edge, setup) { has_clamp(clamps, wanted, edge, setup) }
+    }
   }
 }

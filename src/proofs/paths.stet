@@ -273,3 +273,10 @@ pub proof fn splits_in_two(spot: Spot, a: Spot, middle: Spot, b: Spot) {
     )
   }
 }
+
+pub proof fn same_as_end(spot: Spot, a: Spot, b: Spot) {
+  require spot.divisor > 0, a.divisor > 0, b.divisor > 0, is_same(spot, b)
+  claim is_between(spot, a, b)
+
+  mix_is_between(spot, a, b, Weights { first: 0, second: spot.divisor, total: b.divisor })
+}

@@ -2,17 +2,19 @@
 import ../clamps { Clamp }
 import ../geometry { Coordinate, Edge, Polygon }
 import ../grid { Fraction, Line, Span }
+import ../holding { Contact }
+import ../placing { Setup }
 import ../plane {
   Spot, is_between, is_covered, is_inside, is_on_edge, is_same, misses, rise, run, side, spot_at,
   steps_off,
 }
-import ../holding { Contact }
-import ../placing { Setup }
-import ../rules { avoids, clamp_fits, clears, is_hole, is_on_clamp, presses_on, reaches, spot_of }
+import ../rules {
+  avoids, clamp_fits, clears, is_mounted, is_on_clamp, presses_on, reaches, spot_of,
+}
 import ./crossing { no_way_in }
 import ./paths {
   Weights, between_is_mix, is_mix, mix_is_between, mix_keeps_order, mix_keeps_side, products_cancel,
-  weights_of, stays_between,
+  stays_between, weights_of,
 }
 
 // A spot that's `done` of the way from an edge's start, with `left` to go, is on it.
@@ -61,6 +63,28 @@ pub proof fn lies_along(line: Line, edge: Edge, spot: Spot) {
   }
 }
 
+// An edge that lies along a span's line, and overlaps it, has an end in it or else holds its start.
+pub proof fn overlap_has_spot(span: Span, edge: Edge) {
+  spec line = span.line
+  spec (from, to) = (line.axis.along(edge.from), line.axis.along(edge.to))
+
+  require line.axis.level(edge.from) == line.level, line.axis.level(edge.to) == line.level
+  require span.is_in_order()
+  require span.low.numerator <= max(from, to) * span.low.divisor
+  require min(from, to) * span.high.divisor <= span.high.numerator
+
+  claim not span.misses(edge)
+
+  first = spot_at(if from < to { edge.from } else { edge.to })
+  spot = if span.low.numerator <= min(from, to) * span.low.divisor {
+    first
+  } else {
+    line.spot(span.low)
+  }
+
+  prove is_on_edge(spot, edge) and span.has(spot)
+}
+
 pub proof fn same_spot_in_lowest_terms(x: Int, y: Int, divisor: Int, edge: Edge) {
   require is_on_edge(Spot { x: x * divisor, y: y * divisor, divisor }, edge)
   claim is_on_edge(Spot { x, y, divisor: 1 }, edge)
@@ -77,7 +101,7 @@ pub spec fn is_body_of(body: Span, clamp: Clamp, mount: Coordinate, tip: Fractio
 
 proof fn body_has_spot(body: Span, clamp: Clamp, mount: Coordinate, tip: Fraction, spot: Spot) {
   require is_body_of(body, clamp, mount, tip)
-  claim if spot.divisor > 0 and is_on_clamp(spot, clamp) { body.has(spot) }
+  claim if spot.divisor > 0 { is_on_clamp(spot, clamp) == body.has(spot) }
 
   level = if body.line.axis is :row { spot.y } else { spot.x }
   scaling_keeps_sign(level - body.line.level * spot.divisor, tip.divisor)
@@ -87,12 +111,10 @@ proof fn body_has_spot(body: Span, clamp: Clamp, mount: Coordinate, tip: Fractio
 
 pub proof fn body_covers_clamp(body: Span, clamp: Clamp, mount: Coordinate, tip: Fraction) {
   require is_body_of(body, clamp, mount, tip)
-  claim every edge: Edge {
-    if body.misses(edge) { clears(clamp, edge) }
-  }
+  claim every edge: Edge { body.misses(edge) == clears(clamp, edge) }
 
   prove every spot: Spot {
-    if spot.divisor > 0 and is_on_clamp(spot, clamp) { body.has(spot) }
+    if spot.divisor > 0 { is_on_clamp(spot, clamp) == body.has(spot) }
   } by {
     body_has_spot(body, clamp, mount, tip, spot)
   }
@@ -123,7 +145,7 @@ pub spec fn ahead(contact: Contact, spot: Spot) -> Int {
   run(spot_of(contact), spot) * contact.push_x + rise(spot_of(contact), spot) * contact.push_y
 }
 
-proof fn ahead_is_left(contact: Contact, edge: Edge, spot: Spot) {
+pub proof fn ahead_is_left(contact: Contact, edge: Edge, spot: Spot) {
   require presses_on(contact, edge)
   claim ahead(contact, spot).sign() == side(spot_at(edge.from), spot_at(edge.to), spot).sign()
 
@@ -187,7 +209,7 @@ proof fn spot_is_outside(clamp: Clamp, edge: Edge, outline: Polygon, spot: Spot)
 
 // A clamp that comes from an edge's outer side, and meets no other edge, is properly placed.
 pub proof fn clear_clamp_fits(clamp: Clamp, edge: Edge, setup: Setup) {
-  require setup.outline.edges.has(edge), is_hole(clamp.mount, setup), reaches(clamp, edge)
+  require setup.outline.edges.has(edge), is_mounted(clamp, setup), reaches(clamp, edge)
   require every other in setup.outline.edges { other == edge or clears(clamp, other) }
   require every area in setup.cutter_areas {
     not is_covered(spot_at(clamp.mount), area)

@@ -4,13 +4,13 @@
 // And as the outline never touches itself, that stays so all the way around it.
 import ../geometry { Edge }
 import ../plane {
-  Spot, follows, is_at, is_between, is_simple, is_within, steps_off, has_inside_on_left,
-  lie_properly, crosses_ray, is_inside, is_on_edge, is_same, misses, rise, run, side, spot_at,
+  Spot, crosses_ray, follows, has_inside_on_left, is_at, is_between, is_inside, is_on_edge, is_same,
+  is_simple, is_within, lie_properly, rise, run, side, spot_at, steps_off,
 }
-import ./crossing { crosses_path, one_crossing_decides, edge_crosses_path, missed_isnt_crossed }
+import ./crossing { crosses_path, edge_crosses_path, missed_isnt_crossed, one_crossing_decides }
 import ./paths {
-  Weights, between_is_mix, in_order, mix_is_between, mix_keeps_order, mix_keeps_side, product_sign,
-  stays_between, weights_of, products_cancel,
+  between_is_mix, in_order, mix_keeps_order, mix_keeps_side, product_sign, products_cancel,
+  stays_between, weights_of,
 }
 
 // The even-odd rule gives a spot on an edge the answer for what's just right of it, or just above
