@@ -71,6 +71,7 @@ pub fn Nest.new(a: Wrench, b: Wrench, c: Wrench) -> Nest {
 
 // Returns a motion that neither the pegs nor the clamp block, or none if they hold the part.
 pub fn Nest.escape(self, clamp: Wrench) -> read Motion? {
+  from self
   claim if result is some(motion) { escapes(motion.value(), @a, @b, @c, clamp.contact) }
   claim if result is none { hold_still(@a, @b, @c, clamp.contact) }
 

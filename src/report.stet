@@ -7,7 +7,12 @@ import ./search { Arrangement, Fixture }
 import ./wording
 
 // Lists up to `limit` entries under each heading, and returns the fixtures that it listed.
-pub fn try_placement(number: Int, trial: Trial, limit: Int, print: fn(Str)) -> List<Fixture> {
+pub fn try_placement(
+  number: Int,
+  trial: Trial,
+  limit: search.Limit,
+  print: fn(Str),
+) -> List<Fixture> {
   (all_pegs, all_clamps) = (pegs.find(trial.setup), clamps.find(trial.setup))
   scale = trial.setup.scale
   print("Placement {number}: {wording.placement(trial.placement)}")
@@ -26,13 +31,10 @@ pub fn try_placement(number: Int, trial: Trial, limit: Int, print: fn(Str)) -> L
   // There can be millions of rejections, so they're found again here and never kept.
   print(heading("Rejected", survey.rejected, limit))
   var listed = 0
-  search.each_verdict(all_pegs.usable, all_clamps.usable, verdict => {
-    if verdict is :rejected(rejection) {
-      print("    {describe(rejection.arrangement, scale)}")
-      print("      can {wording.motion(rejection.motion, scale)}")
-      listed += 1
-    }
-
+  search.each_rejection(all_pegs.usable, all_clamps.usable, rejection => {
+    print("    {describe(rejection.arrangement, scale)}")
+    print("      can {wording.motion(rejection.motion, scale)}")
+    listed += 1
     listed < limit
   })
 

@@ -3,21 +3,25 @@ import ./clamps { Clamp }
 import ./geometry
 import ./holding { Motion, Nest, escapes, hold_still }
 import ./pegs { Peg }
+import ./plane { is_at }
+import ./rules { are_in_different_holes, spot_of }
+
+part proofs/search
 
 pub data Arrangement { a: Frozen<Peg>, b: Frozen<Peg>, c: Frozen<Peg>, clamp: Frozen<Clamp> }
 
-// An arrangement that holds the part.
-pub type Fixture { pub readonly arrangement: Arrangement }
-  claim @arrangement.holds()
+// An Arrangement's value, for claims.
+pub spec data Choice { a: Peg, b: Peg, c: Peg, clamp: Clamp }
 
-pub type Rejection { pub readonly arrangement: Arrangement, pub readonly motion: read Motion }
-  claim @arrangement.allows(@motion)
+pub spec fn Arrangement.choice(self) -> Choice {
+  Choice { a: @a.value, b: @b.value, c: @c.value, clamp: @clamp.value }
+}
 
-spec fn Arrangement.holds(self) -> Bool {
+pub spec fn Choice.holds(self) -> Bool {
   hold_still(@a.wrench.contact, @b.wrench.contact, @c.wrench.contact, @clamp.wrench.contact)
 }
 
-spec fn Arrangement.allows(self, motion: Motion) -> Bool {
+spec fn Choice.allows(self, motion: Motion) -> Bool {
   escapes(
     motion.value(),
     @a.wrench.contact,
@@ -27,29 +31,67 @@ spec fn Arrangement.allows(self, motion: Motion) -> Bool {
   )
 }
 
-pub type Verdict = accepted(Fixture) | rejected(Rejection)
+pub spec fn Choice.has_four_points(self) -> Bool {
+  tip = spot_of(@clamp.wrench.contact)
+  @a.hole != @b.hole
+    and @a.hole != @c.hole
+    and @b.hole != @c.hole
+    and not (is_at(tip, @a.hole) or is_at(tip, @b.hole) or is_at(tip, @c.hole))
+}
 
-// Judges each arrangement in turn, for as long as `visit` returns true.
-pub fn each_verdict(pegs: [Peg], clamps: [Clamp], visit: fn(Verdict) -> Bool) {
-  shared_pegs = pegs.map(peg => Frozen.of(peg))
-  shared_clamps = clamps.map(clamp => Frozen.of(clamp))
-  for first, a in shared_pegs {
-    for second in first + 1..shared_pegs.size {
-      b = shared_pegs[second]
-      for c in shared_pegs[second + 1..] {
-        nest = Nest(a.wrench, b.wrench, c.wrench)
-        for clamp in shared_clamps {
-          arrangement = Arrangement { a, b, c, clamp }
-          if arrangement.has_clamp_on_peg() { continue }
-          verdict: Verdict = match nest.escape(clamp.wrench) {
-            some(motion) => :rejected(Rejection { arrangement, motion })
-            none => :accepted(Fixture { arrangement })
-          }
+pub spec fn Choice.is_made_of(self, pegs: [Peg], clamps: [Clamp]) -> Bool {
+  pegs.has(@a) and pegs.has(@b) and pegs.has(@c) and clamps.has(@clamp)
+}
 
-          if not visit(verdict) { return }
-        }
-      }
+// Twice the area of the pegs' triangle.
+pub spec fn Choice.spread(self) -> Int {
+  plane.side(plane.spot_at(@a.hole), plane.spot_at(@b.hole), plane.spot_at(@c.hole)).abs()
+}
+
+pub spec fn is_widest_first(fixtures: [Fixture]) -> Bool {
+  every at, fixture in fixtures {
+    every earlier in 0..at {
+      fixtures[earlier].arrangement.choice().spread() >= fixture.arrangement.choice().spread()
     }
+  }
+}
+
+pub spec fn count_as_wide(fixtures: [Fixture], spread: Int) -> Int {
+  fixtures.count(fixture => fixture.arrangement.choice().spread() >= spread)
+}
+
+// The choice is among the fixtures, or else `limit` of them are at least as wide.
+pub spec fn is_kept_or_beaten(choice: Choice, fixtures: [Fixture], limit: Int) -> Bool {
+  (any fixture in fixtures { fixture.arrangement.choice() == choice })
+    or count_as_wide(fixtures, choice.spread()) >= limit
+}
+
+// An arrangement that holds the part.
+pub type Fixture { pub readonly arrangement: Arrangement }
+  claim @arrangement.choice().holds(), @arrangement.choice().has_four_points()
+
+pub type Rejection { pub readonly arrangement: Arrangement, pub readonly motion: read Motion }
+  claim @arrangement.choice().allows(@motion), @arrangement.choice().has_four_points()
+
+type Verdict = accepted(Fixture) | rejected(Rejection)
+
+// Returns none if the clamp's tip is on one of the pegs.
+fn judge(take arrangement: Arrangement, nest: Nest) -> Verdict? {
+  from nest
+  spec choice = (old arrangement).choice()
+  proved require nest.a == choice.a.wrench.contact,
+    nest.b == choice.b.wrench.contact,
+    nest.c == choice.c.wrench.contact
+  proved require choice.a.hole != choice.b.hole,
+    choice.a.hole != choice.c.hole,
+    choice.b.hole != choice.c.hole
+  claim if result is some(verdict) { verdict.choice() == choice }
+  claim (result is none) == not choice.has_four_points()
+
+  if arrangement.has_clamp_on_peg() { return none }
+  match nest.escape(arrangement.clamp.wrench) {
+    some(motion) => :rejected(Rejection { arrangement, motion })
+    none => :accepted(Fixture { arrangement })
   }
 }
 
@@ -57,34 +99,139 @@ pub fn Arrangement.holes(self) -> [geometry.Point; 3] { [@a.hole, @b.hole, @c.ho
 
 fn Arrangement.has_clamp_on_peg(self) -> Bool { @holes().any(hole => @clamp.has_tip_at(hole)) }
 
-pub data Survey { best: List<Fixture> = [], accepted: Int = 0, rejected: Int = 0 }
+// Passes on each rejection in turn, for as long as `visit` returns true.
+pub fn each_rejection(pegs: [Peg], clamps: [Clamp], visit: fn(Rejection) -> Bool) {
+  proved require are_in_different_holes(pegs)
 
-// Counts the verdicts, and keeps up to `limit` fixtures, those with the widest spread of pegs
-// first.
-pub fn survey(pegs: [Peg], clamps: [Clamp], limit: Int) -> Survey {
-  var found = Survey {}
-  each_verdict(pegs, clamps, verdict => {
-    match verdict {
-      :accepted(fixture) => {
-        found.accepted += 1
-        found.best.push(fixture)
-        if found.best.size / 2 > limit { keep_widest(edit found.best, limit) }
+  shared_pegs = pegs.map(peg => Frozen.of(peg))
+  shared_clamps = clamps.map(clamp => Frozen.of(clamp))
+  for first, a in shared_pegs {
+    for second in first + 1..shared_pegs.size {
+      for third in second + 1..shared_pegs.size {
+        (b, c) = (shared_pegs[second], shared_pegs[third])
+        nest = Nest(a.wrench, b.wrench, c.wrench)
+        for clamp in shared_clamps {
+          some(:rejected(rejection)) = judge(Arrangement { a, b, c, clamp }, nest) else continue
+          if not visit(rejection) { return }
+        }
       }
-      :rejected(_) => found.rejected += 1
     }
+  }
+}
 
-    true
-  })
+// The verdicts so far. `best` keeps the fixtures with the widest spread of pegs.
+pub type Survey {
+  pub readonly limit: Limit,
+  pub readonly best: List<Fixture> = [],
+  pub readonly accepted: Int = 0,
+  pub readonly rejected: Int = 0,
+  judged: ProofOnly<List<Choice>> = proof_only([]),
+}
+  claim @accepted == @judged.count(choice => choice.holds())
+  claim @accepted + @rejected == @judged.size
+  claim min(@accepted, @limit) <= @best.size <= @accepted
+  claim every fixture in @best { @judged.has(fixture.arrangement.choice()) }
+  claim every choice in @judged {
+    if choice.holds() { is_kept_or_beaten(choice, @best, @limit) }
+  }
 
-  keep_widest(edit found.best, limit)
+pub type Limit = Int where it >= 0
+
+// Judges every arrangement, and keeps up to `limit` fixtures, those with the widest spread first.
+pub fn survey(pegs: [Peg], clamps: [Clamp], limit: Limit) -> Survey {
+  proved require are_in_different_holes(pegs)
+  claim result.accepted == choices(pegs, clamps).count(choice => choice.holds())
+  claim result.accepted + result.rejected == choices(pegs, clamps).size
+  claim result.best.size == min(result.accepted, limit), is_widest_first(result.best)
+  claim every fixture in result.best { fixture.arrangement.choice().is_made_of(pegs, clamps) }
+  claim every choice in choices(pegs, clamps) {
+    if choice.holds() { is_kept_or_beaten(choice, result.best, limit) }
+  }
+
+  shared_pegs = pegs.map(peg => Frozen.of(peg))
+  shared_clamps = clamps.map(clamp => Frozen.of(clamp))
+  prove shared_clamps.map(clamp => clamp.value) == clamps
+  var found = Survey { limit }
+  for first, a in shared_pegs {
+    invariant found.judged == choices_before(pegs, clamps, first)
+
+    spec before_first = found.judged
+    for second in first + 1..pegs.size {
+      invariant found.judged
+        == before_first + with_peg(pegs[first], pegs, clamps, first + 1, second)
+
+      spec before_second = found.judged
+      for third in second + 1..pegs.size {
+        invariant found.judged
+          == before_second + with_pair(pegs[first], pegs[second], pegs, clamps, second + 1, third)
+
+        found.try_clamps(a, shared_pegs[second], shared_pegs[third], shared_clamps)
+      }
+    }
+  }
+
+  found.keep_widest()
+  proof choices_are_complete(pegs, clamps)
   found
 }
 
-// Pegs that are far apart locate a part more accurately.
-fn keep_widest(edit fixtures: List<Fixture>, limit: Int) {
-  fixtures.sort_by(fixture => -fixture.arrangement.spread())
-  fixtures.truncate(limit)
+fn Survey.try_clamps(
+  edit self,
+  a: Frozen<Peg>,
+  b: Frozen<Peg>,
+  c: Frozen<Peg>,
+  clamps: [Frozen<Clamp>],
+) {
+  proved require a.hole != b.hole, a.hole != c.hole, b.hole != c.hole
+
+  spec plain = clamps.map(clamp => clamp.value)
+  claim @judged == old @judged + with_trio(a.value, b.value, c.value, plain), @limit == old @limit
+
+  nest = Nest(a.wrench, b.wrench, c.wrench)
+  for at, clamp in clamps {
+    invariant @judged == old @judged + with_trio(a.value, b.value, c.value, plain[..at]),
+      @limit == old @limit
+
+    if judge(Arrangement { a, b, c, clamp }, nest) is some(verdict) { @add(verdict) }
+  }
 }
 
-// Twice the area of the pegs' triangle.
-fn Arrangement.spread(self) -> i128 { geometry.bend(@a.hole, @b.hole, @c.hole).abs() }
+spec fn Verdict.choice(self) -> Choice {
+  match self {
+    :accepted(fixture) => fixture.arrangement.choice()
+    :rejected(rejection) => rejection.arrangement.choice()
+  }
+}
+
+fn Survey.add(edit self, verdict: Verdict) {
+  claim @judged == old @judged + [verdict.choice()], @limit == old @limit
+
+  @judged = proof_only(@judged + [verdict.choice()])
+  match verdict {
+    :accepted(fixture) => {
+      @accepted += 1
+      @best.push(fixture)
+      if @best.size / 2 > @limit { @keep_widest() }
+    }
+    :rejected(_) => @rejected += 1
+  }
+}
+
+// Pegs that are far apart locate a part more accurately.
+fn Survey.keep_widest(edit self) {
+  claim @judged == old @judged,
+    @limit == old @limit,
+    @accepted == old @accepted,
+    @rejected == old @rejected
+  claim @best.size == min(@accepted, @limit), is_widest_first(@best)
+
+  @best.sort_by(fixture => -fixture.arrangement.spread())
+  proof cutting_keeps_widest(@best, @limit)
+  @best.truncate(@limit)
+}
+
+fn Arrangement.spread(self) -> i128 {
+  claim result == @choice().spread()
+
+  geometry.bend(@a.hole, @b.hole, @c.hole).abs()
+}
