@@ -1,10 +1,49 @@
 // Searches one placement, and writes up what was found.
-import ./clamps { Clamps }
+import ./clamps { Clamp, Clamps }
+import ./geometry { Edge }
+import ./holding { Contact, blocks }
 import ./job { Trial }
-import ./pegs { Pegs }
-import ./placing { Distance }
-import ./search { Arrangement, Fixture }
+import ./pegs { Peg, Pegs }
+import ./placing { Distance, Setup }
+import ./plane { is_same, rise, run, spot_at }
+import ./proofs/paths { products_cancel }
+import ./rules {
+  are_same_clamp, clamp_fits, has_every_clamp, has_every_peg, peg_fits, presses_on, spot_of,
+}
+import ./search { Arrangement, Choice, Fixture, choices, count_as_wide }
+import ./vectors { Triple }
 import ./wording
+
+part proofs/report
+
+// Each peg and the clamp is properly placed, and no two of them touch the part at the same point.
+pub spec fn is_allowed(choice: Choice, setup: Setup) -> Bool {
+  edges = setup.outline.edges
+  choice.has_four_points()
+    and (any edge in edges { peg_fits(choice.a, edge, setup) })
+    and (any edge in edges { peg_fits(choice.b, edge, setup) })
+    and (any edge in edges { peg_fits(choice.c, edge, setup) })
+    and any edge in edges { clamp_fits(choice.clamp, edge, setup) }
+}
+
+// The same clamp, and the same holes in any order.
+pub spec fn are_alike(a: Choice, b: Choice) -> Bool {
+  are_same_clamp(a.clamp, b.clamp) and has_peg(a, b.a) and has_peg(a, b.b) and has_peg(a, b.c)
+}
+
+pub spec fn has_peg(choice: Choice, peg: Peg) -> Bool {
+  peg.hole == choice.a.hole or peg.hole == choice.b.hole or peg.hole == choice.c.hole
+}
+
+// An arrangement that holds is listed, unless the list is full of ones that are at least as wide.
+pub spec fn misses_nothing(listed: [Fixture], setup: Setup, limit: Int) -> Bool {
+  every wanted: Choice {
+    if is_allowed(wanted, setup) and wanted.holds() {
+      (any fixture in listed { are_alike(fixture.arrangement.choice(), wanted) })
+        or count_as_wide(listed, wanted.spread()) >= limit
+    }
+  }
+}
 
 // Lists up to `limit` entries under each heading, and returns the fixtures that it listed.
 pub fn try_placement(
@@ -13,6 +52,10 @@ pub fn try_placement(
   limit: search.Limit,
   print: fn(Str),
 ) -> List<Fixture> {
+  claim every fixture in result { is_allowed(fixture.arrangement.choice(), trial.setup) }
+  claim misses_nothing(result, trial.setup, limit)
+  claim result.size <= limit, search.is_widest_first(result)
+
   (all_pegs, all_clamps) = (pegs.find(trial.setup), clamps.find(trial.setup))
   scale = trial.setup.scale
   print("Placement {number}: {wording.placement(trial.placement)}")
@@ -25,19 +68,20 @@ pub fn try_placement(
   survey = search.survey(all_pegs.usable, all_clamps.usable, limit)
   print(heading("Holding", survey.accepted, limit))
   for index, fixture in survey.best {
-    print("    {label(number, index)}  {describe(fixture.arrangement, scale)}")
+    print("    {label(number, index)}  {describe(fixture.arrangement, trial.setup)}")
   }
 
   // There can be millions of rejections, so they're found again here and never kept.
   print(heading("Rejected", survey.rejected, limit))
   var listed = 0
   search.each_rejection(all_pegs.usable, all_clamps.usable, rejection => {
-    print("    {describe(rejection.arrangement, scale)}")
+    print("    {describe(rejection.arrangement, trial.setup)}")
     print("      can {wording.motion(rejection.motion, scale)}")
     listed += 1
     listed < limit
   })
 
+  proof nothing_is_missed(survey.best, all_pegs.usable, all_clamps.usable, trial.setup, limit)
   survey.best
 }
 
@@ -48,7 +92,10 @@ fn heading(title: Str, count: Int, limit: Int) -> Text {
   if count > limit { "  {title}: {count} ({limit} shown)" } else { "  {title}: {count}" }
 }
 
-fn describe(arrangement: Arrangement, scale: Distance) -> Text {
+fn describe(arrangement: Arrangement, setup: Setup) -> Text {
+  proved require is_allowed(arrangement.choice(), setup)
+
+  scale = setup.scale
   "{wording.pegs(arrangement, scale)}, {wording.clamp(arrangement.clamp.value, scale)}"
 }
 
