@@ -1,7 +1,8 @@
 // Puts positions and motions into words, in the job's own units and with no rounding.
-import big { Integer, Nat }
+import big { Integer }
 import decimal
 import ./clamps { Clamp }
+import ./exact { Length }
 import ./geometry { Point }
 import ./holding { Motion }
 import ./job { decimal_places }
@@ -29,38 +30,20 @@ pub fn clamp(placed: Clamp, scale: Distance) -> Text {
   "clamp from {point(placed.mount, scale)} {placed.heading.name} to {tip}"
 }
 
-// A motion that isn't a slide is a turn about the one point that it leaves still.
 pub fn motion(velocity: Motion, scale: Distance) -> Text {
-  if velocity.z.is_zero() {
-    (x, y) = lowest_terms(velocity.x, velocity.y)
-    return "slide in direction ({x}, {y})"
+  match exact.movement(velocity, scale) {
+    :slide(x, y) => "slide in direction ({x}, {y})"
+    :turn(sense, x, y) => "turn {sense.name} about ({length(x)}, {length(y)})"
   }
-
-  sense = if velocity.z.negative { "clockwise" } else { "counterclockwise" }
-  "turn {sense} about {position(velocity.y.neg(), velocity.x, velocity.z.mul_int(scale))}"
 }
 
 fn position(x: Integer, y: Integer, divisor: Integer) -> Text {
-  "({length(x, divisor)}, {length(y, divisor)})"
+  "({length(exact.length(x, divisor))}, {length(exact.length(y, divisor))})"
 }
 
-// Writes count / divisor of the smallest units as a job would, or else as a fraction.
-fn length(count: Integer, divisor: Integer) -> Text {
-  if divisor.negative { return length(count.neg(), divisor.neg()) }
-  division = count.div_rem_floor(divisor) else panic("a position's divisor is never 0")
-  if division.remainder.is_zero() and division.quotient.to_i128() is some(units) {
-    return decimal.text(units, decimal_places).without_trailing_zeros()
+fn length(exact_length: Length) -> Text {
+  match exact_length {
+    :decimal(units) => decimal.text(units, decimal_places).without_trailing_zeros()
+    :fraction(numerator, denominator) => "{numerator}/{denominator}"
   }
-
-  (numerator, denominator) = lowest_terms(count, divisor.mul_int(10.pow(decimal_places)))
-  "{numerator}/{denominator}"
-}
-
-fn lowest_terms(a: Integer, b: Integer) -> (Integer, Integer) {
-  factor = a.magnitude.gcd(b.magnitude)
-  (divided(a, factor), divided(b, factor))
-}
-
-fn divided(number: Integer, factor: Nat) -> Integer {
-  (number.div_rem_floor(factor.to_integer()) else panic("a ratio is never 0 to 0")).quotient
 }

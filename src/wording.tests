@@ -1,5 +1,5 @@
 fn length_of(count: Int, divisor: Int) -> Text {
-  length(Integer.from_int(count), Integer.from_int(divisor))
+  length(exact.length(Integer.from_int(count), Integer.from_int(divisor)))
 }
 
 fn motion_of(x: Int, y: Int, z: Int, scale: Distance = 1) -> Text {
