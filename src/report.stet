@@ -26,6 +26,14 @@ pub spec fn is_allowed(choice: Choice, setup: Setup) -> Bool {
     and any edge in edges { clamp_fits(choice.clamp, edge, setup) }
 }
 
+// A clamp doesn't pass over a peg on its way to the part.
+pub proof fn clamp_misses_pegs(choice: Choice, setup: Setup) {
+  require is_allowed(choice, setup)
+  claim not rules.is_on_clamp(spot_at(choice.a.hole), choice.clamp)
+  claim not rules.is_on_clamp(spot_at(choice.b.hole), choice.clamp)
+  claim not rules.is_on_clamp(spot_at(choice.c.hole), choice.clamp)
+}
+
 // The same clamp, and the same holes in any order.
 pub spec fn are_alike(a: Choice, b: Choice) -> Bool {
   are_same_clamp(a.clamp, b.clamp) and has_peg(a, b.a) and has_peg(a, b.b) and has_peg(a, b.c)
