@@ -141,9 +141,10 @@ def check(job, boards):
         tried["a slanted placement"] += 0 not in job["placements"][index].get("turn", [0])
 
 
-for seed in range(1000, 1100):
+for seed in range(1000, 1200):
     job, boards = random_job(seed)
-    if seed % 5 == 0:  # A long clamp shrinks the picture until its holes run together.
+    # A long clamp shrinks the picture until its holes run together.
+    if seed % 3 == 0 and job["pitch"] < 1000:
         job["clamp_length"] = 50 * job["pitch"]
         boards = [Board(job, placement) for placement in job["placements"]]
     try:

@@ -13,6 +13,8 @@ from model import Board, cross, edges, meet, minus, moved, placed
 TURNS = [(1, 0), (1, 0), (4, 3), (6, 8), (12, 5), (7, 24)]
 STAR_RAYS = [(1, 0), (1, 1), (0, 1), (-1, 1), (-1, 0), (-1, -1), (0, -1), (1, -1)]
 HOOK = [(0, 0), (10, 0), (10, 9), (3, 9), (3, 5), (5, 5), (5, 7), (8, 7), (8, 2), (0, 2)]
+MAX_LENGTH = 10_000_000  # A turn divides this by its length, which is 5 for [3, -4].
+REACH = 25  # No corner is placed more half pitches than this from the origin.
 MAX_ARRANGEMENTS = 2500  # Fractions are slow. test/large.sh has the large jobs.
 
 
@@ -58,8 +60,9 @@ def as_typed(rng, shape):
 def draw_job(rng):
     """The shapes are drawn on the board and then turned back, so that a turned part meets holes."""
     run, rise = rng.choice(TURNS)
-    unit = Fraction(rng.choice(["0.0002", "0.25", "0.7", "300"]))
-    half = math.isqrt(run * run + rise * rise) * unit
+    length = math.isqrt(run * run + rise * rise)
+    largest = Fraction(MAX_LENGTH * 5000 // (REACH * length * max(length, 5)), 5000)
+    half = length * Fraction(rng.choice(["0.0002", "0.25", "0.7", "300", largest]))
     back = {"at": (0, 0), "turn": (run, -rise)}
 
     def outline(shape):
