@@ -92,8 +92,6 @@ fn try_clamp(setup: Setup, edge: Edge, line: Line) -> (Clamp, Obstacle?) {
   (low, high) = if heading.is_forward { (back, tip) } else { (tip, back) }
   clamp = Clamp { mount: line.point(mount), heading, wrench: Wrench(contact_at(edge, line, tip)) }
   body = Span { line, low, high }
-  prove spot_of(clamp.wrench.contact) == line.spot(tip)
-  prove comes_along(clamp, line, edge, setup)
   proof obstacles_decide(clamp, body, mount, tip, edge, setup)
   (clamp, obstacle_to(body, clamp.mount, edge, setup))
 }

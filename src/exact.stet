@@ -3,7 +3,6 @@ import big { Integer, Nat }
 import ./holding { Motion }
 import ./job { decimal_places }
 import ./placing { Distance }
-import ./proofs/paths { signs_multiply }
 import ./vectors { Triple }
 
 const units_per_whole = 10.pow(decimal_places)
@@ -82,6 +81,5 @@ fn divided(number: Integer, factor: Nat) -> Integer {
 
   division = number.div_rem_floor(factor.to_integer()) else panic("a ratio is never 0 to 0")
   if not division.remainder.is_zero() { panic("a common factor leaves no remainder") }
-  proof signs_multiply(division.quotient.value(), factor.value())
   division.quotient
 }

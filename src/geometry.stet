@@ -71,7 +71,6 @@ pub fn Polygon.new(points: [Point]) -> Polygon {
   if corners.size < 3 { fail BadOutline.too_few_corners }
   edges = edges_around(corners)
   if touches_itself(edges) { fail BadOutline.touches_itself }
-  proof edges_trace_loop(edges, corners)
   Polygon.of_edges(edges)
 }
 

@@ -104,7 +104,6 @@ pub fn lines_crossed(edge: Edge, axis: Axis, pitch: Distance) -> List<Line> {
   first = min(from, to).ceil_div(pitch)
   for index in first..max(from, to).floor_div(pitch) + 1 {
     invariant lines.size == index - first
-    invariant every at, line in lines { line.axis == axis and line.level == (first + at) * pitch }
 
     lines.push(Line { axis, level: index * pitch })
   }
@@ -142,7 +141,6 @@ pub fn Span.meets(self, edge: Edge) -> Bool {
 
   if @line.is_crossed_by(edge) {
     crossing = @line.crossing(edge)
-    prove @overlaps(crossing, crossing) == @has(@line.spot(crossing))
     return @overlaps(crossing, crossing)
   }
 

@@ -32,7 +32,7 @@ pub fn find(setup: Setup) -> Pegs {
 
   var pegs = Pegs {}
   for at, edge in setup.outline.edges {
-    invariant has_pegs_on(pegs.usable, setup, at)
+    invariant has_pegs_on(pegs.usable, setup, at)  // The edges so far have all of their pegs.
 
     on_edge = find_on(edge, setup)
     proof edge_adds_pegs(pegs.usable, on_edge.usable, setup, at)
@@ -107,7 +107,6 @@ fn holes_on(edge: Edge, pitch: Distance) -> List<Point> {
   } by {
     line = grid.Line { axis, level: axis.level(hole) }
     prove line.is_crossed_by(edge) and line.level % pitch == 0
-    prove lines.has(line)
     prove hole_on(line, edge, pitch) == hole
   }
 
@@ -129,8 +128,6 @@ fn hole_on(line: grid.Line, edge: Edge, pitch: Distance) -> Point? {
     if line.axis.level(hole) == line.level and is_on_edge(spot_at(hole), edge) {
       line.axis.along(hole) * crossing.divisor == crossing.numerator
     }
-  } by {
-    prove line.has(spot_at(hole))
   }
 
   along = try crossing.whole()

@@ -84,9 +84,7 @@ fn Placement.move_shape(self, shape: Polygon) -> Polygon {
   claim if succeeds { @puts(shape, result) }
 
   var edges = List<Edge>()
-  for at, edge in shape.edges {
-    invariant carries_edges(self, shape.edges[..at], edges)
-
+  for edge in shape.edges {
     edges.push(Edge { from: @move(edge.from), to: @move(edge.to) })
   }
 

@@ -150,7 +150,6 @@ pub fn survey(pegs: [Peg], clamps: [Clamp], limit: Limit) -> Survey {
 
   shared_pegs = pegs.map(peg => Frozen.of(peg))
   shared_clamps = clamps.map(clamp => Frozen.of(clamp))
-  prove shared_clamps.map(clamp => clamp.value) == clamps
   var found = Survey { limit }
   for first, a in shared_pegs {
     invariant found.judged == choices_before(pegs, clamps, first)

@@ -107,7 +107,6 @@ proof fn one_crossing(line: Line, edge: Edge, p: Spot, q: Spot) {
   claim is_same(p, q)
 
   (a, b) = (spot_at(edge.from), spot_at(edge.to))
-  prove if line.axis is :row { rise(p, q) == 0 } else { run(p, q) == 0 }
   prove run(a, b) * rise(p, q) - rise(a, b) * run(p, q)
     == side(a, b, q) * p.divisor - side(a, b, p) * q.divisor
   products_cancel(run(a, b), rise(p, q), -rise(a, b), run(p, q), 0, 0)
@@ -127,8 +126,6 @@ proof fn one_hole_per_pitch(first: Int, second: Int, p: Spot, q: Spot, setup: Se
 
   in_order(Spot { x: first + setup.clamp_length, y: 0, divisor: 1 }, p, q)
   in_order(Spot { x: second + setup.clamp_length, y: 0, divisor: 1 }, p, q)
-  prove first < second + setup.pitch
-  prove second < first + setup.pitch
 }
 
 // If a clamp fits, nothing is in the way of one that's in the same place.
@@ -176,7 +173,6 @@ proof fn reaches_unless_on_corner(clamp: Clamp, line: Line, edge: Edge, setup: S
   in_order(spot_at(edge.to), tip, mount)
   prove presses_on(clamp.wrench.contact, edge)
   prove setup.clamp_length * tip.divisor > 0
-  paths.signs_multiply(run(mount, tip), clamp.wrench.contact.push_x)
   paths.signs_multiply(rise(mount, tip), clamp.wrench.contact.push_y)
 }
 

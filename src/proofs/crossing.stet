@@ -47,12 +47,8 @@ pub proof fn crossing_straddles(p: Spot, q: Spot, a: Spot, b: Spot) {
 
   lie_around(p, a, b, q)
   lie_around(q, a, b, p)
-  lie_around(a, p, q, b)
-  lie_around(b, p, q, a)
   in_order(p, q, a)
   in_order(p, q, b)
-  in_order(a, b, p)
-  in_order(a, b, q)
 }
 
 proof fn strip_balances(edges: [Edge], p: Spot, q: Spot, count: Int) {
@@ -104,5 +100,4 @@ pub proof fn one_crossing_decides(edges: [Edge], at: Int, p: Spot, q: Spot) {
   claim (is_inside(p, edges) != is_inside(q, edges)) == edge_crosses_path(edges[at], p, q)
 
   crossings_decide(edges, p, q)
-  count_differs_at(edges, at, edge => edge_crosses_path(edge, p, q), _ => false)
 }

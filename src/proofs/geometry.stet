@@ -27,10 +27,6 @@ proof fn no_start_is_higher(edges: [Edge], top: Int) {
   require is_closed(edges), 0 <= top < edges.size
   require every edge in edges { edge.to.y <= edges[top].to.y }
   claim every edge in edges { edge.from.y <= edges[top].to.y }
-
-  prove every at, edge in edges {
-    edge.from == edges[if at == 0 { edges.size - 1 } else { at - 1 }].to
-  }
 }
 
 // Where an edge goes when the corners are reversed, and where it came from.
@@ -79,8 +75,6 @@ proof fn reversal_bends_left(edges: [Edge], backward: [Edge], top: Int, next: In
   require bend(edges[top].from, edges[top].to, edges[next].to) <= 0
   claim has_inside_on_left(backward)
 
-  prove lie_properly(edges, top, next)
-
   inside_is_on_left(backward, opposite(next, edges.size), opposite(top, edges.size))
 }
 
@@ -104,33 +98,11 @@ proof fn shortcut_keeps_loop(points: [Point], at: Int) {
     splits_in_two(spot, spot_at(points[before]), spot_at(points[at]), spot_at(points[after]))
     prove is_on_leg(spot, shorter, shortcut)
       == (is_on_leg(spot, points, before) or is_on_leg(spot, points, at))
-    prove every leg in 0..shorter.size {
-      if leg != shortcut {
-        is_on_leg(spot, shorter, leg)
-          == is_on_leg(spot, points, if leg < at { leg } else { leg + 1 })
-      }
-    }
-
-    prove every leg in 0..points.size {
-      if leg != at and leg != before {
-        is_on_leg(spot, points, leg)
-          == is_on_leg(spot, shorter, if leg < at { leg } else { leg - 1 })
-      }
-    }
   }
 }
 
 spec fn joins(edges: [Edge], corners: [Point]) -> Bool {
   edges.size == corners.size and every at, edge in edges {
     edge.from == corners[at] and edge.to == corners[if at == corners.size - 1 { 0 } else { at + 1 }]
-  }
-}
-
-proof fn edges_trace_loop(edges: [Edge], corners: [Point]) {
-  require joins(edges, corners)
-  claim every spot: Spot { is_on_outline(spot, edges) == is_on_loop(spot, corners) }
-
-  prove every spot: Spot { is_on_outline(spot, edges) == is_on_loop(spot, corners) } by {
-    prove every at, edge in edges { is_on_edge(spot, edge) == is_on_leg(spot, corners, at) }
   }
 }

@@ -18,10 +18,6 @@ pub proof fn signs_multiply(a: Int, b: Int) {
 pub proof fn products_cancel(a: Int, b: Int, c: Int, d: Int, e: Int, f: Int) {
   require a * b + c * d + e * f == 0
   claim can_cancel(product_sign(a, b), product_sign(c, d), product_sign(e, f))
-
-  signs_multiply(a, b)
-  signs_multiply(c, d)
-  signs_multiply(e, f)
 }
 
 pub spec data Weights { first: Int, second: Int, total: Int }
@@ -75,7 +71,6 @@ pub proof fn between_is_mix(spot: Spot, a: Spot, b: Spot) {
 
   in_order(a, spot, b)
   prove run(a, b) * spot.y == run(spot, b) * a.y + run(a, spot) * b.y + side(a, b, spot)
-  prove rise(a, b) * spot.x == rise(spot, b) * a.x + rise(a, spot) * b.x - side(a, b, spot)
 }
 
 // A mix is on the same side of any line as its ends are.
@@ -178,11 +173,8 @@ proof fn meet_from_the_right(p: Spot, q: Spot, a: Spot, b: Spot) {
     divisor: first * p.divisor + second * q.divisor,
   }
 
-  prove spot.divisor > 0
-  products_cancel(-1, spot.divisor, -side(p, q, b), a.divisor, side(p, q, a), b.divisor)
   mix_is_between(spot, p, q, Weights { first, second, total: 1 })
   mix_is_between(spot, a, b, Weights { first: -side(p, q, b), second: side(p, q, a), total: 1 })
-  prove is_between(spot, q, p)
 }
 
 // An end of one path is on the other, or else each has its ends on opposite sides of the other.
@@ -205,7 +197,6 @@ pub proof fn how_paths_meet(spot: Spot, a: Spot, b: Spot, p: Spot, q: Spot) {
   if side(p, q, a) == 0 { end_in_line(spot, p, q, a, b) }
   if side(p, q, b) == 0 { end_in_line(spot, p, q, b, a) }
   between_is_mix(spot, a, b)
-  between_is_mix(spot, p, q)
   mix_keeps_side(spot, a, b, weights_of(spot, a, b), p, q)
   mix_keeps_side(spot, p, q, weights_of(spot, p, q), a, b)
 }
@@ -233,8 +224,6 @@ proof fn passes_an_end(spot: Spot, a: Spot, b: Spot, p: Spot) {
   mix_keeps_side(spot, a, b, weights, a, p)
   mix_keeps_side(spot, a, b, weights, b, p)
   mix_keeps_order(spot, a, b, weights, a)
-  mix_keeps_order(spot, a, b, weights, b)
-  in_order(a, b, p)
   products_cancel(-p.divisor, side(p, a, b), run(p, a), rise(p, b), -rise(p, a), run(p, b))
   products_cancel(-a.divisor, side(p, a, b), run(a, b), rise(a, p), -rise(a, b), run(a, p))
 }
@@ -244,6 +233,7 @@ pub proof fn splits_in_two(spot: Spot, a: Spot, middle: Spot, b: Spot) {
   require a.divisor > 0, b.divisor > 0, is_between(middle, a, b)
   claim is_between(spot, a, b) == (is_between(spot, a, middle) or is_between(spot, middle, b))
 
+  // Both stretches are on the path.
   if is_between(spot, a, middle) { stays_between(spot, middle, a, b) }
   if is_between(spot, b, middle) { stays_between(spot, middle, b, a) }
   if is_between(spot, a, b) {
@@ -251,10 +241,6 @@ pub proof fn splits_in_two(spot: Spot, a: Spot, middle: Spot, b: Spot) {
     weights = weights_of(middle, a, b)
     mix_keeps_side(middle, a, b, weights, spot, a)
     mix_keeps_side(middle, a, b, weights, spot, b)
-    in_order(a, spot, middle)
-    in_order(b, spot, middle)
-    in_order(a, spot, b)
-    in_order(a, middle, b)
     products_cancel(
       -spot.divisor,
       side(a, middle, spot),
@@ -263,20 +249,10 @@ pub proof fn splits_in_two(spot: Spot, a: Spot, middle: Spot, b: Spot) {
       -rise(spot, a),
       run(spot, middle),
     )
-    products_cancel(
-      -spot.divisor,
-      side(b, middle, spot),
-      run(spot, b),
-      rise(spot, middle),
-      -rise(spot, b),
-      run(spot, middle),
-    )
   }
 }
 
 pub proof fn same_as_end(spot: Spot, a: Spot, b: Spot) {
   require spot.divisor > 0, a.divisor > 0, b.divisor > 0, is_same(spot, b)
   claim is_between(spot, a, b)
-
-  mix_is_between(spot, a, b, Weights { first: 0, second: spot.divisor, total: b.divisor })
 }

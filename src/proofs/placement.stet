@@ -58,6 +58,7 @@ pub proof fn lies_along(line: Line, edge: Edge, spot: Spot) {
   }
 
   if spot.divisor > 0 {
+    // Both ends are on the same side of the line, unless they're on it.
     scaling_keeps_sign(line.level - line.axis.level(edge.from), spot.divisor)
     scaling_keeps_sign(line.level - line.axis.level(edge.to), spot.divisor)
   }
@@ -106,7 +107,6 @@ proof fn body_has_spot(body: Span, clamp: Clamp, mount: Coordinate, tip: Fractio
   level = if body.line.axis is :row { spot.y } else { spot.x }
   scaling_keeps_sign(level - body.line.level * spot.divisor, tip.divisor)
   scaling_keeps_sign(body.line.along(spot) - mount * spot.divisor, tip.divisor)
-  scaling_keeps_sign(mount * tip.divisor - tip.numerator, spot.divisor)
 }
 
 pub proof fn body_covers_clamp(body: Span, clamp: Clamp, mount: Coordinate, tip: Fraction) {

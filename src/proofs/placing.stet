@@ -34,10 +34,6 @@ pub proof fn part_is_rigid(placement: Placement, a: Point, b: Point, c: Point) {
     == squared_length(b.x - a.x, b.y - a.y) * square
   claim (to_b.x - from.x) * (to_c.y - from.y) - (to_b.y - from.y) * (to_c.x - from.x)
     == side(spot_at(a), spot_at(b), spot_at(c)) * square
-
-  unit = squared_length(placement.turn.run, placement.turn.rise)
-  same_factor(squared_length(b.x - a.x, b.y - a.y), unit, square)
-  same_factor(side(spot_at(a), spot_at(b), spot_at(c)), unit, square)
 }
 
 proof fn same_factor(number: Int, a: Int, b: Int) {
@@ -121,13 +117,13 @@ proof fn stays_simple(placement: Placement, drawn: [Edge], placed: [Edge]) {
   prove every at in 0..placed.size {
     every other in 0..placed.size { lie_properly(placed, at, other) }
   } by {
-    prove lie_properly(drawn, at, other)
     bend_is_carried(placement, drawn[at], placed[at], drawn[other].to, placed[other].to)
     prove every spot: Spot {
       if is_on_edge(spot, placed[at]) and is_on_edge(spot, placed[other]) {
         not are_apart(drawn[at], drawn[other])
       }
     } by {
+      // A spot on both placed edges would have come from both drawn ones.
       path_is_carried(placement, drawn[at], placed[at], spot)
       path_is_carried(placement, drawn[other], placed[other], spot)
     }

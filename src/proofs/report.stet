@@ -14,19 +14,6 @@ spec fn speed_inward(contact: Contact, edge: Edge, motion: Triple) -> Int {
 proof fn edge_decides(contact: Contact, edge: Edge, motion: Triple) {
   require presses_on(contact, edge)
   claim blocks(contact, motion) == (speed_inward(contact, edge, motion) < 0)
-
-  (x, y) = (edge.to.x - edge.from.x, edge.to.y - edge.from.y)
-  velocity_x = motion.x * contact.divisor - motion.z * contact.y
-  velocity_y = motion.y * contact.divisor + motion.z * contact.x
-  prove x * x + y * y > 0
-  products_cancel(
-    -(velocity_x * contact.push_x + velocity_y * contact.push_y),
-    x * x + y * y,
-    speed_inward(contact, edge, motion),
-    x * contact.push_y - y * contact.push_x,
-    velocity_x * x + velocity_y * y,
-    x * contact.push_x + y * contact.push_y,
-  )
 }
 
 // How a contact's point and push are scaled makes no difference.
@@ -35,11 +22,11 @@ proof fn same_place_acts_alike(a: Contact, b: Contact, edge: Edge) {
   claim act_alike(a, b)
 
   prove every motion: Triple { blocks(a, motion) == blocks(b, motion) } by {
+    // Each blocks a motion just if its point moves outward, and they're at the same point.
     edge_decides(a, edge, motion)
     edge_decides(b, edge, motion)
     (p, q) = (spot_of(a), spot_of(b))
     slip = (edge.to.x - edge.from.x) * run(p, q) + (edge.to.y - edge.from.y) * rise(p, q)
-    prove slip == 0
     products_cancel(
       speed_inward(a, edge, motion),
       b.divisor,

@@ -122,18 +122,4 @@ proof fn cutting_keeps_widest(fixtures: [Fixture], limit: Int) {
   claim every choice: Choice {
     if is_kept_or_beaten(choice, fixtures, limit) { is_kept_or_beaten(choice, kept, limit) }
   }
-
-  prove every choice: Choice {
-    if is_kept_or_beaten(choice, fixtures, limit) { is_kept_or_beaten(choice, kept, limit) }
-  } by {
-    rest = fixtures[kept.size..]
-    prove fixtures == kept + rest
-    count_join(kept, rest, fixture => fixture.arrangement.choice().spread() >= choice.spread())
-    if any fixture in rest { fixture.arrangement.choice().spread() >= choice.spread() } {
-      prove every fixture in kept { fixture.arrangement.choice().spread() >= choice.spread() }
-      prove count_as_wide(kept, choice.spread()) == limit
-    } else {
-      prove count_as_wide(rest, choice.spread()) == 0
-    }
-  }
 }

@@ -153,7 +153,6 @@ proof fn agrees_with_start(edges: [Edge], before: Int, at: Int, spot: Spot) {
   claim agrees(edges, edges[at], spot) == corner_agrees(edges, edges[before], edges[at])
 
   (a, b) = (spot_at(edges[at].from), spot_at(edges[at].to))
-  prove lie_properly(edges, before, at)
   step_to_start(spot, spot_at(edges[before].from), a, b)
   prove every other, edge in edges {
     if other != before and other != at { not edge_crosses_path(edge, spot, a) }
@@ -177,7 +176,6 @@ proof fn agrees_with_end(edges: [Edge], at: Int, after: Int, spot: Spot) {
   claim agrees(edges, edges[at], spot) == corner_agrees(edges, edges[at], edges[after])
 
   (a, b) = (spot_at(edges[at].from), spot_at(edges[at].to))
-  prove lie_properly(edges, at, after)
   step_to_end(spot, a, b, spot_at(edges[after].to))
   prove every other, edge in edges {
     if other != after and other != at { not edge_crosses_path(edge, spot, b) }
@@ -254,7 +252,7 @@ pub proof fn inside_is_on_left(edges: [Edge], top: Int, next: Int) {
 
   top_agrees(edges, top, next)
   agrees_with_end(edges, top, next, middle(edges[top]))
-  agrees_with_first(edges, top)
+  agrees_with_first(edges, top)  // The top edge agrees, so the first does, and so they all do.
   prove every at, edge in edges {
     every from: Spot {
       every to: Spot {
@@ -267,7 +265,7 @@ pub proof fn inside_is_on_left(edges: [Edge], top: Int, next: Int) {
     after = if at == edges.size - 1 { 0 } else { at + 1 }
     agrees_with_first(edges, at)
     agrees_with_end(edges, at, after, middle(edge))
-    agrees_with_end(edges, at, after, from)
+    agrees_with_end(edges, at, after, from)  // By way of its end, so does any spot within it.
     step_decides(edges, at, from, to)
   }
 }
