@@ -39,7 +39,7 @@ fn Edge.separates_ends_of(self, other: Edge) -> Bool {
 
 // True if the two edges have any point in common.
 pub fn Edge.meets(self, other: Edge) -> Bool {
-  claim result or are_apart(self, other)
+  claim result == not are_apart(self, other)
 
   proof how_edges_meet(self, other)
   @has(other.from)
@@ -109,7 +109,7 @@ fn edges_around(corners: [Point]) -> List<Edge> {
 
 fn touches_itself(edges: [Edge]) -> Bool {
   proved require edges.size >= 3, is_closed(edges)
-  claim result or is_simple(edges)
+  claim result == not is_simple(edges)
 
   for at, edge in edges {
     invariant is_checked(edges, at)

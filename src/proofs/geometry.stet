@@ -5,8 +5,13 @@ part of geometry
 proof fn how_edges_meet(first: Edge, second: Edge) {
   spec (a, b) = (spot_at(first.from), spot_at(first.to))
   spec (p, q) = (spot_at(second.from), spot_at(second.to))
-  claim are_apart(first, second) or touch_or_cross(a, b, p, q)
+  claim are_apart(first, second) == not touch_or_cross(a, b, p, q)
 
+  prove is_on_edge(a, first)
+    and is_on_edge(b, first)
+    and is_on_edge(p, second)
+    and is_on_edge(q, second)
+  if paths.straddle(p, q, a, b) { paths.straddling_paths_meet(p, q, a, b) }
   prove every spot: Spot {
     if is_on_edge(spot, first) and is_on_edge(spot, second) { touch_or_cross(a, b, p, q) }
   } by {
