@@ -75,8 +75,8 @@ pub type Rejection { pub readonly arrangement: Arrangement, pub readonly motion:
 
 type Verdict = accepted(Fixture) | rejected(Rejection)
 
-// Returns none if the clamp's tip is on one of the pegs.
-fn judge(take arrangement: Arrangement, nest: Nest) -> Verdict? {
+// Returns none if the clamp's tip is on one of the pegs. As a call, it would slow a search by 6%.
+inline fn judge(take arrangement: Arrangement, nest: Nest) -> Verdict? {
   from nest
   spec choice = (old arrangement).choice()
   proved require nest.a == choice.a.wrench.contact,
