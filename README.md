@@ -40,19 +40,41 @@ The arithmetic is exact, which sets three limits:
 Every three pegs are tried with every clamp. 100 places for each take about a second, and twice as many take 16 times as long.
 
 ## What's proved
-These are proved of the part and the cutter's areas as they lie on the board:
+The proofs start once the job's JSON has been decoded. They end at the arrangements and motions that the report is about to put into words, and they say nothing of a run that stops early.
+
+**The part on the board** (src/job.stet, src/placing.stet, src/geometry.stet)
+- The part and each cutter's area have just the outline that the job gives, turned and shifted as the placement says, and neither stretched nor mirrored. The pitch and the clamp's length are the job's.
+- No accepted outline crosses or touches itself.
+
+**Each listed arrangement,** whether it holds or not (src/rules.stet, src/report.stet)
+- Each peg stands in a hole. The clamp runs along a row or a column in the direction of its heading, from the nearest hole that leaves room for its length.
+- Each peg and the clamp's tip touches an edge between its corners, and pushes square to it, into the part.
+- Apart from its tip, no point of the clamp is in the part or on its outline.
+- No peg, and no point of the clamp, is in a cutter's area or on its border.
+- The four contacts are at four different points, and the clamp passes over none of the three pegs.
+
+A point is "in" a shape if a ray from it crosses the outline an odd number of times. src/plane.stet says so without using any of the program's code.
+
+**The verdicts** (src/holding.stet, src/search.stet, src/exact.stet)
 - The contacts of an accepted arrangement block every way in which the part could start to slide or turn.
 - A rejected arrangement has a motion that moves the part, and whose start none of its four contacts blocks.
-- Each peg stands in a hole. Each clamp is mounted in a hole, runs along its row or column, and comes at its edge from the outer side.
-- Each peg and each clamp's tip touches an edge between its corners, and pushes square to it, toward its inner side.
-- No point of a clamp touches any other edge of the part, or the border of a cutter's area.
-- No peg or clamp's hole is at a point that was found to be in a cutter's area.
+- The direction that's worked out for a slide, and the sense and center for a turn, are exactly that motion's.
+
+**Nothing is missed** (src/report.stet, src/search.stet)
+- Every peg and every clamp that would meet the rules above is found, and every three pegs are judged with every clamp whose tip isn't on one of them.
+- So any arrangement that meets those rules and holds the part is listed, unless the list is already full of ones whose pegs' triangles are at least as large. The list has the largest first.
 
 ## What's only tested
-- Reading the job, refusing outlines that touch themselves, and turning and shifting the part.
-- Finding which side of an outline is the inner one, and whether a point is in a cutter's area.
-- That no place or arrangement is missed, that arrangements use only the places that were found, and that no two contacts share a point.
-- The report's words and numbers, its order, and the drawing.
-- That no number within the limits overflows. That's also checked at run time, and would stop the program.
+- Decoding the JSON, and that a good job isn't refused.
+- The printed text: its words and digits, and that each line gets the right numbers.
+- The counts under "Places" and each heading, that no clamp or arrangement is listed twice, and that `--all` lists every rejection.
+- Which places are listed as ruled out, and with which reason.
+- That each placement gets its report, the options, the exit codes and the drawing.
+- That no number within the limits overflows.
 
-test/oracle.py works random jobs out again in fractions, and checks each arrangement and motion that the built program prints for them.
+test/model.py works jobs out again in fractions. test/oracle.py compares it with the built program's whole report, for random jobs with all kinds of outlines, pitches and placements. test/drawing.py does the same for where each thing is drawn, and test/large.sh runs the largest jobs.
+
+## What's checked at run time
+Either of these would stop the program, and not give a wrong answer:
+- A number that overflows.
+- A common factor that doesn't divide a fraction or a slide's direction, as that's put in its lowest terms.
