@@ -42,6 +42,16 @@ test "--all gives a motion for every rejection" with scenarios {
   })
 }
 
+// A peg and the clamp face each other across the square, so any turn would wedge it between them.
+test "a part that's pinched is said to slide, and not to turn" with scenarios {
+  with_tool(() => {
+    expect run_command("square.json").stdout.contains(
+      "pegs (20, 0) (30, 10) (30, 20), clamp from (20, 40) down to (20, 30)\n"
+        + "      can slide in direction (-1, 0)\n"
+    )
+  })
+}
+
 test "a part that can't be held exits with 1" with scenarios {
   with_tool(() => {
     result = run_command("-", input: square.replace("30", "20"))
