@@ -1,7 +1,7 @@
 """The spec, worked in fractions. It shares no code with the program, and not its methods either."""
 import math
 from fractions import Fraction
-from itertools import combinations
+from itertools import combinations, product
 
 HEADINGS = {(1, 0): "right", (-1, 0): "left", (0, 1): "up", (0, -1): "down"}
 
@@ -132,3 +132,42 @@ def hold(contacts):
         for index, (a, b, c) in enumerate(combinations(rows, 3))
     ]
     return min(loads) > 0 or max(loads) < 0
+
+
+def turned(point, center, sense):
+    """Turns a point by a real angle, though one that's far finer than anything in a job."""
+    half_tangent = Fraction(sense, 10**100)
+    cos, sin = 1 - half_tangent**2, 2 * half_tangent
+    x, y = minus(point, center)
+    return moved(center, (x * cos - y * sin, x * sin + y * cos), 1 / (1 + half_tangent**2))
+
+
+def can_be_met(bounds):
+    """Can a * x + b * y + c be above 0 for each strict bound, and at least 0 for the rest?"""
+    for axis in (0, 1):
+        lower, upper = ([at for at in bounds if at[0][axis] * sign > 0] for sign in (1, -1))
+        bounds = [at for at in bounds if at[0][axis] == 0] + [
+            ([q * low[axis] - p * high[axis] for p, q in zip(low, high)], one or other)
+            for (low, one), (high, other) in product(lower, upper)
+        ]
+    return all(c > 0 or (c == 0 and not is_strict) for (_, _, c), is_strict in bounds)
+
+
+def can_move(contacts):
+    """Is there a slide, or a turn about a fixed center, that drives no contact into the part?"""
+    pushes = [push for _, push in contacts]
+    slides = [(-y * sign, x * sign) for x, y in pushes for sign in (1, -1)]
+    if any(all(dot(slide, push) >= 0 for push in pushes) for slide in slides):
+        return True
+
+    def centers(point, push, sense):
+        """A center is to one side of the line of the push, or on it and not past the contact."""
+        side = [sense * term for term in (-push[1], push[0], cross(point, push))]
+        behind = [-push[0], -push[1], dot(point, push)]
+        return [[(side, True)], [(side, False), (behind, False)]]
+
+    return any(
+        can_be_met(sum(choice, []))
+        for sense in (1, -1)
+        for choice in product(*(centers(*contact, sense) for contact in contacts))
+    )

@@ -5,18 +5,36 @@ import re
 from collections import Counter
 
 from jobs import points_in, random_job, read_clamp, run, source
-from model import cross, dot, hold, minus
+from model import can_move, cross, dot, hold, minus, turned
 
 tried = Counter()
 
 
 def velocity(motion, point):
     [named] = points_in(motion)
-    if motion.startswith("slide"):
+    if "slide" in motion:
         assert named != (0, 0)
         return named
     x, y = minus(point, named)
     return (-y, x) if "counterclockwise" in motion else (y, -x)
+
+
+def ends_up_inside(motion, point, push):
+    """Carries the motion out a little way, and sees where the contact then is on the part."""
+    [named] = points_in(motion)
+    if "slide" in motion:
+        return dot(named, push) < 0
+    seen_at = turned(point, named, -1 if "counterclockwise" in motion else 1)
+    return dot(minus(seen_at, point), push) > 0
+
+
+def check_motion(motion, contacts):
+    """The part can make the motion, or else it's said to jam, and there's none that it can make."""
+    assert all(dot(velocity(motion, at), push) >= 0 for at, push in contacts), (motion, contacts)
+    jams = any(ends_up_inside(motion, at, push) for at, push in contacts)
+    assert jams == motion.startswith("start to ") == motion.endswith(", but then jams"), motion
+    assert not (jams and can_move(contacts)), (motion, contacts)
+    tried["jam" if jams else re.match(r"slide|turn \w+", motion)[0]] += 1
 
 
 def sections(report):
@@ -70,9 +88,8 @@ def check_arrangements(number, board, holding, rejected):
     for line in rejected:
         arrangement, motion = line.split("; can ")
         places, contacts = read_arrangement(board, arrangement)
-        assert all(dot(velocity(motion, at), push) >= 0 for at, push in contacts), line
+        check_motion(motion, contacts)
         seen.add(places)
-        tried[re.match(r"slide|turn \w+", motion)[0]] += 1
     assert len(holding) + len(rejected) == len(seen) == board.arrangement_count()
 
 
@@ -123,4 +140,4 @@ for seed in range(150):
         raise AssertionError(source(job)) from error
 
 # The jobs have to reach each kind of answer.
-assert len(tried) == 11 and min(tried.values()) >= 10, tried
+assert len(tried) == 12 and min(tried.values()) >= 10, tried
