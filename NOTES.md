@@ -1,7 +1,7 @@
 # Notes
 
 ## Open questions about the spec
-- **What is a "small" motion?** It's taken to be the first instant of a slide or a turn, which is what determinants can judge. So an arrangement is rejected if the part can start to turn, even where it would bind straight afterward, as when three pegs all push toward one point.
+- **Should an arrangement be accepted if the part can only start to turn, and then jams?** It's rejected, since the determinants find a motion, and the report says that this jams. A perfectly rigid part often couldn't move at all, as when a square has a contact in the middle of each side, but a real one would have play. For these alone, the spec's "motion that its contacts fail to block" is true only of its first instant. Accepting them would take a test of curvature as well as determinants.
 - **Can a corner be a contact?** It has no single pushing direction, so no peg or clamp is put on one, whether it points out or in.
 - **How large is a clamp?** Pegs are points, so a clamp is taken to be a line with no width, from its tip back to the hole that it's mounted in.
 - **Does touching the cutter's area count as entering it?** Yes, since a real peg on its border would be cut.
@@ -9,7 +9,7 @@
 
 ## Rules that must always hold
 1. If I'm told that an arrangement holds, my part can't slide or turn in it, even with no friction.
-2. If an arrangement is rejected, I'm shown a real motion that none of its four contacts blocks.
+2. If an arrangement is rejected, I'm shown a slide or a turn that my part can really make. If there's none, I'm told that the one shown jams.
 3. Every peg stands in a hole and touches my part. Every clamp lies along a grid line and touches my part.
 4. No peg or clamp is inside my part, in the cutter's way, or on top of another.
 5. No arrangement that holds my part in one of my placements is missed.
@@ -24,6 +24,7 @@
 - A clamp whose tip is on one of the three pegs makes no arrangement, and isn't counted.
 - The same four points count again for each different clamp that can stand at one of them.
 - Arrangements that hold are listed by the area of their pegs' triangle, largest first. How hard the pegs are loaded plays no part.
+- A motion is shown as a straight slide or a turn about a fixed center. No curved path is looked for, so a part that's said to jam might still work loose along one.
 - A position that four decimal places can't give exactly is printed as a fraction, such as 130/3.
 - An unknown field or one bad placement refuses the whole job, before any search.
 - If nothing holds, the drawing is still saved, and says so. It may not replace the named job's file.

@@ -19,6 +19,8 @@ The report begins:
 
 It lists four entries under each heading, or N with `-n N`, or every one with `--all`. `-o FILE` draws the listed arrangements that hold, as SVG. Positions are on the board, and a clamp runs from the hole that it's mounted in to its tip.
 
+A rejected arrangement comes with a slide or a turn that the part can really make. A few have none, as when a square has a contact in the middle of each side. Those say that the part "can start to turn …, but then jams": nothing resists the start of that turn, so the part isn't held firmly.
+
 It exits with 0 if some arrangement holds the part, 1 if none does, 2 for a bad job or option, and 3 if the drawing can't be saved.
 
 ## The job
@@ -55,9 +57,10 @@ The proofs start once the job's JSON has been decoded. They end at the arrangeme
 
 A point is "in" a shape if a ray from it crosses the outline an odd number of times. src/plane.stet says so without using any of the program's code.
 
-**The verdicts** (src/holding.stet, src/search.stet, src/exact.stet)
+**The verdicts** (src/holding.stet, src/search.stet, src/way_out.stet, src/exact.stet)
 - The contacts of an accepted arrangement block every way in which the part could start to slide or turn.
 - A rejected arrangement has a motion that moves the part, and whose start none of its four contacts blocks.
+- That motion is marked as jamming just if the part can't go any way along it, however short, without a contact passing through the line of its edge.
 - The direction that's worked out for a slide, and the sense and center for a turn, are exactly that motion's.
 
 **Nothing is missed** (src/report.stet, src/search.stet)
@@ -68,6 +71,7 @@ A point is "in" a shape if a ray from it crosses the outline an odd number of ti
 - Decoding the JSON, and that a good job isn't refused.
 - The printed text: its words and digits, and that each line gets the right numbers.
 - The counts under "Places" and each heading, that no clamp or arrangement is listed twice, and that `--all` lists every rejection.
+- That a motion that jams is shown only if no slide, and no turn about a fixed center, is free.
 - Which places are listed as ruled out, and with which reason.
 - That each placement gets its report, the options, the exit codes and the drawing.
 - That no number within the limits overflows.

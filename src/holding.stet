@@ -31,10 +31,10 @@ pub spec fn hold_still(a: Contact, b: Contact, c: Contact, d: Contact) -> Bool {
 }
 
 // A contact's force and its moment about the origin, which make one row of a determinant.
-pub type Wrench { pub readonly contact: Contact, row: Vector }
+pub type Wrench { pub readonly contact: Contact, pub readonly row: Vector }
   claim @row.value() == row_of(@contact)
 
-spec fn row_of(contact: Contact) -> Triple {
+pub spec fn row_of(contact: Contact) -> Triple {
   Triple {
     x: contact.push_x * contact.divisor,
     y: contact.push_y * contact.divisor,

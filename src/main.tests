@@ -18,7 +18,7 @@ test "the report covers each placement" with scenarios {
         1.1  pegs (20, 0) (30, 10) (10, 30), clamp from (-10, 20) right to (0, 20)
       Rejected: 136 (1 shown)
         pegs (20, 0) (30, 10) (30, 20), clamp from (20, 40) down to (20, 30)
-          can turn clockwise about (20, 20)
+          can slide in direction (-1, 0)
 
     Placement 2: at (1, 1)
       Places: 0 for a peg, 11 for a clamp

@@ -84,7 +84,7 @@ pub fn try_placement(
   var listed = 0
   search.each_rejection(all_pegs.usable, all_clamps.usable, rejection => {
     print("    {describe(rejection.arrangement, trial.setup)}")
-    print("      can {wording.motion(rejection.motion, scale)}")
+    print("      {wording.escape(rejection.way_out(), scale)}")
     listed += 1
     listed < limit
   })

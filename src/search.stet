@@ -5,6 +5,7 @@ import ./holding { Motion, Nest, escapes, hold_still }
 import ./pegs { Peg }
 import ./plane { is_at }
 import ./rules { are_in_different_holes, spot_of }
+import ./way_out { WayOut, can_go_on }
 
 part proofs/search
 
@@ -72,6 +73,21 @@ pub type Fixture { pub readonly arrangement: Arrangement }
 
 pub type Rejection { pub readonly arrangement: Arrangement, pub readonly motion: read Motion }
   claim @arrangement.choice().allows(@motion), @arrangement.choice().has_four_points()
+
+// The motion to show for a rejection, and whether it jams once it has started.
+pub fn Rejection.way_out(self) -> WayOut {
+  spec choice = @arrangement.choice()
+  claim choice.allows(result.motion)
+  claim result.jams == not can_go_on(result.motion.value(), [
+    choice.a.wrench,
+    choice.b.wrench,
+    choice.c.wrench,
+    choice.clamp.wrench,
+  ])
+
+  Arrangement { a, b, c, clamp } = @arrangement
+  way_out.find([a.wrench, b.wrench, c.wrench, clamp.wrench], @motion)
+}
 
 type Verdict = accepted(Fixture) | rejected(Rejection)
 

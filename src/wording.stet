@@ -8,6 +8,7 @@ import ./holding { Motion }
 import ./job { decimal_places }
 import ./placing { Distance, Placement }
 import ./search { Arrangement }
+import ./way_out { WayOut }
 
 pub fn placement(placed: Placement) -> Text {
   at = "at {point(placed.at, 1)}"
@@ -30,7 +31,12 @@ pub fn clamp(placed: Clamp, scale: Distance) -> Text {
   "clamp from {point(placed.mount, scale)} {placed.heading.name} to {tip}"
 }
 
-pub fn motion(velocity: Motion, scale: Distance) -> Text {
+pub fn escape(way: WayOut, scale: Distance) -> Text {
+  words = motion(way.motion, scale)
+  if way.jams { "can start to {words}, but then jams" } else { "can {words}" }
+}
+
+fn motion(velocity: Motion, scale: Distance) -> Text {
   match exact.movement(velocity, scale) {
     :slide(x, y) => "slide in direction ({x}, {y})"
     :turn(sense, x, y) => "turn {sense.name} about ({length(x)}, {length(y)})"

@@ -88,7 +88,7 @@ proof fn cross_products_are_exits(exits: [Motion], a: Triple, b: Triple, c: Trip
   }
 }
 
-proof fn rows_decide() {
+pub proof fn rows_decide() {
   claim every contact: Contact {
     every motion: Triple {
       blocks(contact, motion) == (dot_product(row_of(contact), motion) < 0)
