@@ -27,5 +27,5 @@
 - A motion is shown as a straight slide or a turn about a fixed center. No curved path is looked for, so a part that's said to jam might still work loose along one.
 - A position that four decimal places can't give exactly is printed as a fraction, such as 130/3.
 - An unknown field or one bad placement refuses the whole job, before any search.
-- If nothing holds, the drawing is still saved, and says so. It may not replace the named job's file.
+- If nothing holds, the drawing is still saved, and says so. It may not replace the job's file, whether that's named or redirected to standard input.
 - A drawing leaves out the board's holes if they're too close together to tell apart.

@@ -27,13 +27,23 @@ Options is cli.Cli { job as "JOB", svg as "-o --svg", show as "-n --show" }
 data Failure { exit_code: u8, message: Text }
 
 fn read_trials(options: Options) -> List<job.Trial> {
-  if options.job.path() is some(input)
-      and options.svg is some(output)
-      and io.is_same_file(input, output.path()) {
-    fail job.Invalid { message: "the drawing would overwrite the job" }
+  if options.job.path() is some(path) {
+    if io.stat(path) is some(input) { protect_from_drawing(input, options) }
+    return job.parse(io.reader(path).read_all())
   }
 
-  job.parse(io.reader_or_stdin(options.job.path()).read_all())
+  // Standard input is a file too, if it was redirected from one.
+  file = io.open_stdin() else return job.parse(io.read_stdin())
+  protect_from_drawing(file.stat(), options)
+  job.parse(file.read_all())
+}
+
+fn protect_from_drawing(input: io.Stat, options: Options) {
+  if options.svg is some(file)
+      and io.stat(file.path()) is some(output)
+      and output.is_same_file(input) {
+    fail job.Invalid { message: "the drawing would overwrite the job" }
+  }
 }
 
 fn run(options: Options) {
