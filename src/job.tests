@@ -39,6 +39,12 @@ test "a mistake is named" {
     == "placement 1 is too large: with its turn, nothing may exceed 10000000 / 9000001"
 }
 
+test "a pitch that's far too fine for the part is refused" {
+  expect parse(sample.replace("0.5", "0.0001").replace("[2, 0]", "[10000, 0]")) fails Invalid {
+    message: "placement 1 has too many holes to try: the outline may be at most 100000 pitches long",
+  }
+}
+
 test "a damaged job is read or refused, with no panic" (position: u16, new_byte: u8?) {
   var source = copy sample.bytes
   index = Int(position) % source.size
