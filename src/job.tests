@@ -45,6 +45,37 @@ test "a pitch that's far too fine for the part is refused" {
   }
 }
 
+type Digit = Int where 1 <= it <= 9
+type Exponent = Int where 0 <= it <= 8
+
+// A length of any size, in the smallest units.
+data Magnitude { digit: Digit, exponent: Exponent }
+
+fn Magnitude.units(self) -> Int { @digit * 10.pow(@exponent) }
+
+// A place takes memory, and there's one for each row or column that the outline crosses.
+test "a job is accepted just if its outline passes few enough holes" (
+  pitch: Magnitude,
+  width: Magnitude,
+  height: Magnitude,
+) {
+  (run, rise, hypotenuse) = each((1, 0, 1), (0, 1, 1), (4, 3, 5))
+  (x, y) = ("{width.units()}e-4", "{height.units()}e-4")
+  source = `{"pitch": `
+    + "{pitch.units()}e-4"
+    + `, "part": `
+    + "[[0, 0], [{x}, 0], [{x}, {y}], [0, {y}]]"
+    + `, "placements": [{"at": [0, 0], "turn": `
+    + "[{run}, {rise}]"
+    + `}]}`
+  way_around = 2 * (width.units() + height.units()) * (run + rise)
+  if way_around <= 100_000 * pitch.units() * hypotenuse {
+    expect parse(source).size == 1
+  } else {
+    expect parse(source) fails Invalid { .. }
+  }
+}
+
 test "a damaged job is read or refused, with no panic" (position: u16, new_byte: u8?) {
   var source = copy sample.bytes
   index = Int(position) % source.size
