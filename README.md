@@ -39,7 +39,7 @@ The arithmetic is exact, which sets three limits:
 - A turn is two 32-bit whole numbers whose length is also whole, such as `[0, 1]` (90°), `[4, 3]` (about 36.9°) or `[12, 5]` (about 22.6°).
 - Lengths and placed coordinates go up to 10,000,000, divided by the length of the turn in its lowest terms.
 
-Every three pegs are tried with every clamp. 100 places for each take about a second, and twice as many take 16 times as long.
+Every three pegs are tried with every clamp. 100 places for each take about a second, and twice as many take 16 times as long. To limit memory, a placed outline may be at most 100,000 pitches long, measured along the rows and columns.
 
 ## What's proved
 The proofs start once the job's JSON has been decoded. They end at the arrangements and motions that the report is about to put into words, and they say nothing of a run that stops early.

@@ -129,6 +129,11 @@ fn touches_itself(edges: [Edge]) -> Bool {
 
 pub fn Polygon.corners(self) -> List<Point> { @edges.map(edge => edge.from) }
 
+// How far it is around the outline, if each edge is followed across and then up or down.
+pub fn Polygon.length_along_axes(self) -> i128 {
+  @edges.sum(edge => i128((edge.to.x - edge.from.x).abs() + (edge.to.y - edge.from.y).abs()))
+}
+
 // For edges that are already known to make an outline, such as another polygon's once it's moved.
 pub fn Polygon.of_edges(take edges: List<Edge>) -> Polygon {
   proved require is_simple(edges)

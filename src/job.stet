@@ -7,6 +7,9 @@ import ./plane { Spot, is_on_loop, is_on_outline }
 // Once it's read, a length is a whole number of its smallest units.
 pub const decimal_places = 4
 
+// There's a place for each row or column that the outline crosses, and all of them are kept.
+const max_pitches_around = 100_000
+
 type Number = Decimal(4)
 type Offset = Number where -10_000_000 <= it <= 10_000_000
 type Length = Number where 0 < it <= 10_000_000
@@ -125,6 +128,13 @@ fn to_trial(drawn: Setup, entry: PlacementEntry, name: Str) -> Trial {
   setup = drawn.placed(placement) catch _ {
     fail Invalid {
       message: "{name} is too large: with its turn, nothing may exceed 10000000 / {turn.hypotenuse}",
+    }
+  }
+
+  if setup.outline.length_along_axes() > max_pitches_around * setup.pitch {
+    fail Invalid {
+      message: "{name} has too many holes to try: "
+        + "the outline may be at most {max_pitches_around} pitches long",
     }
   }
 

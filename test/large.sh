@@ -21,3 +21,12 @@ echo '{"pitch": 1, "part": [[0, 0], [17, 0], [17, 17], [0, 17]], "placements": [
   "$PROGRAM" - > report
 grep -q 'Holding: 115200 ' report
 grep -q 'Rejected: 2426304 ' report
+
+# The longest outline is searched, if it misses every hole, and one that's any longer is refused.
+square() {
+  echo "{\"pitch\": 1, \"part\": [[0, 0], [$1, 0], [$1, $1], [0, $1]],
+    \"placements\": [{\"at\": [0.5, 0.5]}]}" | "$PROGRAM" - 2>&1
+}
+
+square 25000 | grep -q 'Places: 0 for a peg, 100000 for a clamp'
+square 25000.0001 | grep -q 'too many holes'
