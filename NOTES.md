@@ -2,6 +2,8 @@
 
 ## Open questions about the spec
 - **Should an arrangement be accepted if the part can only start to turn, and then jams?** It's rejected, since the determinants find a motion, and the report says that this jams. A perfectly rigid part often couldn't move at all, as when a square has a contact in the middle of each side, but a real one would have play. For these alone, the spec's "motion that its contacts fail to block" is true only of its first instant. Accepting them would take a test of curvature as well as determinants.
+- **Should an arrangement need a margin?** It has none. A peg may be 0.0001 from a corner or from the cutter's area, and a hold may rest on an edge that's 0.0001 out of square, as for the part (0, 0) (20, 0) (20, 20.0001) (0, 20) at a pitch of 10. A margin would need a peg's size and a tolerance in the job.
+- **How large may a job be?** An outline of more than 100,000 pitches is refused, to limit memory. Nothing limits the time, and 1,000 places each for a peg and a clamp would take hours.
 - **Can a corner be a contact?** It has no single pushing direction, so no peg or clamp is put on one, whether it points out or in.
 - **How large is a clamp?** Pegs are points, so a clamp is taken to be a line with no width, from its tip back to the hole that it's mounted in.
 - **Does touching the cutter's area count as entering it?** Yes, since a real peg on its border would be cut.

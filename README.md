@@ -21,7 +21,7 @@ It lists four entries under each heading, or N with `-n N`, or every one with `-
 
 A rejected arrangement comes with a slide or a turn that the part can really make. A few have none, as when a square has a contact in the middle of each side. Those say that the part "can start to turn …, but then jams": nothing resists the start of that turn, so the part isn't held firmly.
 
-It exits with 0 if some arrangement holds the part, 1 if none does, 2 for a bad job or option, and 3 if the drawing can't be saved.
+It exits with 0 if some arrangement holds the part, 1 if none does, 2 for a bad job or option, and 3 if the drawing can't be saved. If the report can't be written, it exits with 101, or with 141 for a closed pipe, as after `| head`. The drawing comes last, so its file may then still hold an earlier one.
 
 ## The job
 A job is a JSON file, or `-` for standard input. Use any one unit throughout. x runs right, and y runs up.
@@ -76,7 +76,7 @@ A point is "in" a shape if a ray from it crosses the outline an odd number of ti
 - That each placement gets its report, the options, the exit codes and the drawing.
 - That no number within the limits overflows.
 
-test/model.py works jobs out again in fractions. test/oracle.py compares it with the built program's whole report, for random jobs with all kinds of outlines, pitches and placements. test/drawing.py does the same for where each thing is drawn, and test/large.sh runs the largest jobs.
+test/model.py works jobs out again in fractions. test/oracle.py compares it with the built program's whole report, for random jobs with all kinds of outlines, pitches and placements. test/drawing.py does the same for where each thing is drawn, test/large.sh runs the largest jobs, and test/overwrite.sh tries to draw over a job.
 
 ## What's checked at run time
 Either of these would stop the program, and not give a wrong answer:
