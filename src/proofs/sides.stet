@@ -264,7 +264,7 @@ pub proof fn inside_is_on_left(edges: [Edge], top: Int, next: Int) {
   } by {
     after = if at == edges.size - 1 { 0 } else { at + 1 }
     agrees_with_first(edges, at)
-    agrees_with_end(edges, at, after, middle(edge))
+    agrees_with_end(edges, at, after, middle(edge))  // Its middle agrees with its end.
     agrees_with_end(edges, at, after, from)  // By way of its end, so does any spot within it.
     step_decides(edges, at, from, to)
   }

@@ -28,7 +28,6 @@ proof fn when_turns_clear(contact: Contact, motion: Triple) {
   claim stays_clear(contact, motion)
     == (speed > 0 or (speed == 0 and (motion.z == 0 or depth <= 0)))
 
-  holding.rows_decide()
   if motion.z == 0 { return }
   if speed > 0 or (speed == 0 and depth <= 0) {
     prove every angle: Angle {
@@ -42,7 +41,6 @@ proof fn when_turns_clear(contact: Contact, motion: Triple) {
     prove every widest: Angle { not clears_up_to(contact, motion, widest) } by {
       angle = Angle { fineness: max(widest.fineness, depth.abs() + 1) }
       depth_is_linear(contact, motion, angle)
-      prove depth_after_turn(contact, motion, angle) > 0
     }
   }
 }
