@@ -1,11 +1,9 @@
 // Works out the numbers that the report prints for a length or a motion, with no rounding.
 import big { Integer, Nat }
 import ./holding { Motion }
-import ./job { decimal_places }
+import ./job { units_per_whole }
 import ./placing { Distance }
 import ./vectors { Triple }
-
-const units_per_whole = 10.pow(decimal_places)
 
 // A decimal counts the smallest units, and a fraction is of the job's own unit.
 pub type Length = decimal(i128) | fraction(Integer, Integer)
@@ -67,7 +65,7 @@ pub fn length(count: Integer, divisor: Integer) -> Length {
   :fraction(top, bottom)
 }
 
-fn lowest_terms(a: Integer, b: Integer) -> (Integer, Integer) {
+pub fn lowest_terms(a: Integer, b: Integer) -> (Integer, Integer) {
   claim point_the_same_way(result.0.value(), result.1.value(), a.value(), b.value())
 
   factor = a.magnitude.gcd(b.magnitude)

@@ -1,11 +1,16 @@
 // Reads a job: the board's pitch, the part, the cutter's areas and the placements to try.
+import big { Integer }
 import json { Json }
+import ./exact
 import ./geometry { Point, Polygon }
 import ./placing { Placement, Setup, Turn }
 import ./plane { Spot, is_on_loop, is_on_outline }
+import ./position { Position }
+import ./quotient { Quotient }
 
 // Once it's read, a length is a whole number of its smallest units.
 pub const decimal_places = 4
+pub const units_per_whole = 10.pow(decimal_places)
 
 // There's a place for each row or column that the outline crosses, and all of them are kept.
 const max_pitches_around = 100_000
@@ -23,7 +28,12 @@ data JobFile is Json {
   placements: List<PlacementEntry>,
 }
 
-data PlacementEntry { at: Pair, turn: (i32, i32) = (1, 0) }
+data PlacementEntry { at: (Coordinate, Coordinate), turn: (i32, i32) = (1, 0) }
+
+type Coordinate = number(Offset) | fraction(Fraction)
+type Fraction = Quotient where it.is_within(10_000_000), "must be -10000000 to 10000000"
+
+Coordinate is Json { tag = :untagged }
 
 pub data Trial { placement: Placement, setup: Setup }
 pub data Invalid { message: Text }
@@ -39,10 +49,20 @@ spec fn is_placed(shape: Polygon, corners: [Pair], placement: Placement) -> Bool
   }
 }
 
+// The coordinate is count / divisor of the smallest units.
+spec fn Coordinate.equals(self, count: Int, divisor: Int) -> Bool {
+  match self {
+    :number(number) => number.units * divisor == count
+    :fraction(fraction) =>
+      fraction.top.value() * 10_000 * divisor == count * fraction.bottom.value()
+  }
+}
+
 spec fn Trial.is_asked_for(self, file: JobFile, entry: PlacementEntry) -> Bool {
-  @placement.at == Point { x: entry.at.0.units, y: entry.at.1.units }
+  entry.at.0.equals(@placement.at.x, @placement.at.divisor)
+    and entry.at.1.equals(@placement.at.y, @placement.at.divisor)
     and @placement.turn.points_along(entry.turn.0, entry.turn.1)
-    and @setup.scale == @placement.turn.hypotenuse
+    and @setup.scale == @placement.turn.hypotenuse * @placement.at.divisor
     and @setup.pitch == file.pitch.units * @setup.scale
     and @setup.clamp_length == (file.clamp_length else file.pitch).units * @setup.scale
     and is_placed(@setup.outline, file.part, @placement)
@@ -112,6 +132,30 @@ fn to_polygon(corners: [Pair], name: Str) -> Polygon {
   Polygon(corners.map(to_point)) catch e { fail Invalid { message: "{name} {e.message}" } }
 }
 
+// How many of the smallest units this is, as a fraction in its lowest terms.
+fn Coordinate.in_units(self) -> (Integer, Integer) {
+  claim result.1.value() > 0, @equals(result.0.value(), result.1.value())
+
+  match self {
+    :number(number) => (Integer.from_int(number.units), Integer.from_int(1))
+    :fraction(fraction) =>
+      exact.lowest_terms(fraction.top.mul_int(units_per_whole), fraction.bottom)
+  }
+}
+
+// Only a position that's far beyond the limits has numbers too long for an i128.
+fn to_position(x: Coordinate, y: Coordinate) -> Position? {
+  claim if result is some(at) { x.equals(at.x, at.divisor) and y.equals(at.y, at.divisor) }
+
+  (top_x, bottom_x) = x.in_units()
+  (top_y, bottom_y) = y.in_units()
+  Position(
+    try top_x.mul(bottom_y).to_i128(),
+    try top_y.mul(bottom_x).to_i128(),
+    try bottom_x.mul(bottom_y).to_i128(),
+  )
+}
+
 fn to_trial(drawn: Setup, entry: PlacementEntry, name: Str) -> Trial {
   claim if succeeds {
     every file: JobFile {
@@ -124,10 +168,15 @@ fn to_trial(drawn: Setup, entry: PlacementEntry, name: Str) -> Trial {
     message: "{name} needs a turn whose length is a whole number above 0, such as [0, 1] or [4, 3]",
   }
 
-  placement = Placement { turn, at: to_point(entry.at) }
+  at = to_position(entry.at.0, entry.at.1)
+    else fail Invalid { message: "{name} has a fraction that's too fine" }
+
+  placement = Placement { turn, at }
   setup = drawn.placed(placement) catch _ {
+    cause = if at.divisor == 1 { "its turn" } else { "its turn and its fractions" }
+    scale = Integer.from_i128(at.divisor).mul_int(turn.hypotenuse)
     fail Invalid {
-      message: "{name} is too large: with its turn, nothing may exceed 10000000 / {turn.hypotenuse}",
+      message: "{name} is too large: with {cause}, nothing may exceed 10000000 / {scale}",
     }
   }
 

@@ -39,6 +39,53 @@ test "a mistake is named" {
     == "placement 1 is too large: with its turn, nothing may exceed 10000000 / 9000001"
 }
 
+fn placed_at(at: Str) -> Position {
+  parse(sample.replace(`"at": [1, 0]`, `"at": ` + at))[0].placement.at
+}
+
+test "either coordinate of a position may be a fraction, in any terms" {
+  expect placed_at(`["-151/11", 0.5]`) == Position(-1_510_000, 55_000, 11)
+  expect placed_at(`["02/6", "1\/7"]`) == Position(70_000, 30_000, 21)
+  expect placed_at(`["-0/3", "21/336"]`) == placed_at("[0, 0.0625]")
+  ones = "1".repeat(6000)
+  expect placed_at("[\"{ones}/{ones}\", 0]") == placed_at("[1, 0]")
+}
+
+test "any other text is refused" {
+  text = each(
+    "",
+    "1",
+    "1.5",
+    "1/0",
+    "1/00",
+    "+1/2",
+    "--1/2",
+    "1/-2",
+    "1/",
+    "/2",
+    "-/2",
+    "1/2/3",
+    " 1/2",
+    "1.5/2",
+    "1_0/2",
+  )
+  expect complaint(`"at": [1,`, "\"at\": [\"{text}\",")
+    == `"placements[0].at[0]": must be a number, or a fraction such as "-151/11"`
+}
+
+test "a position's fractions divide the limit, by their least common divisor" {
+  far = sample.replace(`"at": [1, 0]`, `"at": ["1/21", "1/3"]`).replace("0.5", "50")
+  expect parse(far.replace("[2, 0]", "[476190.1428, 0]"))[0].setup.scale == 21
+  expect parse(far.replace("[2, 0]", "[476190.1429, 0]")) fails Invalid {
+    message: "placement 1 is too large: with its turn and its fractions, nothing may exceed 10000000 / 21",
+  }
+
+  expect complaint(`"at": [1,`, `"at": ["-30000001/3",`).contains("must be -10000000 to 10000000")
+  expect complaint(`"at": [1,`, "\"at\": [\"1/{"7".repeat(37)}\",").contains("is too large")
+  expect complaint(`"at": [1,`, "\"at\": [\"1/{"7".repeat(40)}\",")
+    == "placement 1 has a fraction that's too fine"
+}
+
 test "a pitch that's far too fine for the part is refused" {
   expect parse(sample.replace("0.5", "0.0001").replace("[2, 0]", "[10000, 0]")) fails Invalid {
     message: "placement 1 has too many holes to try: the outline may be at most 100000 pitches long",

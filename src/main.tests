@@ -102,3 +102,36 @@ test "a drawing that can't be saved, or would replace the job, is an error" with
     expect read_file("square.json") == square
   })
 }
+
+const plate = `{"pitch": 25, "part": [[0, 0], [140, 0], [171, 58], [96, 113], [-17, 83]]}`
+
+fn with_field(source: Str, field: Str) -> Text { source.trim_suffix(`}`) + ", " + field + `}` }
+
+test "a placement may be typed as a fraction" with scenarios {
+  input = with_field(plate, `"placements": [{"at": ["2550/166", 0]}, {"at": ["-151/11", "0/3"]}]`)
+  expected = """
+    Placement 1: at (1275/83, 0)
+      Places: 7 for a peg, 24 for a clamp
+      Ruled out: 2 (1 shown)
+        clamp from (200, 0) left to (12895/83, 0): on a corner
+      Holding: 13 (1 shown)
+        1.1  pegs (25, 0) (150, 0) (0, 75), clamp from (175, 100) left to (117858/913, 100)
+      Rejected: 707 (1 shown)
+        pegs (25, 0) (50, 0) (75, 0), clamp from (100, -25) up to (100, 0)
+          can slide in direction (1, 0)
+
+    Placement 2: at (-151/11, 0)
+      Places: 7 for a peg, 24 for a clamp
+      Ruled out: 2 (1 shown)
+        clamp from (175, 0) left to (1389/11, 0): on a corner
+      Holding: 74 (1 shown)
+        2.1  pegs (0, 0) (125, 0) (100, 100), clamp from (0, 100) right to (10991/330, 100)
+      Rejected: 646 (1 shown)
+        pegs (0, 0) (25, 0) (50, 0), clamp from (75, -25) up to (75, 0)
+          can slide in direction (1, 0)
+
+    """
+  with_tool(() => {
+    expect run_command("- -n 1", input: input) == CommandResult { stdout: expected }
+  })
+}

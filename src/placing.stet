@@ -1,10 +1,11 @@
-// Puts the part on the board. A turn divides by a hypotenuse, so to stay in whole numbers,
-// everything else is multiplied by it.
+// Puts the part on the board. A turn divides by a hypotenuse, and a position by its divisor, so to
+// stay in whole numbers, everything else is multiplied by both.
 import ./geometry { Edge, Point, Polygon }
 import ./plane {
   Spot, are_apart, is_between, is_on_edge, is_on_outline, is_same, is_simple, lie_properly, side,
   spot_at,
 }
+import ./position { Position }
 import ./proofs/paths { Weights, between_is_mix, mix_is_between, weights_of }
 
 part proofs/placing
@@ -44,7 +45,7 @@ pub fn Turn.toward(run: i32, rise: i32) -> Turn? {
 }
 
 // The part is turned about its own origin, and that's then put `at` a point of the board.
-pub data Placement { turn: Turn, at: Point }
+pub data Placement { turn: Turn, at: Position }
 
 // The point of the part that comes to rest on a spot of the board, once that's been scaled up.
 pub spec fn Placement.source(self, spot: Spot) -> Spot {
@@ -53,7 +54,7 @@ pub spec fn Placement.source(self, spot: Spot) -> Spot {
   Spot {
     x: x * @turn.run + y * @turn.rise,
     y: y * @turn.run - x * @turn.rise,
-    divisor: @turn.hypotenuse * scale,
+    divisor: @turn.hypotenuse * @at.divisor * scale,
   }
 }
 
@@ -74,9 +75,10 @@ fn Placement.move(self, point: Point) -> Point {
   claim if succeeds { @carries(point, result) }
 
   Turn { run, rise, hypotenuse } = @turn
+  (x, y) = (point.x * @at.divisor, point.y * @at.divisor)
   Point {
-    x: in_range(i128(point.x) * run - i128(point.y) * rise + i128(@at.x) * hypotenuse),
-    y: in_range(i128(point.x) * rise + i128(point.y) * run + i128(@at.y) * hypotenuse),
+    x: in_range(x * run - y * rise + @at.x * hypotenuse),
+    y: in_range(x * rise + y * run + @at.y * hypotenuse),
   }
 }
 
@@ -96,7 +98,7 @@ fn Placement.move_shape(self, shape: Polygon) -> Polygon {
 // The cutter's areas belong to the part, so they move with it.
 pub fn Setup.placed(self, placement: Placement) -> Setup {
   claim if succeeds {
-    result.scale == @scale * placement.turn.hypotenuse
+    result.scale == @scale * placement.turn.hypotenuse * placement.at.divisor
       and result.pitch * @scale == @pitch * result.scale
       and result.clamp_length * @scale == @clamp_length * result.scale
       and placement.puts(@outline, result.outline)
@@ -104,7 +106,7 @@ pub fn Setup.placed(self, placement: Placement) -> Setup {
       and every at, area in @cutter_areas { placement.puts(area, result.cutter_areas[at]) }
   }
 
-  scale = i128(placement.turn.hypotenuse)
+  scale = i128(in_range(placement.at.divisor)) * placement.turn.hypotenuse
   var cutter_areas = List<Polygon>()
   for area in @cutter_areas { cutter_areas.push(placement.move_shape(area)) }
 

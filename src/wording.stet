@@ -11,7 +11,8 @@ import ./search { Arrangement }
 import ./way_out { WayOut }
 
 pub fn placement(placed: Placement) -> Text {
-  at = "at {point(placed.at, 1)}"
+  (x, y) = (Integer.from_i128(placed.at.x), Integer.from_i128(placed.at.y))
+  at = "at {position(x, y, Integer.from_i128(placed.at.divisor))}"
   turn = placed.turn
   if turn.run == turn.hypotenuse { at } else { "{at}, turned to [{turn.run}, {turn.rise}]" }
 }

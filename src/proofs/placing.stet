@@ -2,8 +2,9 @@
 part of placing
 
 spec fn Placement.carries(self, point: Point, placed: Point) -> Bool {
-  placed.x == point.x * @turn.run - point.y * @turn.rise + @at.x * @turn.hypotenuse
-    and placed.y == point.x * @turn.rise + point.y * @turn.run + @at.y * @turn.hypotenuse
+  (x, y) = (point.x * @at.divisor, point.y * @at.divisor)
+  placed.x == x * @turn.run - y * @turn.rise + @at.x * @turn.hypotenuse
+    and placed.y == x * @turn.rise + y * @turn.run + @at.y * @turn.hypotenuse
 }
 
 spec fn carries_edges(placement: Placement, drawn: [Edge], placed: [Edge]) -> Bool {
@@ -17,19 +18,20 @@ spec fn squared_length(x: Int, y: Int) -> Int { x * x + y * y }
 // The part's origin goes to `at`, and a step along its x axis becomes a step along the turn.
 pub proof fn axis_is_placed(placement: Placement, steps: Int) {
   spec turn = placement.turn
-  spec x = placement.at.x * turn.hypotenuse + steps * turn.run
-  spec y = placement.at.y * turn.hypotenuse + steps * turn.rise
+  spec x = placement.at.x * turn.hypotenuse + steps * turn.run * placement.at.divisor
+  spec y = placement.at.y * turn.hypotenuse + steps * turn.rise * placement.at.divisor
   claim is_same(placement.source(Spot { x, y, divisor: 1 }), Spot { x: steps, y: 0, divisor: 1 })
 }
 
-// The part is neither stretched nor mirrored. A length on it, times the hypotenuse, is the length
+// The part is neither stretched nor mirrored. A length on it, times the scale, is the length
 // on the scaled board, and a triangle keeps its area and its direction in the same way.
 pub proof fn part_is_rigid(placement: Placement, a: Point, b: Point, c: Point) {
   spec square = placement.turn.hypotenuse * placement.turn.hypotenuse
   spec from = placement.source(spot_at(a))
   spec to_b = placement.source(spot_at(b))
   spec to_c = placement.source(spot_at(c))
-  claim from.divisor == square and to_b.divisor == square and to_c.divisor == square
+  claim from.divisor == square * placement.at.divisor
+  claim to_b.divisor == from.divisor and to_c.divisor == from.divisor
   claim squared_length(to_b.x - from.x, to_b.y - from.y)
     == squared_length(b.x - a.x, b.y - a.y) * square
   claim (to_b.x - from.x) * (to_c.y - from.y) - (to_b.y - from.y) * (to_c.x - from.x)
@@ -51,7 +53,8 @@ proof fn path_is_carried(placement: Placement, drawn: Edge, placed: Edge, spot: 
   if is_between(spot, placed_a, placed_b) {
     between_is_mix(spot, placed_a, placed_b)
     Weights { first, second, total } = weights_of(spot, placed_a, placed_b)
-    mix_is_between(source, a, b, Weights { first: first * square, second: second * square, total })
+    scale = square * placement.at.divisor
+    mix_is_between(source, a, b, Weights { first: first * scale, second: second * scale, total })
   }
 
   if is_between(source, a, b) {
@@ -70,7 +73,11 @@ proof fn path_is_carried(placement: Placement, drawn: Edge, placed: Edge, spot: 
       run * run + rise * rise,
       square,
     )
-    mix_is_between(spot, placed_a, placed_b, Weights { first, second, total: total * square })
+    mix_is_between(spot, placed_a, placed_b, Weights {
+      first,
+      second,
+      total: total * square * placement.at.divisor,
+    })
   }
 }
 
@@ -105,7 +112,8 @@ proof fn bend_is_carried(
   spec after = side(spot_at(placed.from), spot_at(placed.to), spot_at(moved))
   claim (after == 0) == (before == 0)
 
-  unit = squared_length(placement.turn.run, placement.turn.rise)
+  unit = squared_length(placement.turn.run, placement.turn.rise) * placement.at.divisor
+    * placement.at.divisor
   prove after == before * unit
   paths.signs_multiply(before, unit)
 }
