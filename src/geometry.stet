@@ -33,7 +33,7 @@ pub fn Edge.has(self, point: Point) -> Bool {
     and bend(@from, @to, point) == 0
 }
 
-fn Edge.separates_ends_of(self, other: Edge) -> Bool {
+pub fn Edge.separates_ends_of(self, other: Edge) -> Bool {
   bend(@from, @to, other.from).sign() * bend(@from, @to, other.to).sign() < 0
 }
 
