@@ -38,6 +38,19 @@ Coordinate is Json { tag = :untagged }
 pub data Trial { placement: Placement, setup: Setup }
 pub data Invalid { message: Text }
 
+// How a placement is beyond the limits.
+pub type Excess = too_large | too_many_holes
+
+// Placements that are typed and those that are found both go through this.
+pub fn Trial.new(drawn: Setup, placement: Placement) -> Trial {
+  setup = drawn.placed(placement) catch _ { fail Excess.too_large }
+  if setup.outline.length_along_axes() > max_pitches_around * setup.pitch {
+    fail Excess.too_many_holes
+  }
+
+  Trial { placement, setup }
+}
+
 spec fn points_of(corners: [Pair]) -> [Point] {
   corners.map(pair => Point { x: pair.0.units, y: pair.1.units })
 }
@@ -171,21 +184,23 @@ fn to_trial(drawn: Setup, entry: PlacementEntry, name: Str) -> Trial {
   at = to_position(entry.at.0, entry.at.1)
     else fail Invalid { message: "{name} has a fraction that's too fine" }
 
-  placement = Placement { turn, at }
-  setup = drawn.placed(placement) catch _ {
-    cause = if at.divisor == 1 { "its turn" } else { "its turn and its fractions" }
-    scale = Integer.from_i128(at.divisor).mul_int(turn.hypotenuse)
-    fail Invalid {
-      message: "{name} is too large: with {cause}, nothing may exceed 10000000 / {scale}",
-    }
-  }
+  place(drawn, Placement { turn, at }, name)
+}
 
-  if setup.outline.length_along_axes() > max_pitches_around * setup.pitch {
-    fail Invalid {
-      message: "{name} has too many holes to try: "
-        + "the outline may be at most {max_pitches_around} pitches long",
-    }
+fn place(drawn: Setup, placement: Placement, name: Str) -> Trial {
+  Trial(drawn, placement) catch excess {
+    fail Invalid { message: "{name} {excess.explain(placement)}" }
   }
+}
 
-  Trial { placement, setup }
+fn Excess.explain(self, placement: Placement) -> Text {
+  match self {
+    :too_large => {
+      cause = if placement.at.divisor == 1 { "its turn" } else { "its turn and its fractions" }
+      scale = Integer.from_i128(placement.at.divisor).mul_int(placement.turn.hypotenuse)
+      "is too large: with {cause}, nothing may exceed 10000000 / {scale}"
+    }
+    :too_many_holes =>
+      "has too many holes to try: the outline may be at most {max_pitches_around} pitches long"
+  }
 }

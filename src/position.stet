@@ -14,6 +14,11 @@ pub fn Position.new(x: i128, y: i128, divisor: i128) -> Position {
   Position { x: x / factor, y: y / factor, divisor: divisor / factor }
 }
 
+// By y, and then by x.
+pub fn Position.comes_before(self, other: Position) -> Bool {
+  (@y * other.divisor, @x * other.divisor) < (other.y * @divisor, other.x * @divisor)
+}
+
 // The prelude has one only for an Int.
 fn gcd(a: i128, b: i128) -> i128 {
   require a > 0

@@ -245,7 +245,7 @@ fn Survey.keep_widest(edit self) {
   @best.truncate(@limit)
 }
 
-fn Arrangement.spread(self) -> i128 {
+pub fn Arrangement.spread(self) -> i128 {
   claim result == @choice().spread()
 
   geometry.bend(@a.hole, @b.hole, @c.hole).abs()
