@@ -21,7 +21,7 @@ pub data Findings {
 pub fn find(drawn: Setup, turns: Turns) -> Findings {
   var findings = Findings { skips_some: turns.skips_some }
   for turn in turns.list {
-    start = Trial(drawn, Placement { turn, at: Position(0, 0, 1) }) catch _ {
+    start = Trial(drawn, turn.at_origin()) catch _ {
       findings.skips_some = true
       continue
     }

@@ -1,12 +1,14 @@
-// Reads a job: the board's pitch, the part, the cutter's areas and the placements to try.
+// Reads a job: the board's pitch, the part, the cutter's areas and the placements or turns
+// to try.
 import big { Integer }
 import json { Json }
 import ./exact
 import ./geometry { Point, Polygon }
-import ./placing { Placement, Setup, Turn }
+import ./placing { Placement, Setup, Turn, unturned }
 import ./plane { Spot, is_on_loop, is_on_outline }
 import ./position { Position }
 import ./quotient { Quotient }
+import ./turns { Turns }
 
 // Once it's read, a length is a whole number of its smallest units.
 pub const decimal_places = 4
@@ -19,21 +21,28 @@ type Number = Decimal(4)
 type Offset = Number where -10_000_000 <= it <= 10_000_000
 type Length = Number where 0 < it <= 10_000_000
 type Pair = (Offset, Offset)
+type TurnEntry = (i32, i32)
 
 data JobFile is Json {
   pitch: Length,
   clamp_length: Length?,
   part: List<Pair>,
   cutter_areas: List<List<Pair>> = [],
-  placements: List<PlacementEntry>,
+
+  // A second `?` tells a list that's null, which is a mistake, from one that's left out.
+  placements: List<PlacementEntry>??,
+  turns: List<TurnEntry>??,
 }
 
-data PlacementEntry { at: (Coordinate, Coordinate), turn: (i32, i32) = (1, 0) }
+data PlacementEntry { at: (Coordinate, Coordinate), turn: TurnEntry = (1, 0) }
 
 type Coordinate = number(Offset) | fraction(Fraction)
 type Fraction = Quotient where it.is_within(10_000_000), "must be -10000000 to 10000000"
 
 Coordinate is Json { tag = :untagged }
+
+// A search has the part as it was drawn.
+pub type Job = typed(List<Trial>) | search(Setup, Turns)
 
 pub data Trial { placement: Placement, setup: Setup }
 pub data Invalid { message: Text }
@@ -83,26 +92,68 @@ spec fn Trial.is_asked_for(self, file: JobFile, entry: PlacementEntry) -> Bool {
     and every at, area in file.cutter_areas { is_placed(@setup.cutter_areas[at], area, @placement) }
 }
 
-// Returns a trial for each placement, so that a mistake in any is found before a search begins.
-pub fn parse(source: [u8]) -> List<Trial> {
+// A mistake in any placement or turn is found here, before a search begins.
+pub fn parse(source: [u8]) -> Job {
   claim if succeeds {
     file = json.decode_strict<JobFile>(source)
-    result.size == file.placements.size
-      and every at, entry in file.placements { result[at].is_asked_for(file, entry) }
+    match result {
+      :typed(trials) =>
+        file.placements is some(some(entries)) and are_asked_for(trials, file, entries)
+      :search(drawn, _) => file.placements is none and file.describes(drawn)
+    }
   }
 
   file = json.decode_strict<JobFile>(source) catch e { fail Invalid { message: "{e}" } }
   drawn = to_setup(file)
-  if file.placements.is_empty() { fail Invalid { message: "there are no placements to try" } }
+  match (file.placements, file.turns) {
+    (some(none), _) => fail Invalid { message: `"placements": is null` }
+    (_, some(none)) => fail Invalid { message: `"turns": is null` }
+    (some(_), some(_)) => fail Invalid { message: "choose either placements or turns" }
+    (some(some(entries)), none) => :typed(to_trials(drawn, entries))
+    (none, some(some(entries))) => :search(drawn, to_turns(drawn, entries))
+    (none, none) => {
+      _ = place(drawn, unturned.at_origin(), "the job")
+      :search(drawn, turns.along_edges(drawn.outline))
+    }
+  }
+}
+
+spec fn are_asked_for(trials: [Trial], file: JobFile, entries: [PlacementEntry]) -> Bool {
+  trials.size == entries.size
+    and every at, entry in entries { trials[at].is_asked_for(file, entry) }
+}
+
+fn to_trials(drawn: Setup, entries: [PlacementEntry]) -> List<Trial> {
+  claim if succeeds {
+    every file: JobFile {
+      if file.describes(drawn) { are_asked_for(result, file, entries) }
+    }
+  }
+
+  if entries.is_empty() { fail Invalid { message: "there are no placements to try" } }
   var trials = List<Trial>()
-  for index, entry in file.placements {
-    invariant trials.size == index
-      and every at, trial in trials { trial.is_asked_for(file, file.placements[at]) }
+  for index, entry in entries {
+    invariant trials.size == index and every file: JobFile {
+      if file.describes(drawn) { are_asked_for(trials, file, entries[..index]) }
+    }
 
     trials.push(to_trial(drawn, entry, "placement {index + 1}"))
   }
 
   trials
+}
+
+fn to_turns(drawn: Setup, entries: [TurnEntry]) -> Turns {
+  if entries.is_empty() { fail Invalid { message: "there are no turns to try" } }
+  var listed = Set<Turn>()
+  for index, entry in entries {
+    name = "entry {index + 1} of turns"
+    turn = to_turn(entry, name)
+    _ = place(drawn, turn.at_origin(), name)
+    listed.add(turn)
+  }
+
+  Turns { list: listed.keys() }
 }
 
 spec fn traces(shape: Polygon, corners: [Pair]) -> Bool {
@@ -169,6 +220,12 @@ fn to_position(x: Coordinate, y: Coordinate) -> Position? {
   )
 }
 
+fn to_turn(entry: TurnEntry, name: Str) -> Turn {
+  Turn.toward(entry.0, entry.1) else fail Invalid {
+    message: "{name} needs a turn whose length is a whole number above 0, such as [0, 1] or [4, 3]",
+  }
+}
+
 fn to_trial(drawn: Setup, entry: PlacementEntry, name: Str) -> Trial {
   claim if succeeds {
     every file: JobFile {
@@ -176,11 +233,7 @@ fn to_trial(drawn: Setup, entry: PlacementEntry, name: Str) -> Trial {
     }
   }
 
-  (run, rise) = entry.turn
-  turn = Turn.toward(run, rise) else fail Invalid {
-    message: "{name} needs a turn whose length is a whole number above 0, such as [0, 1] or [4, 3]",
-  }
-
+  turn = to_turn(entry.turn, name)
   at = to_position(entry.at.0, entry.at.1)
     else fail Invalid { message: "{name} has a fraction that's too fine" }
 

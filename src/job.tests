@@ -3,13 +3,18 @@ import ./shapes { polygon }
 const sample = `{"pitch": 0.5, "part": [[0, 0], [2, 0], [0, 1.0625]], `
   + `"cutter_areas": [[[0, 0], [1, 0], [1, 1]]], "placements": [{"at": [1, 0], "turn": [0, 1]}]}`
 
+fn trials_of(source: Str) -> List<Trial> {
+  :typed(trials) = parse(source) else panic("this job has placements")
+  trials
+}
+
 fn complaint(before: Str, after: Str) -> Text {
   _ = parse(sample.replace(before, after)) catch e { return e.message }
   "accepted"
 }
 
 test "decimals are read exactly, and a clamp is one pitch long unless the job says" {
-  expect parse(sample).map(trial => trial.setup) == [
+  expect trials_of(sample).map(trial => trial.setup) == [
     Setup {
       pitch: 5000,
       clamp_length: 5000,
@@ -17,7 +22,7 @@ test "decimals are read exactly, and a clamp is one pitch long unless the job sa
       cutter_areas: [polygon([(10_000, 0), (10_000, 10_000), (0, 10_000)])],
     },
   ]
-  expect parse(sample.replace("0.5", `0.5, "clamp_length": 2`))[0].setup.clamp_length == 20_000
+  expect trials_of(sample.replace("0.5", `0.5, "clamp_length": 2`))[0].setup.clamp_length == 20_000
 }
 
 test "a number is refused, and not rounded, if it's too fine or out of range" {
@@ -40,7 +45,7 @@ test "a mistake is named" {
 }
 
 fn placed_at(at: Str) -> Position {
-  parse(sample.replace(`"at": [1, 0]`, `"at": ` + at))[0].placement.at
+  trials_of(sample.replace(`"at": [1, 0]`, `"at": ` + at))[0].placement.at
 }
 
 test "either coordinate of a position may be a fraction, in any terms" {
@@ -75,7 +80,7 @@ test "any other text is refused" {
 
 test "a position's fractions divide the limit, by their least common divisor" {
   far = sample.replace(`"at": [1, 0]`, `"at": ["1/21", "1/3"]`).replace("0.5", "50")
-  expect parse(far.replace("[2, 0]", "[476190.1428, 0]"))[0].setup.scale == 21
+  expect trials_of(far.replace("[2, 0]", "[476190.1428, 0]"))[0].setup.scale == 21
   expect parse(far.replace("[2, 0]", "[476190.1429, 0]")) fails Invalid {
     message: "placement 1 is too large: with its turn and its fractions, nothing may exceed 10000000 / 21",
   }
@@ -89,6 +94,35 @@ test "a position's fractions divide the limit, by their least common divisor" {
 test "a pitch that's far too fine for the part is refused" {
   expect parse(sample.replace("0.5", "0.0001").replace("[2, 0]", "[10000, 0]")) fails Invalid {
     message: "placement 1 has too many holes to try: the outline may be at most 100000 pitches long",
+  }
+}
+
+const placements = `"placements": [{"at": [1, 0], "turn": [0, 1]}]`
+
+test "listed turns keep their order, in their lowest terms and with no repeats" {
+  source = sample.replace(placements, `"turns": [[8, 6], [0, 1], [4, 3], [-2, 0], [1, 0]]`)
+  :search(_, listed) = parse(source) else panic("this job has no placements")
+  expect listed.list.map(turn => (turn.run, turn.rise)) == [(4, 3), (0, 1), (-1, 0), (1, 0)]
+}
+
+test "a mistake in the turns is named" {
+  expect complaint(placements, `"turns": []`) == "there are no turns to try"
+  expect complaint(placements, `"turns": [[1, 0]], ` + placements)
+    == "choose either placements or turns"
+  expect complaint(placements, each(`"turns": [[1, 0], [1, 1]]`, `"turns": [[1, 0], [0, 0]]`))
+    .starts_with("entry 2 of turns needs a turn whose length is a whole number")
+  expect complaint(placements, `"turns": [[1, 0], [8999999, 6000]]`)
+    == "entry 2 of turns is too large: with its turn, nothing may exceed 10000000 / 9000001"
+}
+
+test "a list that's null isn't taken to be left out" {
+  expect complaint(placements, `"placements": null`) == `"placements": is null`
+  expect complaint(placements, `"turns": null`) == `"turns": is null`
+}
+
+test "a search is refused if the part is beyond the limits as it's drawn" {
+  expect parse(`{"pitch": 0.0001, "part": [[0, 0], [10, 0], [0, 1]]}`) fails Invalid {
+    message: "the job has too many holes to try: the outline may be at most 100000 pitches long",
   }
 }
 
@@ -117,7 +151,7 @@ test "a job is accepted just if its outline passes few enough holes" (
     + `}]}`
   way_around = 2 * (width.units() + height.units()) * (run + rise)
   if way_around <= 100_000 * pitch.units() * hypotenuse {
-    expect parse(source).size == 1
+    expect trials_of(source).size == 1
   } else {
     expect parse(source) fails Invalid { .. }
   }

@@ -3,8 +3,11 @@ import cli
 import io
 import system
 import ./drawing { Panel }
-import ./job
+import ./finder
+import ./job { Job, Trial }
+import ./placing { Setup }
 import ./report
+import ./turns { Turns }
 
 const default_count = 4
 
@@ -15,18 +18,19 @@ type Count = Int where it >= 1
 //   {"pitch": 10, "part": [[0, 0], [60, 0], [0, 60]],
 //    "cutter_areas": [[[5, -5], [15, -5], [10, 10]]],
 //    "placements": [{"at": [0, 0]}, {"at": [0, 0], "turn": [4, 3]}]}
+// Leave out "placements" to have them found for you.
 data Options {
   job: cli.FileOrDash,  // the job's file, or - for standard input
   svg: cli.File?,       // draw the listed arrangements that hold, in this file
   show: Count?,         // list N entries under each heading, in place of 4
-  all: Bool,            // list every arrangement
+  all: Bool,            // list every placement found, and every arrangement
 } where not (all and show is not none), "choose either --show or --all"
 
 Options is cli.Cli { job as "JOB", svg as "-o --svg", show as "-n --show" }
 
 data Failure { exit_code: u8, message: Text }
 
-fn read_trials(options: Options) -> List<job.Trial> {
+fn read_job(options: Options) -> Job {
   if options.job.path() is some(path) {
     if io.stat(path) is some(input) { protect_from_drawing(input, options) }
     return job.parse(io.reader(path).read_all())
@@ -46,8 +50,17 @@ fn protect_from_drawing(input: io.Stat, options: Options) {
   }
 }
 
+// Searches, says what was found, and returns the placements to list.
+fn find_trials(drawn: Setup, turns: Turns, limit: Int) -> List<Trial> {
+  findings = finder.find(drawn, turns)
+  report.summarize(findings, limit, line => Console.print(line))
+  findings.finds.first_items(limit).map(found => {
+    Trial(drawn, found.placement) catch _ { panic("a placement that's found is within the limits") }
+  })
+}
+
 fn run(options: Options) {
-  trials = read_trials(options) catch e {
+  asked = read_job(options) catch e {
     message: Text = match e {
       job.Invalid(invalid) => invalid.message
       io.Error(error) => "{error}"
@@ -57,9 +70,14 @@ fn run(options: Options) {
   }
 
   limit = if options.all { Int.max_value() } else { options.show else default_count }
+  trials = match asked {
+    :typed(typed) => typed
+    :search(drawn, turns) => find_trials(drawn, turns, limit)
+  }
+
   var panels = List<Panel>()
   for index, trial in trials {
-    if index > 0 { Console.print("") }
+    if index > 0 or asked is :search(..) { Console.print("") }
     fixtures = report.try_placement(index + 1, trial, limit, line => Console.print(line))
     for rank, fixture in fixtures {
       panels.push(Panel { label: report.label(index + 1, rank), trial, fixture })

@@ -28,6 +28,8 @@ pub data Setup {
 pub data Turn { run: i32, rise: i32, hypotenuse: Distance }
   where i128(run) * run + i128(rise) * rise == i128(hypotenuse) * hypotenuse
 
+pub const unturned = Turn { run: 1, rise: 0, hypotenuse: 1 }
+
 pub spec fn Turn.points_along(self, run: Int, rise: Int) -> Bool {
   @run * rise == @rise * run and @run * run + @rise * rise > 0
 }
@@ -46,6 +48,8 @@ pub fn Turn.toward(run: i32, rise: i32) -> Turn? {
 
 // The part is turned about its own origin, and that's then put `at` a point of the board.
 pub data Placement { turn: Turn, at: Position }
+
+pub fn Turn.at_origin(self) -> Placement { Placement { turn: self, at: Position(0, 0, 1) } }
 
 // The point of the part that comes to rest on a spot of the board, once that's been scaled up.
 pub spec fn Placement.source(self, spot: Spot) -> Spot {

@@ -1,5 +1,6 @@
 // Searches one placement, and writes up what was found.
 import ./clamps { Clamp, Clamps }
+import ./finder { Findings }
 import ./geometry { Edge }
 import ./holding { Contact, blocks }
 import ./job { Trial }
@@ -70,17 +71,17 @@ pub fn try_placement(
   print("  Places: {all_pegs.usable.size} for a peg, {all_clamps.usable.size} for a clamp")
 
   obstacles = ruled_out(all_pegs, all_clamps, scale)
-  print(heading("Ruled out", obstacles.size, limit))
+  print(heading("  Ruled out", obstacles.size, limit))
   for obstacle in obstacles.first_items(limit) { print("    {obstacle}") }
 
   survey = search.survey(all_pegs.usable, all_clamps.usable, limit)
-  print(heading("Holding", survey.accepted, limit))
+  print(heading("  Holding", survey.accepted, limit))
   for index, fixture in survey.best {
     print("    {label(number, index)}  {describe(fixture.arrangement, trial.setup)}")
   }
 
   // There can be millions of rejections, so they're found again here and never kept.
-  print(heading("Rejected", survey.rejected, limit))
+  print(heading("  Rejected", survey.rejected, limit))
   var listed = 0
   search.each_rejection(all_pegs.usable, all_clamps.usable, rejection => {
     print("    {describe(rejection.arrangement, trial.setup)}")
@@ -93,11 +94,20 @@ pub fn try_placement(
   survey.best
 }
 
+// Begins the report of a search for placements.
+pub fn summarize(findings: Findings, limit: search.Limit, print: fn(Str)) {
+  print("Turns: " + findings.turns.map(wording.turn).join(" "))
+  print(heading("Found", findings.finds.size, limit))
+  if findings.skips_some {
+    print("Some placements were beyond the limits, and weren't tried")
+  }
+}
+
 // What a fixture is called, in the report and in the drawing.
 pub fn label(placement_number: Int, index: Int) -> Text { "{placement_number}.{index + 1}" }
 
 fn heading(title: Str, count: Int, limit: Int) -> Text {
-  if count > limit { "  {title}: {count} ({limit} shown)" } else { "  {title}: {count}" }
+  if count > limit { "{title}: {count} ({limit} shown)" } else { "{title}: {count}" }
 }
 
 fn describe(arrangement: Arrangement, setup: Setup) -> Text {

@@ -1,5 +1,5 @@
 import ./geometry { Polygon }
-import ./placing { Placement, Turn }
+import ./placing { Placement, unturned }
 import ./shapes { Sketch, point, polygon, rectangle }
 
 fn junctions(setup: Setup) -> Set<Position> {
@@ -32,7 +32,7 @@ test "three holes may be on three slanted edges" {
 
 // Places the part, and visits every hole.
 fn has_three_holes(setup: Setup, at: Position) -> Bool {
-  placed = setup.placed(Placement { turn: Turn { run: 1, rise: 0, hypotenuse: 1 }, at })
+  placed = setup.placed(Placement { turn: unturned, at })
   var pushes = List<(Int, Int)>()
   for column in -4..=5 {
     for row in -4..=5 {

@@ -1,14 +1,14 @@
 // Chooses the turns that a search tries, if the job lists none.
 import big { Integer }
 import ./geometry { Edge, Polygon }
-import ./placing { Turn }
+import ./placing { Turn, unturned }
 
 // `skips_some` is true if there's also an exact turn whose numbers are too long for a Turn.
 pub data Turns { list: List<Turn>, skips_some: Bool = false }
 
 // No turn at all, and each exact one that lays an edge along the grid, smallest angle first.
 pub fn along_edges(outline: Polygon) -> Turns {
-  var turns = Turns { list: [Turn { run: 1, rise: 0, hypotenuse: 1 }] }
+  var turns = Turns { list: [unturned] }
   for edge in outline.edges {
     (run, rise) = squaring_direction(edge)
     if i32.of(run) is some(x) and i32.of(rise) is some(y) {

@@ -6,16 +6,17 @@ import ./exact { Length }
 import ./geometry { Point }
 import ./holding { Motion }
 import ./job { decimal_places }
-import ./placing { Distance, Placement }
+import ./placing { Distance, Placement, Turn }
 import ./search { Arrangement }
 import ./way_out { WayOut }
 
 pub fn placement(placed: Placement) -> Text {
   (x, y) = (Integer.from_i128(placed.at.x), Integer.from_i128(placed.at.y))
   at = "at {position(x, y, Integer.from_i128(placed.at.divisor))}"
-  turn = placed.turn
-  if turn.run == turn.hypotenuse { at } else { "{at}, turned to [{turn.run}, {turn.rise}]" }
+  if placed.turn.run == placed.turn.hypotenuse { at } else { "{at}, turned to {turn(placed.turn)}" }
 }
+
+pub fn turn(made: Turn) -> Text { "[{made.run}, {made.rise}]" }
 
 pub fn point(at: Point, scale: Distance) -> Text {
   position(Integer.from_int(at.x), Integer.from_int(at.y), Integer.from_int(scale))
