@@ -90,8 +90,13 @@ def random_job(seed):
             return job, boards
 
 
+def written(number):
+    """A decimal is short, so a float prints it exactly."""
+    return float(number) if 10_000 % number.denominator == 0 else str(number)
+
+
 def source(job):
-    return json.dumps(job, default=float)  # Its numbers are short, so a float prints them exactly.
+    return json.dumps(job, default=written)
 
 
 def run(job, *options):

@@ -1,5 +1,6 @@
 """The spec, worked in fractions. It shares no code with the program, and not its methods either."""
 import math
+from collections import Counter
 from fractions import Fraction
 from itertools import combinations, product
 
@@ -171,3 +172,71 @@ def can_move(contacts):
         for sense in (1, -1)
         for choice in product(*(centers(*contact, sense) for contact in contacts))
     )
+
+
+def turns_to_try(job):
+    if "turns" in job:
+        lowest = [(x // math.gcd(x, y), y // math.gcd(x, y)) for x, y in job["turns"]]
+        return list(dict.fromkeys(lowest))
+    slopes = {Fraction(0)}
+    for a, b in edges(corners(job["part"])):
+        x, y = minus(b, a)
+        if x * y != 0:
+            slopes.add(max(-y / x, x / y))  # Onto a row, or onto a column.
+    turns = [(slope.denominator, slope.numerator) for slope in sorted(slopes)]
+    return [turn for turn in turns if math.isqrt(dot(turn, turn)) ** 2 == dot(turn, turn)]
+
+
+def is_within_limits(job, placement):
+    divisor = math.lcm(*((at * 10_000).denominator for at in placement["at"]))
+    length = math.isqrt(dot(placement["turn"], placement["turn"]))
+    points = placed(sum(job.get("cutter_areas", []), job["part"]), placement)
+    sizes = [job["pitch"], job.get("clamp_length", 0), *(abs(at) for at in sum(points, ()))]
+    return max(sizes) * length * divisor <= 10_000_000
+
+
+def holes_in(points, pitch):
+    """Every hole in the box around some points."""
+    spans = [range(math.ceil(min(at) / pitch), max(at) // pitch + 1) for at in zip(*points)]
+    return [(column * pitch, row * pitch) for column, row in product(*spans)]
+
+
+def positions_with_three_holes(part, pitch):
+    """Puts one edge on the hole at (0, 0), and slides it until another edge is on a hole."""
+    pairs = Counter()
+    for (a, b), (c, d) in combinations(edges(part), 2):
+        first, second = minus(b, a), minus(d, c)
+        if cross(first, second) == 0:
+            continue
+        for hole in holes_in([minus(far, near) for near in (a, b) for far in (c, d)], pitch):
+            gap = minus(minus(c, a), hole)
+            shares = [cross(gap, along) / cross(first, second) for along in (second, first)]
+            if 0 < min(shares) and max(shares) < 1:
+                pairs[tuple(-at % pitch for at in moved(a, first, shares[0]))] += 1
+    return [at for at, count in pairs.items() if count > 1]
+
+
+def widest_hold(board):
+    """Twice the area of the largest triangle of pegs that some clamp completes, or None."""
+    trios = combinations(board.pegs, 3)
+    ranked = [(abs(cross(minus(b, a), minus(c, a))), a, b, c) for a, b, c in trios]
+    for area, *holes in sorted(ranked, reverse=True):
+        pegs = [(hole, board.pegs[hole]) for hole in holes]
+        if any(hold(pegs + [(tip, push)]) for (*_, tip), push in board.clamps.items()):
+            return area
+
+
+def search(job):
+    """Returns the turns tried, the placements that hold, in order, and if any was skipped."""
+    wanted = turns_to_try(job)
+    turns = [turn for turn in wanted if is_within_limits(job, {"at": (0, 0), "turn": turn})]
+    ranked, skips_some = [], turns != wanted
+    for index, turn in enumerate(turns):
+        part = placed(corners(job["part"]), {"at": (0, 0), "turn": turn})
+        for x, y in positions_with_three_holes(part, job["pitch"]):
+            placement = {"at": (x, y), "turn": turn}
+            if not is_within_limits(job, placement):
+                skips_some = True
+            elif (area := widest_hold(Board(job, placement))) is not None:
+                ranked.append(((-area, index, y, x), placement))
+    return turns, [placement for _, placement in sorted(ranked)], skips_some

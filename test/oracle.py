@@ -132,12 +132,13 @@ def check(job, boards, limit):
     tried["a job that holds" if held else "a job that doesn't hold"] += 1
 
 
-for seed in range(150):
-    job, boards = random_job(seed)
-    try:
-        check(job, boards, limit=1 + seed % 7)
-    except AssertionError as error:
-        raise AssertionError(source(job)) from error
+if __name__ == "__main__":
+    for seed in range(150):
+        job, boards = random_job(seed)
+        try:
+            check(job, boards, limit=1 + seed % 7)
+        except AssertionError as error:
+            raise AssertionError(source(job)) from error
 
-# The jobs have to reach each kind of answer.
-assert len(tried) == 12 and min(tried.values()) >= 10, tried
+    # The jobs have to reach each kind of answer.
+    assert len(tried) == 12 and min(tried.values()) >= 10, tried

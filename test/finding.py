@@ -1,0 +1,75 @@
+#!/usr/bin/env python3
+"""Checks the placements that the built program finds for random parts, and types them back."""
+import random
+from collections import Counter
+from fractions import Fraction
+from pathlib import Path
+
+import oracle
+from jobs import as_typed, random_area, run, scatter, source
+from model import Board, moved, placed, search
+
+SKIPPED = "Some placements were beyond the limits, and weren't tried"
+TURNS = [(1, 0), (0, 2), (4, 3), (8, 6), (-3, 4), (-5, -12)]
+
+tried = Counter()
+
+
+def random_search(rng):
+    """The part is a few pitches wide. It may be drawn at a slant, or be near the limits."""
+    parts_of_pitch = rng.choice([1, 2, 5, 5])
+    has_turns = rng.random() < 0.3
+    largest = 50_000 if has_turns else 650_000  # A listed turn has to be within the limits.
+    step = Fraction(rng.choice(["0.005", "0.035", "5", "1500", largest]))
+    slant = {"at": (0, 0), "turn": rng.choice([(1, 0), (1, 0), (4, 3), (7, 24)])}
+    part = scatter(rng, rng.randint(3, 6), 2 * parts_of_pitch, step)
+    job = {"pitch": step * parts_of_pitch, "part": as_typed(rng, placed(part, slant))}
+    if rng.random() < 0.4:
+        job["cutter_areas"] = [[moved((0, 0), at, job["pitch"] / 5) for at in random_area(rng)]]
+    if rng.random() < 0.3:
+        job["clamp_length"] = step * rng.randint(1, 9)
+    if has_turns:
+        job["turns"] = rng.choices(TURNS, k=rng.randint(1, 3))
+    return job
+
+
+def summary(turns, count, skips_some, limit):
+    lines = ["Turns: " + " ".join(f"[{run}, {rise}]" for run, rise in turns)]
+    lines.append(f"Found: {count}" + f" ({limit} shown)" * (count > limit))
+    return "\n".join(lines + [SKIPPED] * skips_some) + "\n"
+
+
+def check(job, limit):
+    turns, placements, skips_some = search(job)
+    typed = {name: value for name, value in job.items() if name != "turns"}
+    for shown, options in [(len(placements), ["--all"]), (limit, ["-n", str(limit)])]:
+        result = run(job, *options, "-o", "found.svg")
+        expected = summary(turns, len(placements), skips_some, shown)
+        if placements:
+            typed["placements"] = placements[:shown]
+            expected += "\n" + run(typed, *options, "-o", "typed.svg").stdout
+            assert Path("found.svg").read_text() == Path("typed.svg").read_text()
+        assert result.stdout == expected, (result.stdout[:300], result.stderr, expected[:300])
+        assert result.returncode == (0 if placements else 1), result.stderr
+
+    # A report that's typed back is checked line by line, for the finest position.
+    if placements:
+        finest = max(placements, key=lambda placement: sum(placement["at"]).denominator)
+        oracle.check({**typed, "placements": [finest]}, [Board(job, finest)], limit)
+        tried["a fraction"] += "/" in source(finest)
+
+    tried["something found" if placements else "nothing found"] += 1
+    tried["found at two turns"] += len({placement["turn"] for placement in placements}) > 1
+    tried["found at a listed turn"] += bool(placements) and "turns" in job
+    tried["something skipped"] += skips_some
+
+
+for seed in range(300):
+    job = random_search(random.Random(seed))
+    try:
+        check(job, limit=1 + seed % 5)
+    except AssertionError as error:
+        raise AssertionError(source(job)) from error
+
+# The jobs have to reach each kind of answer.
+assert len(tried) == 6 and min(tried.values()) >= 10, tried
