@@ -60,7 +60,6 @@ fn find_at_turn(drawn: Setup, start: Trial, edit skips_some: Bool) -> List<Find>
 
 // Returns none if nothing holds the part.
 fn widest_spread(setup: Setup) -> i128? {
-  survey = search.survey(pegs.find(setup).usable, clamps.find(setup).usable, 1)
-  widest = try survey.best.first()
-  widest.arrangement.spread() / (i128(setup.pitch) * setup.pitch)
+  spread = try search.widest_spread(pegs.find(setup).usable, clamps.find(setup).usable)
+  spread / (i128(setup.pitch) * setup.pitch)
 }

@@ -30,6 +30,12 @@ pub spec fn hold_still(a: Contact, b: Contact, c: Contact, d: Contact) -> Bool {
   every motion: Triple { not escapes(motion, a, b, c, d) }
 }
 
+// A part can slide either way past three such pegs, and no clamp blocks both.
+pub fn are_parallel(a: Contact, b: Contact, c: Contact) -> Bool {
+  i128(a.push_x) * b.push_y == i128(a.push_y) * b.push_x
+    and i128(a.push_x) * c.push_y == i128(a.push_y) * c.push_x
+}
+
 // A contact's force and its moment about the origin, which make one row of a determinant.
 pub type Wrench { pub readonly contact: Contact, pub readonly row: Vector }
   claim @row.value() == row_of(@contact)

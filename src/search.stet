@@ -245,8 +245,35 @@ fn Survey.keep_widest(edit self) {
   @best.truncate(@limit)
 }
 
-pub fn Arrangement.spread(self) -> i128 {
+fn Arrangement.spread(self) -> i128 {
   claim result == @choice().spread()
 
   geometry.bend(@a.hole, @b.hole, @c.hole).abs()
+}
+
+// The spread of the best fixture that a survey would find, or none if nothing holds. This counts
+// nothing, so it can pass over most sets of pegs.
+pub fn widest_spread(pegs: [Peg], clamps: [Clamp]) -> i128? {
+  var widest: i128? = none
+  for first, a in pegs {
+    for second in first + 1..pegs.size {
+      for third in second + 1..pegs.size {
+        (b, c) = (pegs[second], pegs[third])
+        spread = geometry.bend(a.hole, b.hole, c.hole).abs()
+        if widest is some(known) and known >= spread { continue }
+        if has_holding_clamp(a, b, c, clamps) { widest = spread }
+      }
+    }
+  }
+
+  widest
+}
+
+fn has_holding_clamp(a: Peg, b: Peg, c: Peg, clamps: [Clamp]) -> Bool {
+  if holding.are_parallel(a.wrench.contact, b.wrench.contact, c.wrench.contact) { return false }
+  nest = Nest(a.wrench, b.wrench, c.wrench)
+  clamps.any(clamp => {
+    nest.escape(clamp.wrench) is none
+      and not [a.hole, b.hole, c.hole].any(hole => clamp.has_tip_at(hole))
+  })
 }
