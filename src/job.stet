@@ -213,11 +213,31 @@ fn to_position(x: Coordinate, y: Coordinate) -> Position? {
 
   (top_x, bottom_x) = x.in_units()
   (top_y, bottom_y) = y.in_units()
-  Position(
+  at = Position(
     try top_x.mul(bottom_y).to_i128(),
     try top_y.mul(bottom_x).to_i128(),
     try bottom_x.mul(bottom_y).to_i128(),
   )
+
+  proof keeps_value(x, top_x.value(), bottom_x.value(), bottom_y.value(), at.x, at.divisor)
+  proof keeps_value(y, top_y.value(), bottom_y.value(), bottom_x.value(), at.y, at.divisor)
+  at
+}
+
+// A coordinate is the same once it's multiplied above and below, and then put in other terms.
+proof fn keeps_value(
+  given: Coordinate,
+  top: Int,
+  bottom: Int,
+  scale: Int,
+  count: Int,
+  divisor: Int,
+) {
+  require given.equals(top, bottom), bottom > 0, scale > 0
+  require top * scale * divisor == count * bottom * scale
+  claim given.equals(count, divisor)
+
+  prove top * divisor == count * bottom
 }
 
 fn to_turn(entry: TurnEntry, name: Str) -> Turn {

@@ -6,7 +6,7 @@ import ./plane {
   spot_at,
 }
 import ./position { Position }
-import ./proofs/paths { Weights, between_is_mix, mix_is_between, weights_of }
+import ./proofs/paths { Weights, between_is_mix, is_mix, mix_is_between, weights_of }
 
 part proofs/placing
 

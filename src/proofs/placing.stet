@@ -43,6 +43,40 @@ proof fn same_factor(number: Int, a: Int, b: Int) {
   claim number * a == number * b
 }
 
+spec fn Placement.image(self, spot: Spot) -> Spot {
+  (x, y) = (spot.x * @at.divisor, spot.y * @at.divisor)
+  Spot {
+    x: x * @turn.run - y * @turn.rise + @at.x * @turn.hypotenuse * spot.divisor,
+    y: x * @turn.rise + y * @turn.run + @at.y * @turn.hypotenuse * spot.divisor,
+    divisor: spot.divisor,
+  }
+}
+
+spec fn scaled(spot: Spot, scale: Int) -> Spot {
+  Spot { x: spot.x * scale, y: spot.y * scale, divisor: spot.divisor * scale }
+}
+
+// Turning the source forward again gives the spot.
+proof fn source_comes_back(placement: Placement, spot: Spot) {
+  spec (turn, at) = (placement.turn, placement.at)
+  spec square = turn.hypotenuse * turn.hypotenuse
+  claim placement.image(placement.source(spot)) == scaled(spot, square * at.divisor)
+
+  unit = squared_length(turn.run, turn.rise)
+  same_factor(at.divisor * (spot.x - at.x * turn.hypotenuse * spot.divisor), unit, square)
+  same_factor(at.divisor * (spot.y - at.y * turn.hypotenuse * spot.divisor), unit, square)
+}
+
+proof fn mix_is_carried(placement: Placement, spot: Spot, a: Spot, b: Spot, weights: Weights) {
+  require is_mix(spot, a, b, weights)
+  claim is_mix(placement.image(spot), placement.image(a), placement.image(b), weights)
+}
+
+proof fn mix_is_scaled(spot: Spot, scale: Int, a: Spot, b: Spot, weights: Weights) {
+  require scale > 0, is_mix(scaled(spot, scale), a, b, weights)
+  claim is_mix(spot, a, b, Weights { ..weights, total: weights.total * scale })
+}
+
 proof fn path_is_carried(placement: Placement, drawn: Edge, placed: Edge, spot: Spot) {
   require placement.carries(drawn.from, placed.from), placement.carries(drawn.to, placed.to)
   claim is_on_edge(spot, placed) == is_on_edge(placement.source(spot), drawn)
@@ -61,18 +95,10 @@ proof fn path_is_carried(placement: Placement, drawn: Edge, placed: Edge, spot: 
     between_is_mix(source, a, b)
     Weights { first, second, total } = weights_of(source, a, b)
 
-    // Turning the source forward again gives the spot.
-    Turn { run, rise, hypotenuse } = placement.turn
-    same_factor(
-      total * (spot.x - placement.at.x * hypotenuse * spot.divisor),
-      run * run + rise * rise,
-      square,
-    )
-    same_factor(
-      total * (spot.y - placement.at.y * hypotenuse * spot.divisor),
-      run * run + rise * rise,
-      square,
-    )
+    weights = Weights { first, second, total }
+    mix_is_carried(placement, source, a, b, weights)
+    source_comes_back(placement, spot)
+    mix_is_scaled(spot, square * placement.at.divisor, placed_a, placed_b, weights)
     mix_is_between(spot, placed_a, placed_b, Weights {
       first,
       second,
