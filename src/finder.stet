@@ -4,7 +4,8 @@ import ./job { Trial }
 import ./pegs
 import ./placing { Placement, Setup, Turn }
 import ./position { Position }
-import ./search
+import ./report { is_allowed }
+import ./search { Choice }
 import ./tracks
 import ./turns { Turns }
 
@@ -17,8 +18,39 @@ pub data Findings {
   skips_some: Bool,
 }
 
+pub spec fn holds_in(choice: Choice, setup: Setup) -> Bool {
+  is_allowed(choice, setup) and choice.holds()
+}
+
+pub spec fn is_held(setup: Setup) -> Bool {
+  opaque
+  any choice: Choice { holds_in(choice, setup) }
+}
+
+// Some arrangement that holds has this spread, in squares of the grid, and none has a wider one.
+pub spec fn is_widest(spread: Int, setup: Setup) -> Bool {
+  opaque
+  square = setup.pitch * setup.pitch
+  (any choice: Choice {
+    holds_in(choice, setup) and choice.spread() / square == spread
+  })
+    and every choice: Choice {
+      if holds_in(choice, setup) { choice.spread() / square <= spread }
+    }
+}
+
+// If it's typed, the placement is within the limits and holds the part.
+pub spec fn Find.is_right(self, drawn: Setup) -> Bool {
+  Trial(drawn, @placement) returns trial
+    and is_held(trial.setup)
+    and is_widest(@spread, trial.setup)
+}
+
 // The widest come first. Ties go to the earlier turn, then the smaller y, then the smaller x.
 pub fn find(drawn: Setup, turns: Turns) -> Findings {
+  claim every found in result.finds { found.is_right(drawn) }
+  claim every at in 1..result.finds.size { result.finds[at - 1].spread >= result.finds[at].spread }
+
   var findings = Findings { skips_some: turns.skips_some }
   for turn in turns.list {
     start = Trial(drawn, turn.at_origin()) catch _ {
@@ -36,6 +68,8 @@ pub fn find(drawn: Setup, turns: Turns) -> Findings {
 
 // `start` has the part turned, and at (0, 0).
 fn find_at_turn(drawn: Setup, start: Trial, edit skips_some: Bool) -> List<Find> {
+  claim every found in result { found.is_right(drawn) }
+
   all_tracks = tracks.find(start.setup)
   var tried = Set<Position>(), finds = List<Find>()
 
@@ -60,6 +94,16 @@ fn find_at_turn(drawn: Setup, start: Trial, edit skips_some: Bool) -> List<Find>
 
 // Returns none if nothing holds the part.
 fn widest_spread(setup: Setup) -> i128? {
-  spread = try search.widest_spread(pegs.find(setup).usable, clamps.find(setup).usable)
-  spread / (i128(setup.pitch) * setup.pitch)
+  claim (result is not none) == is_held(setup)
+  claim if result is some(spread) { is_widest(spread, setup) }
+
+  (all_pegs, all_clamps) = (pegs.find(setup).usable, clamps.find(setup).usable)
+  widest = search.widest_spread(all_pegs, all_clamps)
+  prove every wanted: Choice {
+    if holds_in(wanted, setup) { widest is some(spread) and wanted.spread() <= spread }
+  } by {
+    report.is_searched(all_pegs, all_clamps, wanted, setup)
+  }
+
+  (try widest) / (i128(setup.pitch) * setup.pitch)
 }

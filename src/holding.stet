@@ -30,8 +30,14 @@ pub spec fn hold_still(a: Contact, b: Contact, c: Contact, d: Contact) -> Bool {
   every motion: Triple { not escapes(motion, a, b, c, d) }
 }
 
+pub spec fn push_in_parallel(a: Contact, b: Contact, c: Contact) -> Bool {
+  a.push_x * b.push_y == a.push_y * b.push_x and a.push_x * c.push_y == a.push_y * c.push_x
+}
+
 // A part can slide either way past three such pegs, and no clamp blocks both.
 pub fn are_parallel(a: Contact, b: Contact, c: Contact) -> Bool {
+  claim result == push_in_parallel(a, b, c)
+
   i128(a.push_x) * b.push_y == i128(a.push_y) * b.push_x
     and i128(a.push_x) * c.push_y == i128(a.push_y) * c.push_x
 }

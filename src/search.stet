@@ -251,14 +251,52 @@ fn Arrangement.spread(self) -> i128 {
   geometry.bend(@a.hole, @b.hole, @c.hole).abs()
 }
 
+// If there's a spread, some arrangement that holds has it.
+pub spec fn is_reached(widest: i128?, pegs: [Peg], clamps: [Clamp]) -> Bool {
+  spread = widest else return true
+  any choice: Choice {
+    choice.is_made_of(pegs, clamps)
+      and choice.has_four_points()
+      and choice.holds()
+      and choice.spread() == spread
+  }
+}
+
+pub spec fn is_unbeaten(widest: i128?, judged: [Choice]) -> Bool {
+  every choice in judged {
+    if choice.holds() { widest is some(spread) and choice.spread() <= spread }
+  }
+}
+
 // The spread of the best fixture that a survey would find, or none if nothing holds. This counts
 // nothing, so it can pass over most sets of pegs.
 pub fn widest_spread(pegs: [Peg], clamps: [Clamp]) -> i128? {
+  proved require are_in_different_holes(pegs)
+  claim is_reached(result, pegs, clamps), is_unbeaten(result, choices(pegs, clamps))
+
   var widest: i128? = none
   for first, a in pegs {
+    invariant is_reached(widest, pegs, clamps)
+    invariant is_unbeaten(widest, choices_before(pegs, clamps, first))
+
     for second in first + 1..pegs.size {
+      invariant is_reached(widest, pegs, clamps)
+      invariant is_unbeaten(
+        widest,
+        choices_before(pegs, clamps, first) + with_peg(a, pegs, clamps, first + 1, second),
+      )
+
       for third in second + 1..pegs.size {
+        invariant is_reached(widest, pegs, clamps)
+        invariant is_unbeaten(
+          widest,
+          choices_before(pegs, clamps, first)
+            + with_peg(a, pegs, clamps, first + 1, second)
+            + with_pair(a, pegs[second], pegs, clamps, second + 1, third),
+        )
+
         (b, c) = (pegs[second], pegs[third])
+        proof trio_is_complete(a, b, c, clamps)
         spread = geometry.bend(a.hole, b.hole, c.hole).abs()
         if widest is some(known) and known >= spread { continue }
         if has_holding_clamp(a, b, c, clamps) { widest = spread }
@@ -270,7 +308,16 @@ pub fn widest_spread(pegs: [Peg], clamps: [Clamp]) -> i128? {
 }
 
 fn has_holding_clamp(a: Peg, b: Peg, c: Peg, clamps: [Clamp]) -> Bool {
-  if holding.are_parallel(a.wrench.contact, b.wrench.contact, c.wrench.contact) { return false }
+  proved require a.hole != b.hole, a.hole != c.hole, b.hole != c.hole
+  claim result == any clamp in clamps {
+    Choice { a, b, c, clamp }.holds() and Choice { a, b, c, clamp }.has_four_points()
+  }
+
+  if holding.are_parallel(a.wrench.contact, b.wrench.contact, c.wrench.contact) {
+    proof holding.parallel_pegs_dont_hold(a.wrench.contact, b.wrench.contact, c.wrench.contact)
+    return false
+  }
+
   nest = Nest(a.wrench, b.wrench, c.wrench)
   clamps.any(clamp => {
     nest.escape(clamp.wrench) is none

@@ -105,3 +105,13 @@ proof fn exits_decide(exits: [Motion], a: Contact, b: Contact, c: Contact, clamp
 
   rows_decide()  // This turns what's known of the rows into facts about the contacts.
 }
+
+pub proof fn parallel_pegs_dont_hold(a: Contact, b: Contact, c: Contact) {
+  require push_in_parallel(a, b, c)
+  claim every clamp: Contact { not hold_still(a, b, c, clamp) }
+
+  prove every clamp: Contact { not hold_still(a, b, c, clamp) } by {
+    slide = Triple { x: -a.push_y, y: a.push_x, z: 0 }
+    prove escapes(slide, a, b, c, clamp) or escapes(vectors.opposite(slide), a, b, c, clamp)
+  }
+}

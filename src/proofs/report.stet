@@ -69,7 +69,7 @@ proof fn clamp_was_found(clamps: [Clamp], wanted: Clamp, setup: Setup) {
   same_place_acts_alike(clamp.wrench.contact, wanted.wrench.contact, edge)
 }
 
-spec fn does_the_same(choice: Choice, wanted: Choice) -> Bool {
+pub spec fn does_the_same(choice: Choice, wanted: Choice) -> Bool {
   are_alike(choice, wanted)
     and choice.holds()
     and choice.has_four_points()
@@ -114,7 +114,7 @@ proof fn is_searched_in_some_order(
   }
 }
 
-proof fn is_searched(pegs: [Peg], clamps: [Clamp], wanted: Choice, setup: Setup) {
+pub proof fn is_searched(pegs: [Peg], clamps: [Clamp], wanted: Choice, setup: Setup) {
   require has_every_peg(pegs, setup), has_every_clamp(clamps, setup)
   require is_allowed(wanted, setup), wanted.holds()
   claim any choice in choices(pegs, clamps) { does_the_same(choice, wanted) }
