@@ -1,13 +1,20 @@
 // Finds every placement in which some arrangement holds the part, at each of the turns given.
 import ./clamps
+import ./geometry { Edge, Point }
+import ./holding { Contact }
 import ./job { Trial }
-import ./pegs
+import ./pegs { Peg }
 import ./placing { Placement, Setup, Turn }
+import ./plane { Spot, is_within, side, spot_at }
 import ./position { Position }
+import ./proofs/paths { products_cancel }
 import ./report { is_allowed }
+import ./rules { peg_fits }
 import ./search { Choice }
-import ./tracks
+import ./tracks { Track, is_in_cell, is_junction, shift_to }
 import ./turns { Turns }
+
+part proofs/finder
 
 // `spread` is twice the area of its widest pegs' triangle, in squares of the grid.
 pub data Find { placement: Placement, spread: i128 }
@@ -46,13 +53,52 @@ pub spec fn Find.is_right(self, drawn: Setup) -> Bool {
     and is_widest(@spread, trial.setup)
 }
 
+// If the placement would hold the part when it's typed, it's among the finds.
+pub spec fn is_found_if_held(placement: Placement, finds: [Find], drawn: Setup) -> Bool {
+  if Trial(drawn, placement) returns trial and is_held(trial.setup) {
+    return any found in finds { found.placement == placement }
+  }
+
+  true
+}
+
+pub spec fn misses_nothing_at(turn: Turn, finds: [Find], drawn: Setup) -> Bool {
+  every at: Position {
+    if is_in_cell(at.spot(), drawn.pitch) { is_found_if_held(Placement { turn, at }, finds, drawn) }
+  }
+}
+
+// Each position at which three holes touch the turned part is within the limits.
+pub spec fn can_try_junctions(start: Trial, drawn: Setup) -> Bool {
+  every at: Position {
+    if is_junction(at, start.setup) {
+      Trial(drawn, Placement { turn: start.placement.turn, at }) succeeds
+    }
+  }
+}
+
 // The widest come first. Ties go to the earlier turn, then the smaller y, then the smaller x.
 pub fn find(drawn: Setup, turns: Turns) -> Findings {
+  require drawn.scale == 1
+  claim every turn in result.turns { misses_nothing_at(turn, result.finds, drawn) }
+  claim result.skips_some or (result.turns == turns.list and not turns.skips_some)
+  claim result.skips_some or every turn in result.turns {
+    Trial(drawn, turn.at_origin()) returns start and can_try_junctions(start, drawn)
+  }
+
   claim every found in result.finds { found.is_right(drawn) }
   claim every at in 1..result.finds.size { result.finds[at - 1].spread >= result.finds[at].spread }
 
   var findings = Findings { skips_some: turns.skips_some }
-  for turn in turns.list {
+  for index, turn in turns.list {
+    invariant every found in findings.finds { found.is_right(drawn) }
+    invariant every done in findings.turns { misses_nothing_at(done, findings.finds, drawn) }
+    invariant findings.skips_some
+      or (findings.turns == turns.list[..index] and not turns.skips_some)
+    invariant findings.skips_some or every done in findings.turns {
+      Trial(drawn, done.at_origin()) returns begun and can_try_junctions(begun, drawn)
+    }
+
     start = Trial(drawn, turn.at_origin()) catch _ {
       findings.skips_some = true
       continue
@@ -68,16 +114,52 @@ pub fn find(drawn: Setup, turns: Turns) -> Findings {
 
 // `start` has the part turned, and at (0, 0).
 fn find_at_turn(drawn: Setup, start: Trial, edit skips_some: Bool) -> List<Find> {
+  proved require drawn.scale == 1,
+    start.placement.is_at_origin(),
+    is_set_up(start.setup, drawn, start.placement)
+  claim misses_nothing_at(start.placement.turn, result, drawn)
+  claim skips_some or (not old skips_some and can_try_junctions(start, drawn))
   claim every found in result { found.is_right(drawn) }
 
   all_tracks = tracks.find(start.setup)
   var tried = Set<Position>(), finds = List<Find>()
 
   // There can be billions of junctions, so those that are skipped are never kept.
-  for track in all_tracks {
-    for at in tracks.junctions_on(track, all_tracks, start.setup) {
+  turn = start.placement.turn
+  for index, track in all_tracks {
+    invariant skips_some or not old skips_some
+    invariant every found in finds { found.is_right(drawn) }
+    invariant every at in tried { is_settled(Placement { turn, at }, finds, drawn, skips_some) }
+    invariant every at: Position {
+      every done in all_tracks[..index] {
+        if done.is_crossed_twice(at, all_tracks, start.setup) {
+          is_settled(Placement { turn, at }, finds, drawn, skips_some)
+        }
+      }
+    }
+
+    junctions = tracks.junctions_on(track, all_tracks, start.setup)
+    for count, at in junctions {
+      invariant skips_some or not old skips_some
+      invariant every found in finds { found.is_right(drawn) }
+      invariant every other in tried {
+        is_settled(Placement { turn, at: other }, finds, drawn, skips_some)
+      }
+
+      invariant every other in junctions[..count] {
+        is_settled(Placement { turn, at: other }, finds, drawn, skips_some)
+      }
+
+      invariant every other: Position {
+        every done in all_tracks[..index] {
+          if done.is_crossed_twice(other, all_tracks, start.setup) {
+            is_settled(Placement { turn, at: other }, finds, drawn, skips_some)
+          }
+        }
+      }
+
       if tried.has(at) { continue }
-      placement = Placement { turn: start.placement.turn, at }
+      placement = Placement { turn, at }
       trial = Trial(drawn, placement) catch _ {
         skips_some = true
         continue
@@ -88,6 +170,7 @@ fn find_at_turn(drawn: Setup, start: Trial, edit skips_some: Bool) -> List<Find>
     }
   }
 
+  proof junctions_are_enough(drawn, start, finds, skips_some)
   finds.sort_with((a, b) => a.placement.at.comes_before(b.placement.at))
   finds
 }

@@ -134,12 +134,23 @@ pub fn Polygon.length_along_axes(self) -> i128 {
   @edges.sum(edge => i128((edge.to.x - edge.from.x).abs() + (edge.to.y - edge.from.y).abs()))
 }
 
+// Each of the other's edges is among these, one way around or the other.
+pub spec fn has_edges_of(edges: [Edge], other: [Edge]) -> Bool {
+  every wanted in other {
+    any edge in edges {
+      edge == wanted or (edge.from == wanted.to and edge.to == wanted.from)
+    }
+  }
+}
+
 // For edges that are already known to make an outline, such as another polygon's once it's moved.
 pub fn Polygon.of_edges(take edges: List<Edge>) -> Polygon {
   proved require is_simple(edges)
   claim every spot: Spot {
     is_on_outline(spot, result.edges) == is_on_outline(spot, edges)
   }
+
+  claim has_edges_of(result.edges, old edges), has_edges_of(old edges, result.edges)
 
   // At its highest corner, an outline bends the way that it runs.
   top = edges.find_max_by(edge => edge.to.y) else panic("an outline has edges")
@@ -152,6 +163,7 @@ pub fn Polygon.of_edges(take edges: List<Edge>) -> Polygon {
 
   backward = reversed(edges)
   proof reversal_keeps_outline(edges, backward)
+  proof reversal_keeps_edges(edges, backward)
   proof reversal_bends_left(edges, backward, top, next)
   Polygon { edges: backward }
 }

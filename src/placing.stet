@@ -49,7 +49,13 @@ pub fn Turn.toward(run: i32, rise: i32) -> Turn? {
 // The part is turned about its own origin, and that's then put `at` a point of the board.
 pub data Placement { turn: Turn, at: Position }
 
-pub fn Turn.at_origin(self) -> Placement { Placement { turn: self, at: Position(0, 0, 1) } }
+pub spec fn Placement.is_at_origin(self) -> Bool { @at.x == 0 and @at.y == 0 and @at.divisor == 1 }
+
+pub fn Turn.at_origin(self) -> Placement {
+  claim result.turn == self, result.is_at_origin()
+
+  Placement { turn: self, at: Position(0, 0, 1) }
+}
 
 // The point of the part that comes to rest on a spot of the board, once that's been scaled up.
 pub spec fn Placement.source(self, spot: Spot) -> Spot {
@@ -66,6 +72,28 @@ pub spec fn Placement.puts(self, drawn: Polygon, placed: Polygon) -> Bool {
   every spot: Spot {
     is_on_outline(spot, placed.edges) == is_on_outline(@source(spot), drawn.edges)
   }
+}
+
+pub spec fn Placement.carries(self, point: Point, placed: Point) -> Bool {
+  (x, y) = (point.x * @at.divisor, point.y * @at.divisor)
+  placed.x == x * @turn.run - y * @turn.rise + @at.x * @turn.hypotenuse
+    and placed.y == x * @turn.rise + y * @turn.run + @at.y * @turn.hypotenuse
+}
+
+pub spec fn Placement.puts_edge(self, drawn: Edge, placed: Edge) -> Bool {
+  (@carries(drawn.from, placed.from) and @carries(drawn.to, placed.to))
+    or (@carries(drawn.from, placed.to) and @carries(drawn.to, placed.from))
+}
+
+// Each edge comes from one that was drawn, and none is lost.
+pub spec fn Placement.puts_edges(self, drawn: Polygon, placed: Polygon) -> Bool {
+  opaque
+  (every edge in drawn.edges {
+    any moved in placed.edges { @puts_edge(edge, moved) }
+  })
+    and every moved in placed.edges {
+      any edge in drawn.edges { @puts_edge(edge, moved) }
+    }
 }
 
 pub data TooLarge {}
@@ -87,7 +115,7 @@ fn Placement.move(self, point: Point) -> Point {
 }
 
 fn Placement.move_shape(self, shape: Polygon) -> Polygon {
-  claim if succeeds { @puts(shape, result) }
+  claim if succeeds { @puts(shape, result) and @puts_edges(shape, result) }
 
   var edges = List<Edge>()
   for edge in shape.edges {
@@ -106,6 +134,7 @@ pub fn Setup.placed(self, placement: Placement) -> Setup {
       and result.pitch * @scale == @pitch * result.scale
       and result.clamp_length * @scale == @clamp_length * result.scale
       and placement.puts(@outline, result.outline)
+      and placement.puts_edges(@outline, result.outline)
       and result.cutter_areas.size == @cutter_areas.size
       and every at, area in @cutter_areas { placement.puts(area, result.cutter_areas[at]) }
   }

@@ -73,6 +73,16 @@ proof fn reversal_keeps_outline(edges: [Edge], backward: [Edge]) {
   }
 }
 
+proof fn reversal_keeps_edges(edges: [Edge], backward: [Edge]) {
+  require is_reversal(edges, backward)
+  claim has_edges_of(edges, backward), has_edges_of(backward, edges)
+
+  prove every at, edge in edges {
+    backward[opposite(at, edges.size)].from == edge.to
+      and backward[opposite(at, edges.size)].to == edge.from
+  }
+}
+
 proof fn reversal_bends_left(edges: [Edge], backward: [Edge], top: Int, next: Int) {
   require is_reversal(edges, backward), is_simple(edges), is_simple(backward)
   require 0 <= top < edges.size, follows(top, next, edges.size)

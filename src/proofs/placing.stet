@@ -1,12 +1,6 @@
 // Why moving a polygon's corners moves its whole outline, and doesn't distort it.
 part of placing
 
-spec fn Placement.carries(self, point: Point, placed: Point) -> Bool {
-  (x, y) = (point.x * @at.divisor, point.y * @at.divisor)
-  placed.x == x * @turn.run - y * @turn.rise + @at.x * @turn.hypotenuse
-    and placed.y == x * @turn.rise + y * @turn.run + @at.y * @turn.hypotenuse
-}
-
 spec fn carries_edges(placement: Placement, drawn: [Edge], placed: [Edge]) -> Bool {
   drawn.size == placed.size and every at, edge in drawn {
     placement.carries(edge.from, placed[at].from) and placement.carries(edge.to, placed[at].to)
