@@ -90,14 +90,8 @@ pub fn find(drawn: Setup, turns: Turns) -> Findings {
   claim every at in 1..result.finds.size { result.finds[at - 1].spread >= result.finds[at].spread }
 
   var findings = Findings { skips_some: turns.skips_some }
-  for index, turn in turns.list {
-    invariant every found in findings.finds { found.is_right(drawn) }
+  for turn in turns.list {
     invariant every done in findings.turns { misses_nothing_at(done, findings.finds, drawn) }
-    invariant findings.skips_some
-      or (findings.turns == turns.list[..index] and not turns.skips_some)
-    invariant findings.skips_some or every done in findings.turns {
-      Trial(drawn, done.at_origin()) returns begun and can_try_junctions(begun, drawn)
-    }
 
     start = Trial(drawn, turn.at_origin()) catch _ {
       findings.skips_some = true

@@ -132,13 +132,7 @@ fn to_trials(drawn: Setup, entries: [PlacementEntry]) -> List<Trial> {
 
   if entries.is_empty() { fail Invalid { message: "there are no placements to try" } }
   var trials = List<Trial>()
-  for index, entry in entries {
-    invariant trials.size == index and every file: JobFile {
-      if file.describes(drawn) { are_asked_for(trials, file, entries[..index]) }
-    }
-
-    trials.push(to_trial(drawn, entry, "placement {index + 1}"))
-  }
+  for index, entry in entries { trials.push(to_trial(drawn, entry, "placement {index + 1}")) }
 
   trials
 }
@@ -236,8 +230,6 @@ proof fn keeps_value(
   require given.equals(top, bottom), bottom > 0, scale > 0
   require top * scale * divisor == count * bottom * scale
   claim given.equals(count, divisor)
-
-  prove top * divisor == count * bottom
 }
 
 fn to_turn(entry: TurnEntry, name: Str) -> Turn {

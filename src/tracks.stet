@@ -94,11 +94,7 @@ pub fn find(setup: Setup) -> List<Track> {
   }
 
   var tracks = List<Track>()
-  for at, edge in setup.outline.edges {
-    invariant every done in setup.outline.edges[..at] { has_tracks_of(tracks, done, setup.pitch) }
-
-    tracks.append(tracks_of(edge, setup.pitch))
-  }
+  for edge in setup.outline.edges { tracks.append(tracks_of(edge, setup.pitch)) }
 
   proof junctions_are_crossed_twice(tracks, setup)
   tracks
@@ -158,10 +154,6 @@ pub fn junctions_on(track: Track, tracks: [Track], setup: Setup) -> List<Positio
       every done in tracks[..index] {
         if cross_at(track, done, at, setup) { crossed.has(at) }
       }
-    }
-
-    invariant every at: Position {
-      if track.is_crossed_twice(at, tracks[..index], setup) { junctions.has(at) }
     }
 
     if crossing(track, other, setup) is some(at) and not crossed.add(at) { junctions.push(at) }

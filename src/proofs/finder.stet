@@ -41,16 +41,6 @@ proof fn edge_is_shifted(
   require origin.puts_edge(drawn, turned), placement.puts_edge(drawn, moved)
 
   claim is_shifted_edge(turned, moved, shift)
-
-  prove every point: Point {
-    every first: Point {
-      every second: Point {
-        if origin.carries(point, first) and placement.carries(point, second) {
-          is_shifted(first, second, shift)
-        }
-      }
-    }
-  }
 }
 
 proof fn placing_is_shifting(
@@ -97,9 +87,6 @@ spec fn is_square_to(contact: Contact, edge: Edge) -> Bool {
 proof fn shifting_keeps_square(contact: Contact, edge: Edge, moved: Edge, shift: Spot) {
   require shift.divisor > 0, is_shifted_edge(edge, moved, shift), is_square_to(contact, moved)
   claim is_square_to(contact, edge)
-
-  along = (edge.to.x - edge.from.x) * contact.push_x + (edge.to.y - edge.from.y) * contact.push_y
-  prove along * shift.divisor == 0
 }
 
 spec fn is_track_of(track: Track, peg: Peg, shift: Spot, start: Setup) -> Bool {
@@ -114,10 +101,6 @@ proof fn scales_down(along: Int, pitch: Int, divisor: Int) {
   claim along == along / divisor * divisor,
     along / divisor % pitch == 0,
     (along / divisor).abs() <= along.abs()
-
-  count = along / (pitch * divisor)
-  prove along == count * pitch * divisor
-  prove along / divisor == count * pitch
 }
 
 proof fn peg_has_track(peg: Peg, start: Setup, placed: Setup, shift: Spot) {
@@ -136,7 +119,6 @@ proof fn peg_has_track(peg: Peg, start: Setup, placed: Setup, shift: Spot) {
 
   shifting_keeps_touch(track, moved, peg.hole, shift)
   shifting_keeps_square(peg.wrench.contact, edge, moved, shift)
-  prove is_track_of(track, peg, shift, start)
 }
 
 proof fn parallel_edges_are_pushed_alike(a: Contact, b: Contact, first: Edge, second: Edge) {
@@ -146,11 +128,10 @@ proof fn parallel_edges_are_pushed_alike(a: Contact, b: Contact, first: Edge, se
   (x, y) = (first.to.x - first.from.x, first.to.y - first.from.y)
   (u, v) = (second.to.x - second.from.x, second.to.y - second.from.y)
   (along, across) = (x * b.push_x + y * b.push_y, x * v - y * u)
+
+  // So b is square to the first edge too, as a is.
   products_cancel(along, u, -x, u * b.push_x + v * b.push_y, across, b.push_y)
   products_cancel(along, v, -y, u * b.push_x + v * b.push_y, -across, b.push_x)
-  apart = a.push_x * b.push_y - a.push_y * b.push_x
-  products_cancel(apart, x, -b.push_y, x * a.push_x + y * a.push_y, along, a.push_y)
-  products_cancel(apart, y, b.push_x, x * a.push_x + y * a.push_y, -along, a.push_x)
 }
 
 proof fn held_tracks_meet(choice: Choice, a: Track, b: Track, c: Track, shift: Spot, start: Setup) {

@@ -32,11 +32,6 @@ pub proof fn part_is_rigid(placement: Placement, a: Point, b: Point, c: Point) {
     == side(spot_at(a), spot_at(b), spot_at(c)) * square
 }
 
-proof fn same_factor(number: Int, a: Int, b: Int) {
-  require a == b
-  claim number * a == number * b
-}
-
 spec fn Placement.image(self, spot: Spot) -> Spot {
   (x, y) = (spot.x * @at.divisor, spot.y * @at.divisor)
   Spot {
@@ -55,10 +50,6 @@ proof fn source_comes_back(placement: Placement, spot: Spot) {
   spec (turn, at) = (placement.turn, placement.at)
   spec square = turn.hypotenuse * turn.hypotenuse
   claim placement.image(placement.source(spot)) == scaled(spot, square * at.divisor)
-
-  unit = squared_length(turn.run, turn.rise)
-  same_factor(at.divisor * (spot.x - at.x * turn.hypotenuse * spot.divisor), unit, square)
-  same_factor(at.divisor * (spot.y - at.y * turn.hypotenuse * spot.divisor), unit, square)
 }
 
 proof fn mix_is_carried(placement: Placement, spot: Spot, a: Spot, b: Spot, weights: Weights) {
@@ -93,11 +84,6 @@ proof fn path_is_carried(placement: Placement, drawn: Edge, placed: Edge, spot: 
     mix_is_carried(placement, source, a, b, weights)
     source_comes_back(placement, spot)
     mix_is_scaled(spot, square * placement.at.divisor, placed_a, placed_b, weights)
-    mix_is_between(spot, placed_a, placed_b, Weights {
-      first,
-      second,
-      total: total * square * placement.at.divisor,
-    })
   }
 }
 

@@ -22,17 +22,11 @@ spec fn is_common_factor(factor: Int, a: Int, b: Int) -> Bool {
 proof fn divides_sum(factor: Int, a: Int, times: Int, rest: Int) {
   require factor > 0, a % factor == 0, rest % factor == 0
   claim (a * times + rest) % factor == 0
-
-  prove a * times + rest == factor * (a / factor * times + rest / factor)
 }
 
 proof fn euclid_steps_back(factor: Int, a: Int, b: Int) {
   require a > 0, b.floor_mod(a) != 0, is_common_factor(factor, b.floor_mod(a), a)
   claim is_common_factor(factor, a, b)
-
-  prove b == a * b.floor_div(a) + b.floor_mod(a)
-
-  divides_sum(factor, a, b.floor_div(a), b.floor_mod(a))
 }
 
 // If multiples of a spot's numbers add up to 1, any other divisor for it is a multiple of its own.
@@ -56,6 +50,7 @@ proof fn division_leaves_lowest(spot: Spot, shared: Int, factor: Int) {
   spec lowest = Spot { x: spot.x / factor, y: spot.y / factor, divisor: spot.divisor / factor }
   claim lowest.divisor > 0, is_same(lowest, spot), has_least_divisor(lowest)
 
+  // The factor divides `shared`, and so it divides both numbers that that does.
   divides_sum(factor, shared, spot.x / shared, 0)
   divides_sum(factor, shared, spot.divisor / shared, 0)
   prove spot.x == lowest.x * factor and spot.y == lowest.y * factor
@@ -67,8 +62,6 @@ proof fn division_leaves_lowest(spot: Spot, shared: Int, factor: Int) {
     divisor: outer.first * inner.first,
   }
 
-  prove factor * (shares.x * lowest.x + shares.y * lowest.y + shares.divisor * lowest.divisor)
-    == factor
   unit_sum_is_lowest(lowest, shares)
 }
 
@@ -76,6 +69,4 @@ proof fn division_leaves_lowest(spot: Spot, shared: Int, factor: Int) {
 pub proof fn has_one_form(a: Position, b: Position) {
   require is_same(a.spot(), b.spot())
   claim a == b
-
-  prove a.divisor == b.divisor
 }

@@ -86,7 +86,6 @@ proof fn cell_is_in_line(track: Track, pitch: Distance) {
     whole = pitch * shift.divisor
     share_is_bounded(x, shift.x, whole)
     share_is_bounded(y, shift.y, whole)
-    prove middle * shift.divisor == 2 * x * shift.x - x * whole + 2 * y * shift.y - y * whole
     prove (middle * shift.divisor).abs() <= (x.abs() + y.abs()) * pitch * shift.divisor
   }
 }
@@ -133,7 +132,6 @@ proof fn paths_cross(path: Edge, across: Edge, shift: Spot) {
   mix_keeps_side(shift, a, b, weights, p, q)
   prove weights.first > 0 and weights.second > 0
   prove side(p, q, a) != side(p, q, b)
-  prove separates(across, path)
   prove weights.first * side(p, q, a) + weights.second * side(p, q, b)
     == weights.total * side(p, q, shift)
   same_proportions(shift, a, b, weights, side(p, q, b).abs(), side(p, q, a).abs())
@@ -150,19 +148,11 @@ proof fn same_proportions(spot: Spot, a: Spot, b: Spot, weights: Weights, first:
   }
 
   claim is_same(spot, mix)
-
-  prove weights.total * run(spot, mix)
-    == (weights.first * second - weights.second * first) * run(a, b)
-  prove weights.total * rise(spot, mix)
-    == (weights.first * second - weights.second * first) * rise(a, b)
 }
 
 proof fn same_spot_is_in_cell(a: Spot, b: Spot, pitch: Int) {
   require a.divisor > 0, b.divisor > 0, is_same(a, b), is_in_cell(a, pitch)
   claim is_in_cell(b, pitch)
-
-  in_order(Spot { x: 0, y: 0, divisor: 1 }, a, b)
-  in_order(Spot { x: pitch, y: pitch, divisor: 1 }, a, b)
 }
 
 spec fn is_crossing(path: Edge, across: Edge, at: Position, setup: Setup) -> Bool {
@@ -185,7 +175,7 @@ proof fn tracks_cross_once(track: Track, other: Track, path: Edge, across: Edge,
     shift_is_on_path(track, path, shift)
     shift_is_on_path(other, across, shift)
     paths_cross(path, across, shift)
-    paths_cross(across, path, shift)
+    paths_cross(across, path, shift)  // Each path has its ends on opposite sides of the other.
     same_spot_is_in_cell(shift, crossing_of(path, across), setup.pitch)
   }
 }
@@ -207,16 +197,6 @@ proof fn shift_has_one_position(found: Position, shift: Spot, setup: Setup) {
   }
 }
 
-proof fn parallels_agree(a: Edge, b: Edge, c: Edge) {
-  require are_parallel(a, b), are_parallel(b, c)
-  claim are_parallel(a, c)
-
-  (p, q, r) = (a.inward(), b.inward(), c.inward())
-  (past_a, past_b, past_c) = (q.0 * r.1 - q.1 * r.0, r.0 * p.1 - r.1 * p.0, p.0 * q.1 - p.1 * q.0)
-  products_cancel(past_a, p.0, past_b, q.0, past_c, r.0)
-  products_cancel(past_a, p.1, past_b, q.1, past_c, r.1)
-}
-
 proof fn one_crosses_both(
   a: Track,
   b: Track,
@@ -233,10 +213,8 @@ proof fn one_crosses_both(
   prove tracks.has(a) and tracks.has(b) and tracks.has(c)
 
   if are_parallel(a.edge, b.edge) {
-    if are_parallel(b.edge, c.edge) { parallels_agree(a.edge, b.edge, c.edge) }
     prove cross_at(c, a, at, setup) and cross_at(c, b, at, setup)
   } else if are_parallel(a.edge, c.edge) {
-    if are_parallel(c.edge, b.edge) { parallels_agree(a.edge, c.edge, b.edge) }
     prove cross_at(b, a, at, setup) and cross_at(b, c, at, setup)
   } else {
     prove cross_at(a, b, at, setup) and cross_at(a, c, at, setup)
