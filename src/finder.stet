@@ -98,75 +98,70 @@ pub fn find(drawn: Setup, turns: Turns) -> Findings {
       continue
     }
 
+    sweep = sweep_turn(drawn, start)
     findings.turns.push(turn)
-    findings.finds.append(find_at_turn(drawn, start, edit findings.skips_some))
+    findings.finds.append(sweep.finds)
+    if sweep.skips_some { findings.skips_some = true }
   }
 
   findings.finds.sort_by(found => -found.spread)
   findings
 }
 
+// The search at one turn. There can be billions of junctions, so those that are skipped aren't
+// kept.
+data Sweep {
+  turn: Turn,
+  tried: Set<Position> = Set(),
+  finds: List<Find> = [],
+  skips_some: Bool = false,
+}
+
 // `start` has the part turned, and at (0, 0).
-fn find_at_turn(drawn: Setup, start: Trial, edit skips_some: Bool) -> List<Find> {
+fn sweep_turn(drawn: Setup, start: Trial) -> Sweep {
   proved require drawn.scale == 1,
     start.placement.is_at_origin(),
     is_set_up(start.setup, drawn, start.placement)
-  claim misses_nothing_at(start.placement.turn, result, drawn)
-  claim skips_some or (not old skips_some and can_try_junctions(start, drawn))
-  claim every found in result { found.is_right(drawn) }
+  claim misses_nothing_at(start.placement.turn, result.finds, drawn)
+  claim result.skips_some or can_try_junctions(start, drawn)
+  claim every found in result.finds { found.is_right(drawn) }
 
   all_tracks = tracks.find(start.setup)
-  var tried = Set<Position>(), finds = List<Find>()
-
-  // There can be billions of junctions, so those that are skipped are never kept.
-  turn = start.placement.turn
+  var sweep = Sweep { turn: start.placement.turn }
   for index, track in all_tracks {
-    invariant skips_some or not old skips_some
-    invariant every found in finds { found.is_right(drawn) }
-    invariant every at in tried { is_settled(Placement { turn, at }, finds, drawn, skips_some) }
+    invariant sweep.turn == start.placement.turn and sweep.is_sound(drawn)
     invariant every at: Position {
       every done in all_tracks[..index] {
-        if done.is_crossed_twice(at, all_tracks, start.setup) {
-          is_settled(Placement { turn, at }, finds, drawn, skips_some)
-        }
+        if done.is_crossed_twice(at, all_tracks, start.setup) { sweep.has_settled(at, drawn) }
       }
     }
 
-    junctions = tracks.junctions_on(track, all_tracks, start.setup)
-    for count, at in junctions {
-      invariant skips_some or not old skips_some
-      invariant every found in finds { found.is_right(drawn) }
-      invariant every other in tried {
-        is_settled(Placement { turn, at: other }, finds, drawn, skips_some)
-      }
-
-      invariant every other in junctions[..count] {
-        is_settled(Placement { turn, at: other }, finds, drawn, skips_some)
-      }
-
-      invariant every other: Position {
-        every done in all_tracks[..index] {
-          if done.is_crossed_twice(other, all_tracks, start.setup) {
-            is_settled(Placement { turn, at: other }, finds, drawn, skips_some)
-          }
-        }
-      }
-
-      if tried.has(at) { continue }
-      placement = Placement { turn, at }
-      trial = Trial(drawn, placement) catch _ {
-        skips_some = true
-        continue
-      }
-
-      tried.add(at)
-      if widest_spread(trial.setup) is some(spread) { finds.push(Find { placement, spread }) }
-    }
+    sweep.try_positions(tracks.junctions_on(track, all_tracks, start.setup), drawn)
   }
 
-  proof junctions_are_enough(drawn, start, finds, skips_some)
-  finds.sort_with((a, b) => a.placement.at.comes_before(b.placement.at))
-  finds
+  proof junctions_are_enough(drawn, start, sweep)
+  sweep.finds.sort_with((a, b) => a.placement.at.comes_before(b.placement.at))
+  sweep
+}
+
+fn Sweep.try_positions(edit self, positions: [Position], drawn: Setup) {
+  proved require @is_sound(drawn)
+  claim @builds_on(old self, drawn), every at in positions { @has_settled(at, drawn) }
+
+  for index, at in positions {
+    invariant @builds_on(old self, drawn),
+      every done in positions[..index] { @has_settled(done, drawn) }
+
+    if @tried.has(at) { continue }
+    placement = Placement { turn: @turn, at }
+    trial = Trial(drawn, placement) catch _ {
+      @skips_some = true
+      continue
+    }
+
+    @tried.add(at)
+    if widest_spread(trial.setup) is some(spread) { @finds.push(Find { placement, spread }) }
+  }
 }
 
 // Returns none if nothing holds the part.

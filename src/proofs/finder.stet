@@ -192,19 +192,30 @@ proof fn only_junctions_hold(drawn: Setup, start: Trial, placement: Placement, p
   }
 }
 
-// The placement has been tried, or else it's beyond the limits and the user will be told.
-spec fn is_settled(placement: Placement, finds: [Find], drawn: Setup, skips_some: Bool) -> Bool {
-  is_found_if_held(placement, finds, drawn) and (skips_some or Trial(drawn, placement) succeeds)
+// The position has been tried, or else it's beyond the limits and the user will be told.
+spec fn Sweep.has_settled(self, at: Position, drawn: Setup) -> Bool {
+  placement = Placement { turn: @turn, at }
+  is_found_if_held(placement, @finds, drawn) and (@skips_some or Trial(drawn, placement) succeeds)
 }
 
-proof fn junctions_are_enough(drawn: Setup, start: Trial, finds: [Find], skips_some: Bool) {
-  spec turn = start.placement.turn
+spec fn Sweep.is_sound(self, drawn: Setup) -> Bool {
+  (every found in @finds { found.is_right(drawn) })
+    and every at in @tried { @has_settled(at, drawn) }
+}
 
-  require drawn.scale == 1,
-    start.placement.is_at_origin(),
-    is_set_up(start.setup, drawn, start.placement)
+spec fn Sweep.builds_on(self, earlier: Sweep, drawn: Setup) -> Bool {
+  @turn == earlier.turn and @is_sound(drawn) and every at: Position {
+    if earlier.has_settled(at, drawn) { @has_settled(at, drawn) }
+  }
+}
+
+proof fn junctions_are_enough(drawn: Setup, start: Trial, sweep: Sweep) {
+  spec (turn, finds) = (sweep.turn, sweep.finds)
+
+  require drawn.scale == 1, turn == start.placement.turn, start.placement.is_at_origin()
+  require is_set_up(start.setup, drawn, start.placement)
   require every at: Position {
-    if is_junction(at, start.setup) { is_settled(Placement { turn, at }, finds, drawn, skips_some) }
+    if is_junction(at, start.setup) { sweep.has_settled(at, drawn) }
   }
 
   claim misses_nothing_at(turn, finds, drawn)
