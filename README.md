@@ -23,6 +23,29 @@ A rejected arrangement comes with a slide or a turn that the part can really mak
 
 It exits with 0 if some arrangement holds the part, 1 if none does, 2 for a bad job or option, and 3 if the drawing can't be saved. If the report can't be written, it exits with 101, or with 141 for a closed pipe, as after `| head`. The drawing comes last, so its file may then still hold an earlier one.
 
+## Finding placements
+Leave `placements` out of the job, and they're found for you:
+
+    out/pegs examples/plate.json -n 1
+
+The report begins:
+
+    Turns: [1, 0]
+    Found: 8 (1 shown)
+
+    Placement 1: at (124/11, 0)
+
+The search tries [1, 0], and every exact turn that lays an edge along a row or a column, or else the `turns` that you list. At each turn it finds every position with 0 ≤ x < pitch and 0 ≤ y < pitch at which some arrangement holds the part. **If nothing is found, the part may still be held at a turn that wasn't tried,** so list some others in `turns`.
+
+The placement with the largest pegs' triangle comes first. Ties go to the earlier turn, then the smaller y, then the smaller x. `-n` and `--all` also say how many placements to list. Each reads as it would if you'd typed it, and you can type it back, as `{"at": ["124/11", 0]}`.
+
+"Some placements were beyond the limits, and weren't tried" means that a turn was skipped, and is missing from "Turns", or that a position was, where three holes touch the part. To avoid that line:
+- Give the corners and the pitch no more decimal places than they really have. Finer numbers make longer fractions.
+- Put the part's origin near its middle, and don't make the cutter's areas or the clamp larger than they need to be.
+- List `turns` with small numbers, such as `[1, 0]` and `[4, 3]`.
+
+A plate that's 100 pitches wide takes a few seconds. The time grows at least with the square of the outline's length, and 10,000 pitches take about 10 seconds even if three holes never touch it.
+
 ## The job
 A job is a JSON file, or `-` for standard input. Use any one unit throughout. x runs right, and y runs up.
 
@@ -31,13 +54,16 @@ A job is a JSON file, or `-` for standard input. Use any one unit throughout. x 
 | `pitch` | The distance between holes. There's a hole at (0, 0). |
 | `part` | The outline's corners, `[[x, y], …]`, either way around. It may not cross or touch itself. |
 | `cutter_areas` | Optional. Polygons that the cutter must reach. They're given in the part's coordinates, and move with it. |
-| `placements` | Each is `{"at": [x, y], "turn": [run, rise]}`. The part's origin goes to `at`, and its x axis points along `turn`, which is `[1, 0]` if left out. |
+| `placements` | Optional. Each is `{"at": [x, y], "turn": [run, rise]}`. The part's origin goes to `at`, and its x axis points along `turn`, which is `[1, 0]` if left out. x or y may be a fraction in quotes, such as `"-151/11"`. |
+| `turns` | Optional, and not with `placements`. The turns to search, `[[run, rise], …]`. |
 | `clamp_length` | Optional. The least distance from a clamp's hole to its tip. It's one pitch if left out. |
 
 The arithmetic is exact, which sets three limits:
-- Numbers have at most four decimal places.
+- Numbers have at most four decimal places, apart from the fractions in `at`.
 - A turn is two 32-bit whole numbers whose length is also whole, such as `[0, 1]` (90°), `[4, 3]` (about 36.9°) or `[12, 5]` (about 22.6°).
-- Lengths and placed coordinates go up to 10,000,000, divided by the length of the turn in its lowest terms.
+- Lengths and placed coordinates go up to 10,000,000, divided by the length of the turn in its lowest terms. That's divided again by the least whole number that multiplies both x and y of `at` to four decimal places, which is 11 for (124/11, 0).
+
+A placement that you type is refused if it's beyond these limits or the one below. So is a turn that you list, or [1, 0] if you list none, if it's beyond them at (0, 0).
 
 Every three pegs are tried with every clamp. 100 places for each take about a second, and twice as many take 16 times as long. To limit memory, a placed outline may be at most 100,000 pitches long, measured along the rows and columns.
 
@@ -67,8 +93,18 @@ A point is "in" a shape if a ray from it crosses the outline an odd number of ti
 - Every peg and every clamp that would meet the rules above is found, and every three pegs are judged with every clamp whose tip isn't on one of them.
 - So any arrangement that meets those rules and holds the part is listed, unless the list is already full of ones whose pegs' triangles are at least as large. The list has the largest first.
 
+**The search for placements** (src/finder.stet, src/tracks.stet, src/position.stet)
+- Every placement found is within the limits, and some arrangement that meets the rules above holds the part there.
+- At each turn that's tried, every position from 0 up to the pitch is found, if it's within the limits and such an arrangement holds the part there.
+- Unless the search says that it skipped some, it tried every turn that it was given. And it skipped no position at which three holes touch the outline between corners, on edges that aren't all parallel. That covers fractions of up to 38 digits.
+- No placement's widest triangle is larger than that of the one before it.
+- A position is kept in its lowest terms, so it's the same placement whether it's found or typed.
+
 ## What's only tested
-- Decoding the JSON, and that a good job isn't refused.
+- Decoding the JSON and the digits of a fraction, and that a good job isn't refused.
+- Where the limits fall, and that a search doesn't say that it skipped something when it didn't.
+- Which turns a search is given, the order of ties, and that each position is found once and is from 0 up to the pitch.
+- That the placements that are listed are the first ones found, and that typing one back as it's printed gives the same report.
 - The printed text: its words and digits, and that each line gets the right numbers.
 - The counts under "Places" and each heading, that no clamp or arrangement is listed twice, and that `--all` lists every rejection.
 - That a motion that jams is shown only if no slide, and no turn about a fixed center, is free.
@@ -76,7 +112,7 @@ A point is "in" a shape if a ray from it crosses the outline an odd number of ti
 - That each placement gets its report, the options, the exit codes and the drawing.
 - That no number within the limits overflows.
 
-test/model.py works jobs out again in fractions. test/oracle.py compares it with the built program's whole report, for random jobs with all kinds of outlines, pitches and placements. test/drawing.py does the same for where each thing is drawn, test/large.sh runs the largest jobs, and test/overwrite.sh tries to draw over a job.
+test/model.py works jobs out again in fractions. test/oracle.py compares it with the built program's whole report, for random jobs with all kinds of outlines, pitches and placements. test/drawing.py does the same for where each thing is drawn, and test/finding.py for searches, whose placements it types back. test/large.sh runs the largest jobs, and test/overwrite.sh tries to draw over a job.
 
 ## What's checked at run time
 Either of these would stop the program, and not give a wrong answer:
