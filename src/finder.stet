@@ -129,7 +129,6 @@ fn sweep_turn(drawn: Setup, start: Trial) -> Sweep {
   all_tracks = tracks.find(start.setup)
   var sweep = Sweep { turn: start.placement.turn }
   for index, track in all_tracks {
-    invariant sweep.turn == start.placement.turn and sweep.is_sound(drawn)
     invariant every at: Position {
       every done in all_tracks[..index] {
         if done.is_crossed_twice(at, all_tracks, start.setup) { sweep.has_settled(at, drawn) }

@@ -37,9 +37,9 @@ search() {
 
 # A search goes through thousands of positions, or along thousands of pitches.
 test "$(search 2 '[[0, 0], [140, 0], [171, 58], [96, 113], [-17, 83]]')" = 'Found: 2073 (1 shown)'
-test "$(search 1 '[[0, 0.0001], [900.0003, 11.7771], [911.1237, 890.4441], [-13.0007, 950.9913]]')" \
-  = 'Found: 0'
+part='[[0, 0.0001], [900.0003, 11.7771], [911.1237, 890.4441], [-13.0007, 950.9913]]'
+test "$(search 1 "$part")" = 'Found: 0'
 
 # The largest part has the longest fractions, which are worked out and then skipped.
-search 3000000.0001 '[[-1e7, -1e7], [1e7, -1e7], [9999999.9997, 1e7], [-9999991.1237, 9999999.0001]]' |
-  grep -q 'beyond the limits'
+part='[[-1e7, -1e7], [1e7, -1e7], [9999999.9997, 1e7], [-9999991.1237, 9999999.0001]]'
+search 3000000.0001 "$part" | grep -q 'beyond the limits'

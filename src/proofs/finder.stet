@@ -131,7 +131,7 @@ proof fn parallel_edges_are_pushed_alike(a: Contact, b: Contact, first: Edge, se
 
   // So b is square to the first edge too, as a is.
   products_cancel(along, u, -x, u * b.push_x + v * b.push_y, across, b.push_y)
-  products_cancel(along, v, -y, u * b.push_x + v * b.push_y, -across, b.push_x)
+  products_cancel(along, v, -y, u * b.push_x + v * b.push_y, -across, b.push_x)  // In case u is 0.
 }
 
 proof fn held_tracks_meet(choice: Choice, a: Track, b: Track, c: Track, shift: Spot, start: Setup) {

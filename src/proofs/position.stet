@@ -50,9 +50,8 @@ proof fn division_leaves_lowest(spot: Spot, shared: Int, factor: Int) {
   spec lowest = Spot { x: spot.x / factor, y: spot.y / factor, divisor: spot.divisor / factor }
   claim lowest.divisor > 0, is_same(lowest, spot), has_least_divisor(lowest)
 
-  // The factor divides `shared`, and so it divides both numbers that that does.
-  divides_sum(factor, shared, spot.x / shared, 0)
-  divides_sum(factor, shared, spot.divisor / shared, 0)
+  divides_sum(factor, shared, spot.x / shared, 0)  // The factor divides `shared`, so it divides x,
+  divides_sum(factor, shared, spot.divisor / shared, 0)  // and the divisor too.
   prove spot.x == lowest.x * factor and spot.y == lowest.y * factor
   prove spot.divisor == lowest.divisor * factor
   (inner, outer) = (shares_of(spot.divisor, spot.x), shares_of(shared, spot.y))
