@@ -1,8 +1,8 @@
 # Notes
 
 ## Open questions about the spec
-- **Does "Turns:" list a turn that was skipped?** No. It lists the turns that were tried, so that the promise to miss nothing is about the turns on that line.
-- **May `at` still have a decimal in quotes, such as `"1.5"`?** It used to be read as a number, though nothing said so. The ticket says both that any text but a fraction is refused and that typed jobs keep their answers. It's now refused, as the narrower rule. Other fields still take one.
+- **Does `--decimals` round the position of a placement that was found?** No. The ticket says that every fraction is rounded, but rule 8 outranks it: the example plate has 74 arrangements that hold at (124/11, 0), and none at (11.2727, 0). So that position stays a fraction, in the report and in the drawing. The position of a placement that's typed is rounded.
+- **Does `--decimals` round the center that a rejected part can turn about?** Only if the part can make the same turn about the rounded center. Where a contact would block or jam that turn, rule 2 outranks the ticket, and the center stays exact.
 
 ## Rules that must always hold
 1. If I'm told that an arrangement holds, my part can't slide or turn in it, even with no friction.
@@ -13,6 +13,8 @@
 6. Nothing is rounded: a hole that nearly touches my part doesn't touch it.
 7. At the turns tried, no placement that holds my part is missed, unless I'm told that some weren't tried.
 8. Every placement found really holds my part, and typing it back gives the same arrangements.
+9. `--decimals` never changes which placements and arrangements I'm given, their order, or any count.
+10. No decimal that I'm shown is more than 0.00005 from the true value.
 
 ## Other rules
 - An arrangement in which the part can only start to turn, and then jams, is rejected.
@@ -31,9 +33,12 @@
 - The same four points count again for each different clamp that can stand at one of them.
 - Arrangements that hold are listed by the area of their pegs' triangle, largest first. How hard the pegs are loaded plays no part.
 - A motion is shown as a straight slide or a turn about a fixed center. No curved path is looked for, so a part that's said to jam might still work loose along one.
-- A position that four decimal places can't give exactly is printed as a fraction, such as 130/3.
+- A position that four decimal places can't give exactly is printed as a fraction, such as 130/3, unless `--decimals` rounds it.
+- `--decimals` rounds only what's printed, after everything has been judged. So a clamp's tip may read as up to 0.00005 off the outline, and two different clamps may read alike. Both are still listed and counted.
 - An unknown field, or one bad placement or turn, refuses the whole job, before any search. So does `null` for `placements` or `turns`.
 - A fraction in `at` may have any number of digits. Like a number there, it's from -10,000,000 to 10,000,000.
+- A decimal in quotes, such as `"1.5"`, is refused in `at`. Other fields take one.
+- "Turns:" lists the turns that were tried, and not one that was skipped.
 - Listed turns that differ by a quarter turn aren't repeats, so each is searched and counted.
 - The outline's length in pitches is one of the limits that refuse or skip a turn.
 - An edge that no exact turn lays along the grid adds no turn, and isn't reported as skipped.
