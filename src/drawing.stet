@@ -1,9 +1,10 @@
-// Draws fixtures as a sheet of panels, in SVG. This is the only module that rounds.
+// Draws fixtures as a sheet of panels, in SVG. Only the picture is rounded to pixels.
 import markup
 import ./geometry { Point, Polygon }
 import ./holding { Contact }
 import ./job { Trial }
 import ./placing { Setup }
+import ./rounding { Notation }
 import ./search { Arrangement, Fixture }
 import ./wording
 
@@ -90,7 +91,7 @@ fn board(setup: Setup, arrangement: Arrangement) -> Html {
     """
 }
 
-fn Panel.draw(self, x: Int, y: Int) -> Html {
+fn Panel.draw(self, x: Int, y: Int, notation: Notation) -> Html {
   arrangement = @fixture.arrangement
   scale = @trial.setup.scale
   size = board_size.to_fixed(0)
@@ -99,7 +100,7 @@ fn Panel.draw(self, x: Int, y: Int) -> Html {
     <text class='title' y='18'>{@label}: {wording.placement(@trial.placement)}</text>
     <svg y='28' width='{size}' height='{size}'>{board(@trial.setup, arrangement)}</svg>
     <text y='407'>{wording.pegs(arrangement, scale)}</text>
-    <text y='424'>{wording.clamp(arrangement.clamp.value, scale)}</text>
+    <text y='424'>{wording.clamp(arrangement.clamp.value, scale, notation)}</text>
     </g>
 
     """
@@ -114,14 +115,15 @@ const legend: Html = """
   <tspan dx='4'>Arrows: pushes.</tspan>
   """
 
-pub fn sheet(panels: [Panel]) -> Text {
+pub fn sheet(panels: [Panel], notation: Notation) -> Text {
   columns = panels.size.clamp(1, max_columns)
   width = margin + columns * panel_width
   height = legend_height + panels.size.ceil_div(columns) * panel_height
   var drawn = List<Html>()
   for index, panel in panels {
     (column, row) = (index % columns, index / columns)
-    drawn.push(panel.draw(margin + column * panel_width, legend_height + row * panel_height))
+    (x, y) = (margin + column * panel_width, legend_height + row * panel_height)
+    drawn.push(panel.draw(x, y, notation))
   }
 
   caption: Html = if panels.is_empty() { "No arrangement holds the part." } else { legend }

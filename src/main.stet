@@ -1,4 +1,4 @@
-// pegs JOB [-o FILE.svg] [-n N | --all]
+// pegs JOB [-o FILE.svg] [-n N | --all] [--decimals]
 import cli
 import io
 import system
@@ -7,6 +7,7 @@ import ./finder
 import ./job { Job, Trial }
 import ./placing { Setup }
 import ./report
+import ./rounding { Notation }
 import ./turns { Turns }
 
 const default_count = 4
@@ -24,6 +25,7 @@ data Options {
   svg: cli.File?,       // draw the listed arrangements that hold, in this file
   show: Count?,         // list N entries under each heading, in place of 4
   all: Bool,            // list every placement found, and every arrangement
+  decimals: Bool,       // give positions as decimals of four places, in place of fractions
 } where not (all and show is not none), "choose either --show or --all"
 
 Options is cli.Cli { job as "JOB", svg as "-o --svg", show as "-n --show" }
@@ -70,6 +72,7 @@ fn run(options: Options) {
   }
 
   limit = if options.all { Int.max_value() } else { options.show else default_count }
+  notation: Notation = if options.decimals { :decimals } else { :fractions }
   trials = match asked {
     :typed(typed) => typed
     :search(drawn, turns) => find_trials(drawn, turns, limit)
@@ -78,7 +81,7 @@ fn run(options: Options) {
   var panels = List<Panel>()
   for index, trial in trials {
     if index > 0 or asked is :search(..) { Console.print("") }
-    fixtures = report.try_placement(index + 1, trial, limit, line => Console.print(line))
+    fixtures = report.try_placement(index + 1, trial, limit, notation, line => Console.print(line))
     for rank, fixture in fixtures {
       panels.push(Panel { label: report.label(index + 1, rank), trial, fixture })
     }
@@ -86,7 +89,7 @@ fn run(options: Options) {
 
   // An empty sheet is saved too, so that an earlier job's drawing isn't taken for this one's.
   if options.svg is some(file) {
-    io.save(file.path(), drawing.sheet(panels)) catch e {
+    io.save(file.path(), drawing.sheet(panels, notation)) catch e {
       fail Failure { exit_code: 3, message: "{e}" }
     }
   }

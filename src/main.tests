@@ -366,3 +366,220 @@ test "a search draws the arrangements that it lists" with scenarios {
     expect saved_drawing().contains(">1.2: at (124/11, 0)<")
   })
 }
+
+const pentagon = `{"pitch": 10, "part": [[0, 0], [70, 0], [83, 31], [41, 57], [0, 44]], `
+  + `"placements": [{"at": [0, 0]}]}`
+
+test "--decimals rounds a clamp's tip" with scenarios {
+  expected = """
+    Placement 1: at (0, 0)
+      Places: 10 for a peg, 25 for a clamp
+      Ruled out: 7 (2 shown)
+        peg (0, 0): on a corner
+        peg (70, 0): on a corner
+      Holding: 148 (2 shown)
+        1.1  pegs (10, 0) (60, 0) (0, 40), clamp from (70, 50) left to (52.3077, 50)
+        1.2  pegs (10, 0) (60, 0) (0, 40), clamp from (60, 60) down to (60, 45.2381)
+      Rejected: 2492 (2 shown)
+        pegs (10, 0) (20, 0) (30, 0), clamp from (40, -10) up to (40, 0)
+          can slide in direction (1, 0)
+        pegs (10, 0) (20, 0) (30, 0), clamp from (50, -10) up to (50, 0)
+          can slide in direction (1, 0)
+
+    """
+  expect_report("- -n 2 --decimals", pentagon, expected)
+}
+
+test "without --decimals, a clamp's tip is exact" with scenarios {
+  expected = """
+    Placement 1: at (0, 0)
+      Places: 10 for a peg, 25 for a clamp
+      Ruled out: 7 (2 shown)
+        peg (0, 0): on a corner
+        peg (70, 0): on a corner
+      Holding: 148 (2 shown)
+        1.1  pegs (10, 0) (60, 0) (0, 40), clamp from (70, 50) left to (680/13, 50)
+        1.2  pegs (10, 0) (60, 0) (0, 40), clamp from (60, 60) down to (60, 950/21)
+      Rejected: 2492 (2 shown)
+        pegs (10, 0) (20, 0) (30, 0), clamp from (40, -10) up to (40, 0)
+          can slide in direction (1, 0)
+        pegs (10, 0) (20, 0) (30, 0), clamp from (50, -10) up to (50, 0)
+          can slide in direction (1, 0)
+
+    """
+  expect_report("- -n 2", pentagon, expected)
+}
+
+test "--decimals rounds clamps that are ruled out or rejected, and leaves turns alone"
+    with scenarios {
+  input =
+    `{"pitch": 10, "part": [[0, 0], [70, 0], [70, 15], [45, 25], [30, 25], [20, 50], [0, 50]], `
+      + `"cutter_areas": [[[32, -6], [48, -6], [48, 12], [32, 12]], `
+      + `[[-6, 34], [12, 34], [12, 56], [-6, 56]]], `
+      + `"turns": [[4, 3]]}`
+  expected = """
+    Turns: [4, 3]
+    Found: 11 (1 shown)
+
+    Placement 1: at (7.2, 0.4), turned to [4, 3]
+      Places: 4 for a peg, 23 for a clamp
+      Ruled out: 9 (1 shown)
+        clamp from (50, 20) left to (33.3333, 20): in the cutter's area
+      Holding: 6 (1 shown)
+        1.1  pegs (60, 40) (-10, 50) (0, 10), clamp from (70, 50) left to (57.5, 50)
+      Rejected: 65 (1 shown)
+        pegs (20, 10) (60, 40) (-10, 50), clamp from (60, 30) left to (46.6667, 30)
+          can slide in direction (4, 3)
+
+    """
+  expect_report("- --decimals -n 1", input, expected)
+}
+
+test "--decimals works with a search" with scenarios {
+  input = `{"pitch": 110, "part": [[132, 264], [165, 11], [297, 209], [231, 231]]}`
+  expected = """
+    Turns: [1, 0]
+    Found: 1
+
+    Placement 1: at (73, 71)
+      Places: 3 for a peg, 10 for a clamp
+      Ruled out: 0
+      Holding: 2 (1 shown)
+        1.1  pegs (220, 220) (330, 220) (220, 330), clamp from (0, 330) right to (205.6522, 330)
+      Rejected: 2 (1 shown)
+        pegs (220, 220) (330, 220) (220, 330), clamp from (110, 110) right to (234.3478, 110)
+          can turn counterclockwise about (220, 220)
+
+    """
+  expect_report("- --decimals -n 1", input, expected)
+}
+
+test "--decimals rounds negative positions" with scenarios {
+  input = `{"pitch": 25.4, "part": [[0, 0], [130, 0], [0, 97]], `
+    + `"cutter_areas": [[[40, 40], [90, 40], [90, 70], [40, 70]]], `
+    + `"placements": [{"at": [-127, -101.6]}]}`
+  expected = """
+    Placement 1: at (-127, -101.6)
+      Places: 8 for a peg, 13 for a clamp
+      Ruled out: 8 (2 shown)
+        peg (-127, -101.6): on a corner
+        clamp from (-127, -127) up to (-127, -101.6): on a corner
+      Holding: 30 (2 shown)
+        1.1  pegs (-101.6, -101.6) (0, -101.6) (-127, -25.4), clamp from (-50.8, -25.4) left to (-99.1237, -25.4)
+        1.2  pegs (0, -101.6) (-127, -25.4) (-127, -76.2), clamp from (0, -76.2) left to (-31.0412, -76.2)
+      Rejected: 530 (2 shown)
+        pegs (-101.6, -101.6) (-76.2, -101.6) (-50.8, -101.6), clamp from (-25.4, -127) up to (-25.4, -101.6)
+          can slide in direction (1, 0)
+        pegs (-101.6, -101.6) (-76.2, -101.6) (-50.8, -101.6), clamp from (0, -127) up to (0, -101.6)
+          can slide in direction (1, 0)
+
+    """
+  expect_report("- --decimals -n 2", input, expected)
+}
+
+fn expect_nothing_holds(command: Str, input: Str, stdout: Str) {
+  stderr = "pegs: no arrangement holds the part\n"
+  with_tool(() => {
+    expect run_command(command, input: input) == CommandResult { exit_code: 1, stdout, stderr }
+  })
+}
+
+test "--decimals rounds a half away from zero" with scenarios {
+  input = `{"pitch": 10, "part": [[-0.0001, 5], [5, 10], [0, 15]], `
+    + `"cutter_areas": [[[-20, -20], [20, -20], [20, 20], [-20, 20]]], `
+    + `"placements": [{"at": [0, 0]}, {"at": [3, 0]}, {"at": [-3, 0]}]}`
+  expected = """
+    Placement 1: at (0, 0)
+      Places: 0 for a peg, 0 for a clamp
+      Ruled out: 4
+        clamp from (20, 10) left to (5, 10): on a corner
+        clamp from (0, -10) up to (0, 5.0001): in the cutter's area
+        clamp from (0, 30) down to (0, 15): on a corner
+        clamp from (-20, 10) right to (-0.0001, 10): in the cutter's area
+      Holding: 0
+      Rejected: 0
+
+    Placement 2: at (3, 0)
+      Places: 0 for a peg, 0 for a clamp
+      Ruled out: 2
+        clamp from (20, 10) left to (8, 10): on a corner
+        clamp from (-10, 10) right to (3, 10): in the cutter's area
+      Holding: 0
+      Rejected: 0
+
+    Placement 3: at (-3, 0)
+      Places: 0 for a peg, 0 for a clamp
+      Ruled out: 4
+        clamp from (20, 10) left to (2, 10): on a corner
+        clamp from (0, -10) up to (0, 8): in the cutter's area
+        clamp from (0, 30) down to (0, 12): in the cutter's area
+        clamp from (-20, 10) right to (-3.0001, 10): in the cutter's area
+      Holding: 0
+      Rejected: 0
+
+    """
+  expect_nothing_holds("- --decimals --all", input, expected)
+}
+
+test "--decimals gives zero no minus sign" with scenarios {
+  input = `{"pitch": 10, "part": [[-0.0001, 2], [5, 9], [0, 14]], `
+    + `"cutter_areas": [[[-20, -20], [20, -20], [20, 20], [-20, 20]]], `
+    + `"placements": [{"at": [0, 0]}, {"at": [2.5, 0]}]}`
+  expected = """
+    Placement 1: at (0, 0)
+      Places: 0 for a peg, 0 for a clamp
+      Ruled out: 4
+        clamp from (0, -10) up to (0, 2.0001): in the cutter's area
+        clamp from (20, 10) left to (4, 10): in the cutter's area
+        clamp from (0, 30) down to (0, 14): on a corner
+        clamp from (-20, 10) right to (0, 10): in the cutter's area
+      Holding: 0
+      Rejected: 0
+
+    Placement 2: at (2.5, 0)
+      Places: 0 for a peg, 0 for a clamp
+      Ruled out: 2
+        clamp from (20, 10) left to (6.5, 10): in the cutter's area
+        clamp from (-10, 10) right to (2.5, 10): in the cutter's area
+      Holding: 0
+      Rejected: 0
+
+    """
+  expect_nothing_holds("- --decimals --all", input, expected)
+}
+
+// The row y = 0 crosses three teeth. The last two begin at x = 5.00001 and x = 5.0000363….
+test "two clamps that read alike are both listed and counted" with scenarios {
+  input = `{"pitch": 10, "placements": [{"at": [0, 0]}], `
+    + `"part": [[4, -9], [6, -9], [5.0002, 9], [5, -2], [5.0001, 9], [5, -1], [4.5, 9]]}`
+  expected = """
+    Placement 1: at (0, 0)
+      Places: 0 for a peg, 2 for a clamp
+      Ruled out: 4
+        clamp from (-10, 0) right to (5, 0): through the part
+        clamp from (20, 0) left to (5, 0): through the part
+        clamp from (-10, 0) right to (5, 0): through the part
+        clamp from (20, 0) left to (4.95, 0): through the part
+      Holding: 0
+      Rejected: 0
+
+    """
+  expect_nothing_holds("- --all --decimals", input, expected)
+}
+
+test "the drawing's words are rounded as the report's are" with scenarios {
+  with_tool(() => {
+    expect run_command("- -n 1 -o out.svg", input: pentagon).exit_code == 0
+    exact_picture = saved_drawing()
+    expect exact_picture.contains(">clamp from (70, 50) left to (680/13, 50)<")
+    expect run_command("- -n 1 -o out.svg --decimals", input: pentagon).exit_code == 0
+    expect saved_drawing() == exact_picture.replace("680/13", "52.3077")
+  })
+}
+
+test "--decimals is in the help, and takes no value" with scenarios {
+  with_tool(() => {
+    expect run_command("--help").stdout.contains("--decimals")
+    expect run_command("square.json --decimals=4").exit_code == 2
+  })
+}

@@ -1,13 +1,14 @@
 // Searches one placement, and writes up what was found.
 import ./clamps { Clamp, Clamps }
 import ./finder { Findings }
-import ./geometry { Edge }
+import ./geometry { Edge, Point }
 import ./holding { Contact, blocks }
 import ./job { Trial }
 import ./pegs { Peg, Pegs }
 import ./placing { Distance, Setup }
 import ./plane { is_same, rise, run, spot_at }
 import ./proofs/paths { products_cancel }
+import ./rounding { Notation }
 import ./rules {
   are_same_clamp, clamp_fits, has_every_clamp, has_every_peg, peg_fits, presses_on, spot_of,
 }
@@ -59,6 +60,7 @@ pub fn try_placement(
   number: Int,
   trial: Trial,
   limit: search.Limit,
+  notation: Notation,
   print: fn(Str),
 ) -> List<Fixture> {
   claim every fixture in result { is_allowed(fixture.arrangement.choice(), trial.setup) }
@@ -70,21 +72,21 @@ pub fn try_placement(
   print("Placement {number}: {wording.placement(trial.placement)}")
   print("  Places: {all_pegs.usable.size} for a peg, {all_clamps.usable.size} for a clamp")
 
-  obstacles = ruled_out(all_pegs, all_clamps, scale)
-  print(heading("  Ruled out", obstacles.size, limit))
-  for obstacle in obstacles.first_items(limit) { print("    {obstacle}") }
+  places = ruled_out(all_pegs, all_clamps, scale)
+  print(heading("  Ruled out", places.size, limit))
+  for place in places.first_items(limit) { print("    {place.describe(scale, notation)}") }
 
   survey = search.survey(all_pegs.usable, all_clamps.usable, limit)
   print(heading("  Holding", survey.accepted, limit))
   for index, fixture in survey.best {
-    print("    {label(number, index)}  {describe(fixture.arrangement, trial.setup)}")
+    print("    {label(number, index)}  {describe(fixture.arrangement, trial.setup, notation)}")
   }
 
   // There can be millions of rejections, so they're found again here and never kept.
   print(heading("  Rejected", survey.rejected, limit))
   var listed = 0
   search.each_rejection(all_pegs.usable, all_clamps.usable, rejection => {
-    print("    {describe(rejection.arrangement, trial.setup)}")
+    print("    {describe(rejection.arrangement, trial.setup, notation)}")
     print("      {wording.escape(rejection.way_out(), scale)}")
     listed += 1
     listed < limit
@@ -110,23 +112,30 @@ fn heading(title: Str, count: Int, limit: Int) -> Text {
   if count > limit { "{title}: {count} ({limit} shown)" } else { "{title}: {count}" }
 }
 
-fn describe(arrangement: Arrangement, setup: Setup) -> Text {
+fn describe(arrangement: Arrangement, setup: Setup, notation: Notation) -> Text {
   proved require is_allowed(arrangement.choice(), setup)
 
   scale = setup.scale
-  "{wording.pegs(arrangement, scale)}, {wording.clamp(arrangement.clamp.value, scale)}"
+  "{wording.pegs(arrangement, scale)}, {wording.clamp(arrangement.clamp.value, scale, notation)}"
 }
 
-fn ruled_out(all_pegs: Pegs, all_clamps: Clamps, scale: Distance) -> List<Text> {
-  // The two edges at a corner may both rule out the same clamp.
-  var lines = Set<Text>()
-  for (hole, obstacle) in all_pegs.ruled_out {
-    lines.add("peg {wording.point(hole, scale)}: {obstacle.message}")
-  }
+type RuledOut = peg(Point, pegs.Obstacle) | clamp(read Clamp, clamps.Obstacle)
 
-  for (clamp, obstacle) in all_clamps.ruled_out {
-    lines.add("{wording.clamp(clamp, scale)}: {obstacle.message}")
+fn RuledOut.describe(self, scale: Distance, notation: Notation) -> Text {
+  match self {
+    :peg(hole, obstacle) => "peg {wording.point(hole, scale)}: {obstacle.message}"
+    :clamp(clamp, obstacle) => "{wording.clamp(clamp, scale, notation)}: {obstacle.message}"
   }
+}
 
-  lines.keys()
+fn ruled_out(all_pegs: Pegs, all_clamps: Clamps, scale: Distance) -> List<RuledOut> {
+  var places = List<RuledOut>()
+  for (hole, obstacle) in all_pegs.ruled_out { places.push(:peg(hole, obstacle)) }
+  for (clamp, obstacle) in all_clamps.ruled_out { places.push(:clamp(clamp, obstacle)) }
+
+  // The two edges at a corner may both rule out the same clamp. Repeats are told by their exact
+  // positions, since two different clamps may round to the same words.
+  var seen = Set<Text>()
+  places.retain(place => seen.add(place.describe(scale, :fractions)))
+  places
 }

@@ -1,0 +1,36 @@
+// Rounds a length to four decimal places, for --decimals. Nothing that's judged is ever rounded.
+import big { Integer }
+import ./exact { Length }
+
+// How to give a length that four decimal places can't give exactly.
+pub type Notation = fractions | decimals
+
+// `units` is no more than half of a smallest unit, which is 0.00005, from count / divisor of them.
+// If it's that far, it's the one that's further from 0.
+pub spec fn is_nearest(units: Int, count: Int, divisor: Int) -> Bool {
+  gap = (units * divisor - count).abs()
+  2 * gap < divisor.abs() or (2 * gap == divisor.abs() and (units * divisor).abs() > count.abs())
+}
+
+pub fn nearest(count: Integer, divisor: Integer) -> Integer {
+  claim is_nearest(result.value(), count.value(), divisor.value())
+
+  count.div_rounded(divisor, :half_up) else panic("a position's divisor is never 0")
+}
+
+// Gives count / divisor of the smallest units, for a point that's on the board.
+pub fn length(count: Integer, divisor: Integer, notation: Notation) -> Length {
+  claim match notation {
+    :fractions => result.equals(count.value(), divisor.value())
+    :decimals => result is :decimal(units) and is_nearest(units, count.value(), divisor.value())
+  }
+
+  if notation is :fractions { return exact.length(count, divisor) }
+  :decimal(nearest(count, divisor).to_i128() else panic("a position is within the limits"))
+}
+
+// A length that's already a decimal isn't changed.
+pub proof fn keeps_decimals(units: Int, count: Int, divisor: Int, rounded: Int) {
+  require units * divisor == count, is_nearest(rounded, count, divisor)
+  claim rounded == units
+}
