@@ -18,7 +18,7 @@ const min_hole_spacing = 6.0
 
 const max_columns = 3
 
-pub data Panel { label: Text, trial: read Trial, fixture: Fixture }
+pub data Panel { label: Text, title: Text, trial: read Trial, fixture: Fixture }
 
 // The square of the board that a panel shows.
 data View { left: F64, top: F64, zoom: F64 }
@@ -97,7 +97,7 @@ fn Panel.draw(self, x: Int, y: Int, notation: Notation) -> Html {
   size = board_size.to_fixed(0)
   """
     <g transform='translate({x},{y})'>
-    <text class='title' y='18'>{@label}: {wording.placement(@trial.placement)}</text>
+    <text class='title' y='18'>{@label}: {@title}</text>
     <svg y='28' width='{size}' height='{size}'>{board(@trial.setup, arrangement)}</svg>
     <text y='407'>{wording.pegs(arrangement, scale)}</text>
     <text y='424'>{wording.clamp(arrangement.clamp.value, scale, notation)}</text>

@@ -9,6 +9,7 @@ import ./placing { Setup }
 import ./report
 import ./rounding { Notation }
 import ./turns { Turns }
+import ./wording
 
 const default_count = 4
 
@@ -78,12 +79,16 @@ fn run(options: Options) {
     :search(drawn, turns) => find_trials(drawn, turns, limit)
   }
 
+  // A position that's found may be typed back, and once it was rounded it would miss its pegs.
+  title_notation: Notation = if asked is :search(..) { :fractions } else { notation }
   var panels = List<Panel>()
   for index, trial in trials {
     if index > 0 or asked is :search(..) { Console.print("") }
-    fixtures = report.try_placement(index + 1, trial, limit, notation, line => Console.print(line))
+    title = wording.placement(trial.placement, title_notation)
+    fixtures =
+      report.try_placement(index + 1, title, trial, limit, notation, line => Console.print(line))
     for rank, fixture in fixtures {
-      panels.push(Panel { label: report.label(index + 1, rank), trial, fixture })
+      panels.push(Panel { label: report.label(index + 1, rank), title, trial, fixture })
     }
   }
 

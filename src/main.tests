@@ -577,6 +577,44 @@ test "the drawing's words are rounded as the report's are" with scenarios {
   })
 }
 
+test "--decimals rounds a position that's typed, and judges the exact one" with scenarios {
+  input =
+    with_field(plate, `"placements": [{"at": ["124/11", 0]}, {"at": ["-1/20000", "-1/30000"]}]`)
+  with_tool(() => {
+    output = run_command("- -n 1 --decimals -o out.svg", input: input).stdout
+    expect output.starts_with("Placement 1: at (11.2727, 0)\n")
+    expect output.contains("Holding: 74 ")
+    expect output.contains("Placement 2: at (-0.0001, 0)\n")
+    expect saved_drawing().contains(">1.1: at (11.2727, 0)<")
+  })
+}
+
+test "--decimals leaves a position that's found exact, so it can be typed back" with scenarios {
+  expected = """
+    Turns: [1, 0]
+    Found: 8 (1 shown)
+
+    Placement 1: at (124/11, 0)
+      Places: 7 for a peg, 24 for a clamp
+      Ruled out: 2 (1 shown)
+        clamp from (200, 0) left to (151.2727, 0): on a corner
+      Holding: 74 (1 shown)
+        1.1  pegs (25, 0) (150, 0) (125, 100), clamp from (25, 100) right to (58.3061, 100)
+      Rejected: 646 (1 shown)
+        pegs (25, 0) (50, 0) (75, 0), clamp from (100, -25) up to (100, 0)
+          can slide in direction (1, 0)
+
+    """
+  with_tool(() => {
+    expect run_command("- -n 1 --decimals -o out.svg", input: plate)
+      == CommandResult { stdout: expected }
+    expect saved_drawing().contains(">1.1: at (124/11, 0)<")
+
+    rounded = with_field(plate, `"placements": [{"at": [11.2727, 0]}]`)
+    expect run_command("-", input: rounded).stdout.contains("Holding: 0\n")
+  })
+}
+
 test "--decimals is in the help, and takes no value" with scenarios {
   with_tool(() => {
     expect run_command("--help").stdout.contains("--decimals")

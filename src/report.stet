@@ -58,6 +58,7 @@ pub spec fn misses_nothing(listed: [Fixture], setup: Setup, limit: Int) -> Bool 
 // Lists up to `limit` entries under each heading, and returns the fixtures that it listed.
 pub fn try_placement(
   number: Int,
+  title: Str,
   trial: Trial,
   limit: search.Limit,
   notation: Notation,
@@ -69,7 +70,7 @@ pub fn try_placement(
 
   (all_pegs, all_clamps) = (pegs.find(trial.setup), clamps.find(trial.setup))
   scale = trial.setup.scale
-  print("Placement {number}: {wording.placement(trial.placement)}")
+  print("Placement {number}: {title}")
   print("  Places: {all_pegs.usable.size} for a peg, {all_clamps.usable.size} for a clamp")
 
   places = ruled_out(all_pegs, all_clamps, scale)

@@ -11,9 +11,9 @@ import ./rounding { Notation }
 import ./search { Arrangement }
 import ./way_out { WayOut }
 
-pub fn placement(placed: Placement) -> Text {
+pub fn placement(placed: Placement, notation: Notation) -> Text {
   (x, y) = (Integer.from_i128(placed.at.x), Integer.from_i128(placed.at.y))
-  at = "at {position(x, y, Integer.from_i128(placed.at.divisor), :fractions)}"
+  at = "at {position(x, y, Integer.from_i128(placed.at.divisor), notation)}"
   if placed.turn.run == placed.turn.hypotenuse { at } else { "{at}, turned to {turn(placed.turn)}" }
 }
 
