@@ -615,6 +615,20 @@ test "--decimals leaves a position that's found exact, so it can be typed back" 
   })
 }
 
+test "--decimals rounds a turn's center, unless the part can't turn about the new one"
+    with scenarios {
+  input = with_field(plate, `"placements": [{"at": ["124/11", 0]}]`)
+  with_tool(() => {
+    output = run_command("- --all --decimals", input: input).stdout
+    expect output.contains(
+      "down to (75, 104.432)\n      can turn clockwise about (82.077, 59.622)\n"
+    )
+    expect output.contains(
+      "down to (100, 111.0692)\n      can turn clockwise about (100, 138059/1243)\n"
+    )
+  })
+}
+
 test "--decimals is in the help, and takes no value" with scenarios {
   with_tool(() => {
     expect run_command("--help").stdout.contains("--decimals")

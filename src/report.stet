@@ -88,7 +88,7 @@ pub fn try_placement(
   var listed = 0
   search.each_rejection(all_pegs.usable, all_clamps.usable, rejection => {
     print("    {describe(rejection.arrangement, trial.setup, notation)}")
-    print("      {wording.escape(rejection.way_out(), scale)}")
+    print("      {wording.escape(rejection.way_out(scale, notation), scale)}")
     listed += 1
     listed < limit
   })

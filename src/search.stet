@@ -4,6 +4,8 @@ import ./geometry
 import ./holding { Motion, Nest, escapes, hold_still }
 import ./pegs { Peg }
 import ./plane { is_at }
+import ./placing { Distance }
+import ./rounding { Notation }
 import ./rules { are_in_different_holes, spot_of }
 import ./way_out { WayOut, can_go_on }
 
@@ -75,7 +77,7 @@ pub type Rejection { pub readonly arrangement: Arrangement, pub readonly motion:
   claim @arrangement.choice().allows(@motion), @arrangement.choice().has_four_points()
 
 // The motion to show for a rejection, and whether it jams once it has started.
-pub fn Rejection.way_out(self) -> WayOut {
+pub fn Rejection.way_out(self, scale: Distance, notation: Notation) -> WayOut {
   spec choice = @arrangement.choice()
   claim choice.allows(result.motion)
   claim result.jams == not can_go_on(result.motion.value(), [
@@ -86,7 +88,9 @@ pub fn Rejection.way_out(self) -> WayOut {
   ])
 
   Arrangement { a, b, c, clamp } = @arrangement
-  way_out.find([a.wrench, b.wrench, c.wrench, clamp.wrench], @motion)
+  wrenches = [a.wrench, b.wrench, c.wrench, clamp.wrench]
+  way = way_out.find(wrenches, @motion)
+  if notation is :decimals { way.rounded(wrenches, scale) } else { way }
 }
 
 type Verdict = accepted(Fixture) | rejected(Rejection)

@@ -2,6 +2,8 @@
 // motion's first instant, and a turn that starts by grazing a contact often swings into it.
 import big { Integer }
 import ./holding { Contact, Motion, Wrench, blocks, row_of }
+import ./placing { Distance }
+import ./rounding { has_nearest_center }
 import ./vectors { Triple, dot_product, is_nonzero }
 
 part proofs/way_out
@@ -72,6 +74,22 @@ pub fn find(wrenches: [Wrench], start: Motion) -> WayOut {
   middle = middle_turn(start, wrenches)
   if is_free(middle, wrenches) { return WayOut { motion: middle, jams: false } }
   WayOut { motion: start, jams: true }
+}
+
+// Rounds a turn's center, if the part can do just the same about the new one. A center is often
+// right on a contact's line of push, and then the least step to one side has the turn blocked.
+pub fn WayOut.rounded(self, wrenches: [Wrench], scale: Distance) -> WayOut {
+  proved require can_start(@motion.value(), wrenches)
+  proved require @jams == not can_go_on(@motion.value(), wrenches)
+  claim can_start(result.motion.value(), wrenches)
+  claim result.jams == @jams, result.jams == not can_go_on(result.motion.value(), wrenches)
+  claim result.motion == @motion
+    or has_nearest_center(result.motion.value(), @motion.value(), scale)
+
+  if @motion.z.is_zero() { return self }
+  motion = rounding.about_nearest_center(@motion, scale)
+  is_as_true = is_unblocked(motion, wrenches) and is_free(motion, wrenches) != @jams
+  if is_as_true { WayOut { motion, jams: @jams } } else { self }
 }
 
 fn is_free(motion: Motion, wrenches: [Wrench]) -> Bool {

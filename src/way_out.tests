@@ -5,14 +5,17 @@ import ./wording
 // A contact's point, in whole units, and then its push.
 type Touch = (Int, Int, Int, Int)
 
-fn way_out_of(touches: [Touch]) -> WayOut? {
-  wrenches = touches.map(((x, y, push_x, push_y)) => Wrench(Contact {
+fn wrenches_of(touches: [Touch]) -> List<Wrench> {
+  touches.map(((x, y, push_x, push_y)) => Wrench(Contact {
     x: x * 10_000,
     y: y * 10_000,
     push_x,
     push_y,
   }))
+}
 
+fn way_out_of(touches: [Touch]) -> WayOut? {
+  wrenches = wrenches_of(touches)
   nest = Nest(wrenches[0], wrenches[1], wrenches[2])
   find(wrenches, try nest.escape(wrenches[3]))
 }
@@ -40,6 +43,34 @@ test "a part turns about its slot, between two contacts that stand back to back"
 test "a square with a contact in the middle of each side jams" {
   expect shown([(1, 0, 0, 1), (2, 1, -1, 0), (1, 2, 0, -1), (0, 1, 1, 0)])
     == "can start to turn counterclockwise about (1, 1), but then jams"
+}
+
+// At a scale of 3, each of the touches' coordinates is in thirds.
+fn rounded_in_thirds(touches: [Touch]) -> Text {
+  way = way_out_of(touches) else panic("these contacts don't hold")
+  wording.escape(way.rounded(wrenches_of(touches), 3), 3)
+}
+
+test "a center is rounded if the part can turn about the new one" {
+  expect rounded_in_thirds([(4, 0, 0, 1), (6, 4, -1, 0), (2, 6, 0, -1), (0, 2, 1, 0)])
+    == "can turn counterclockwise about (0.875, 0.8333)"
+}
+
+test "a center stays exact if a turn about the rounded one would be blocked" {
+  expect rounded_in_thirds([(1, 1, -1, 0), (2, 1, 1, 0), (-1, 6, 0, -1), (10, -4, 0, 1)])
+    == "can turn counterclockwise about (1/3, 1/3)"
+}
+
+test "a center stays exact if a turn about the rounded one would start and then jam" {
+  expect rounded_in_thirds([(1, 0, -1, 0), (2, 0, 1, 0), (-1, 5, 0, -1), (10, -5, 0, 1)])
+    == "can turn counterclockwise about (1/3, 0)"
+}
+
+test "a jam's center is rounded only if the turn can still start" {
+  expect rounded_in_thirds([(1, 0, 0, 1), (2, 1, -1, 0), (1, 2, 0, -1), (0, 1, 1, 0)])
+    == "can start to turn counterclockwise about (1/3, 1/3), but then jams"
+  expect rounded_in_thirds([(2, 0, -1, 0), (1, 0, 1, 0), (-1, 5, 0, -1), (10, -5, 0, 1)])
+    == "can start to turn counterclockwise about (-0.3333, 0), but then jams"
 }
 
 // Turns each contact by about a thousandth of a degree, around a center that's given in sixths.
