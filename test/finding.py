@@ -64,12 +64,13 @@ def check(job, limit):
     tried["something skipped"] += skips_some
 
 
-for seed in range(300):
-    job = random_search(random.Random(seed))
-    try:
-        check(job, limit=1 + seed % 5)
-    except AssertionError as error:
-        raise AssertionError(source(job)) from error
+if __name__ == "__main__":
+    for seed in range(300):
+        job = random_search(random.Random(seed))
+        try:
+            check(job, limit=1 + seed % 5)
+        except AssertionError as error:
+            raise AssertionError(source(job)) from error
 
-# The jobs have to reach each kind of answer.
-assert len(tried) == 6 and min(tried.values()) >= 10, tried
+    # The jobs have to reach each kind of answer.
+    assert len(tried) == 6 and min(tried.values()) >= 10, tried

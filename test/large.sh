@@ -7,7 +7,7 @@ verdicts() {
   echo "{\"pitch\": 25e$1, \"clamp_length\": 100e$1, \"placements\": [{\"at\": [0, 0]}],
     \"cutter_areas\": [[[-100e$1, 100e$1], [-99e$1, 100e$1], [100e$1, -99e$1]]],
     \"part\": [[-100e$1, -100e$1], [100e$1, -100e$1], [100e$1, 97e$1]]}" > triangle.json
-  "$PROGRAM" triangle.json --all -o triangle.svg > report
+  "$PROGRAM" triangle.json --all -o triangle.svg $2 > report
   grep -E '^  [A-Z]' report
 }
 
@@ -15,6 +15,10 @@ verdicts -4 > smallest
 verdicts 5 > largest
 diff smallest largest
 python3 -c 'import xml.dom.minidom as xml; xml.parse("triangle.svg")'
+
+# Rounding changes no count, at either size.
+verdicts -4 --decimals | diff smallest -
+verdicts 5 --decimals | diff largest -
 
 # With 16 places on each side, 2 * 120 * 120 sets of four hold, and any of the four can be the clamp.
 echo '{"pitch": 1, "part": [[0, 0], [17, 0], [17, 17], [0, 17]], "placements": [{"at": [0, 0]}]}' |
