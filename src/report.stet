@@ -68,6 +68,12 @@ pub fn try_placement(
   claim misses_nothing(result, trial.setup, limit)
   claim result.size <= limit, search.is_widest_first(result)
 
+  // The notation plays no part in which are listed, or in their order.
+  claim identical(
+    result,
+    search.survey(pegs.find(trial.setup).usable, clamps.find(trial.setup).usable, limit).best,
+  )
+
   (all_pegs, all_clamps) = (pegs.find(trial.setup), clamps.find(trial.setup))
   scale = trial.setup.scale
   print("Placement {number}: {title}")
