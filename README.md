@@ -37,7 +37,7 @@ The report begins:
 
 The search tries [1, 0], and every exact turn that lays an edge along a row or a column, or else the `turns` that you list. At each turn it finds every position with 0 ≤ x < pitch and 0 ≤ y < pitch at which some arrangement holds the part. **If nothing is found, the part may still be held at a turn that wasn't tried,** so list some others in `turns`.
 
-The placement with the largest pegs' triangle comes first. Ties go to the earlier turn, then the smaller y, then the smaller x. `-n` and `--all` also say how many placements to list. Each reads as it would if you'd typed it, and you can type it back, as `{"at": ["124/11", 0]}`.
+The placement with the largest pegs' triangle comes first. Ties go to the earlier turn, then the smaller y, then the smaller x. `-n` and `--all` also say how many placements to list. Each reads as it would if you'd typed it, apart from its position under `--decimals`, and you can type it back, as `{"at": ["124/11", 0]}`.
 
 "Some placements were beyond the limits, and weren't tried" means that a turn was skipped, and is missing from "Turns", or that a position was, where three holes touch the part. To avoid that line:
 - Give the corners and the pitch no more decimal places than they really have. Finer numbers make longer fractions.
@@ -45,6 +45,19 @@ The placement with the largest pegs' triangle comes first. Ties go to the earlie
 - List `turns` with small numbers, such as `[1, 0]` and `[4, 3]`.
 
 A plate that's 100 pitches wide takes a few seconds. The time grows at least with the square of the outline's length, and 10,000 pitches take about 10 seconds even if three holes never touch it.
+
+## Decimals
+A coordinate that four decimal places can't give exactly is printed as a fraction. With `--decimals` it's the nearest decimal of four places, in the report and in the drawing's words:
+
+    out/pegs examples/plate.json -n 1 --decimals
+
+The first arrangement then reads:
+
+    1.1  pegs (25, 0) (150, 0) (125, 100), clamp from (25, 100) right to (58.3061, 100)
+
+A value that's halfway goes away from zero. You get the same placements, arrangements, counts and picture as without the option, and every peg and clamp is in decimals. Two things stay as fractions, since they'd be wrong if they were rounded:
+- **The position of a placement that's found,** so that you can type it back. The plate is held at (124/11, 0), and not at (11.2727, 0). You needn't measure it, since the pegs locate the part. A position that you type is printed as a decimal, but keep the fraction in your job.
+- **The center of a rejected arrangement's turn,** if the part couldn't make the same turn about the rounded one.
 
 ## The job
 A job is a JSON file, or `-` for standard input. Use any one unit throughout. x runs right, and y runs up.
@@ -100,19 +113,25 @@ A point is "in" a shape if a ray from it crosses the outline an odd number of ti
 - No placement's widest triangle is larger than that of the one before it.
 - A position is kept in its lowest terms, so it's the same placement whether it's found or typed.
 
+**Rounding** (src/rounding.stet, src/way_out.stet, src/report.stet)
+- The decimal that's worked out for a coordinate is at most 0.00005 from the true value, and a half goes away from zero. One that's already a decimal isn't changed.
+- A turn's center is either rounded in that way or left exact. What's proved above of a rejected arrangement's motion holds for the center that's shown.
+- `--decimals` doesn't change which arrangements that hold are listed for a placement, or their order.
+
 ## What's only tested
 - Decoding the JSON and the digits of a fraction, and that a good job isn't refused.
 - Where the limits fall, and that a search doesn't say that it skipped something when it didn't.
 - Which turns a search is given, the order of ties, and that each position is found once and is from 0 up to the pitch.
 - That the placements that are listed are the first ones found, and that typing one back as it's printed gives the same report.
 - The printed text: its words and digits, and that each line gets the right numbers.
+- That `--decimals` changes no count, no placement and no other list, and which fractions it keeps.
 - The counts under "Places" and each heading, that no clamp or arrangement is listed twice, and that `--all` lists every rejection.
 - That a motion that jams is shown only if no slide, and no turn about a fixed center, is free.
 - Which places are listed as ruled out, and with which reason.
 - That each placement gets its report, the options, the exit codes and the drawing.
 - That no number within the limits overflows.
 
-test/model.py works jobs out again in fractions. test/oracle.py compares it with the built program's whole report, for random jobs with all kinds of outlines, pitches and placements. test/drawing.py does the same for where each thing is drawn, and test/finding.py for searches, whose placements it types back. test/large.sh runs the largest jobs, and test/overwrite.sh tries to draw over a job.
+test/model.py works jobs out again in fractions. test/oracle.py compares it with the built program's whole report, for random jobs with all kinds of outlines, pitches and placements. test/drawing.py does the same for where each thing is drawn, and test/finding.py for searches, whose placements it types back. test/decimals.py compares the report and the drawing with and without `--decimals`. test/large.sh runs the largest jobs, and test/overwrite.sh tries to draw over a job.
 
 ## What's checked at run time
 Either of these would stop the program, and not give a wrong answer:

@@ -26,7 +26,7 @@ data Options {
   svg: cli.File?,       // draw the listed arrangements that hold, in this file
   show: Count?,         // list N entries under each heading, in place of 4
   all: Bool,            // list every placement found, and every arrangement
-  decimals: Bool,       // give positions as decimals of four places, in place of fractions
+  decimals: Bool,       // round to four decimal places, except where only a fraction is right
 } where not (all and show is not none), "choose either --show or --all"
 
 Options is cli.Cli { job as "JOB", svg as "-o --svg", show as "-n --show" }
