@@ -81,7 +81,7 @@ A placement that you type is refused if it's beyond these limits or the one belo
 Every three pegs are tried with every clamp. 100 places for each take about a second, and twice as many take 16 times as long. To limit memory, a placed outline may be at most 100,000 pitches long, measured along the rows and columns.
 
 ## What's proved
-The proofs start once the job's JSON has been decoded. They end at the arrangements and motions that the report is about to put into words, and they say nothing of a run that stops early.
+The proofs start once the job's JSON has been decoded, and end at the lists of placements, arrangements and motions. **Printing and drawing those lists is only tested,** and that includes converting their positions back to the job's units. The proofs say nothing of a run that stops early.
 
 **The part on the board** (src/job.stet, src/placing.stet, src/geometry.stet)
 - The part and each cutter's area have just the outline that the job gives, turned and shifted as the placement says, and neither stretched nor mirrored. The pitch and the clamp's length are the job's.
@@ -99,36 +99,36 @@ A point is "in" a shape if a ray from it crosses the outline an odd number of ti
 **The verdicts** (src/holding.stet, src/search.stet, src/way_out.stet, src/exact.stet)
 - The contacts of an accepted arrangement block every way in which the part could start to slide or turn.
 - A rejected arrangement has a motion that moves the part, and whose start none of its four contacts blocks.
-- That motion is marked as jamming just if the part can't go any way along it, however short, without a contact passing through the line of its edge.
+- That motion is marked as jamming if even the shortest move along it would drive a contact through the edge that it touches. Otherwise it isn't.
 - The direction that's worked out for a slide, and the sense and center for a turn, are exactly that motion's.
 
 **Nothing is missed** (src/report.stet, src/search.stet)
 - Every peg and every clamp that would meet the rules above is found, and every three pegs are judged with every clamp whose tip isn't on one of them.
-- So any arrangement that meets those rules and holds the part is listed, unless the list is already full of ones whose pegs' triangles are at least as large. The list has the largest first.
+- So any arrangement that meets those rules and holds the part is listed, unless the list is full of ones whose pegs' triangles are at least as large. The largest come first.
 
 **The search for placements** (src/finder.stet, src/tracks.stet, src/position.stet)
 - Every placement found is within the limits, and some arrangement that meets the rules above holds the part there.
-- At each turn that's tried, every position from 0 up to the pitch is found, if it's within the limits and such an arrangement holds the part there.
-- Unless the search says that it skipped some, it tried every turn that it was given. And it skipped no position at which three holes touch the outline between corners, on edges that aren't all parallel. That covers fractions of up to 38 digits.
-- No placement's widest triangle is larger than that of the one before it.
+- At each turn that's tried, no position that holds the part is missed, if it's within the limits and its x and y are from 0 up to the pitch.
+- The search says so if it skips a turn on its list. Making that list, from your `turns` or from the part's edges, is only tested.
+- It also says so if it skips a position that might hold the part: one where three holes touch the outline between corners, on edges that aren't all parallel. That covers fractions of up to 38 digits.
+- Each placement is ranked by the largest pegs' triangle that holds the part there, and the largest come first.
 - A position is kept in its lowest terms, so it's the same placement whether it's found or typed.
 
 **Rounding** (src/rounding.stet, src/way_out.stet, src/report.stet)
-- The decimal that's worked out for a coordinate is at most 0.00005 from the true value, and a half goes away from zero. One that's already a decimal isn't changed.
-- A turn's center is either rounded in that way or left exact. What's proved above of a rejected arrangement's motion holds for the center that's shown.
+- Rounding moves a number by at most 0.00005, and a half goes away from zero. One that already fits four decimal places isn't changed.
+- A turn's center is either rounded in that way or left exact. Either way, no contact blocks the start of that turn, and it's rightly marked as jamming or not.
 - `--decimals` doesn't change which arrangements that hold are listed for a placement, or their order.
 
 ## What's only tested
 - Decoding the JSON and the digits of a fraction, and that a good job isn't refused.
 - Where the limits fall, and that a search doesn't say that it skipped something when it didn't.
-- Which turns a search is given, the order of ties, and that each position is found once and is from 0 up to the pitch.
+- The order of placements that tie, and that each position is found once and is from 0 up to the pitch.
 - That the placements that are listed are the first ones found, and that typing one back as it's printed gives the same report.
-- The printed text: its words and digits, and that each line gets the right numbers.
 - That `--decimals` changes no count, no placement and no other list, and which fractions it keeps.
 - The counts under "Places" and each heading, that no clamp or arrangement is listed twice, and that `--all` lists every rejection.
-- That a motion that jams is shown only if no slide, and no turn about a fixed center, is free.
+- That a motion that jams is shown only if no slide, and no turn about a fixed center, is free. No curved path is looked for, so such a part may still work loose.
 - Which places are listed as ruled out, and with which reason.
-- That each placement gets its report, the options, the exit codes and the drawing.
+- That each placement gets its report, the options and the exit codes.
 - That no number within the limits overflows.
 
 test/model.py works jobs out again in fractions. test/oracle.py compares it with the built program's whole report, for random jobs with all kinds of outlines, pitches and placements. test/drawing.py does the same for where each thing is drawn, and test/finding.py for searches, whose placements it types back. test/decimals.py compares the report and the drawing with and without `--decimals`. test/large.sh runs the largest jobs, and test/overwrite.sh tries to draw over a job.
