@@ -41,3 +41,38 @@ These are as README.md or NOTES.md says, but could hurt a user.
 3. **`--decimals` still prints fractions,** in a found position and in some turns' centers, though the ticket asks for none. These are the open questions in NOTES.md.
 4. **With `--decimals`, a typed position that holds can read like one that doesn't.** Type both `["124/11", 0]` and `[11.2727, 0]` for examples/plate.json. Both are titled `at (11.2727, 0)`, with 74 arrangements that hold for one and none for the other.
 5. **A pipe can lose the job, or leave a stale drawing.** `cat job | pegs - -o job` draws over the job, and exits with 0. `pegs examples/plate.json --all -o a.svg | head` leaves an earlier job's drawing in a.svg, with no message.
+
+## 2027-01-09, a second look, at f35d7fa
+The code is as it was, so all of the above stands. I found no wrong verdict, no placement missed without warning, and no panic. There's one more bug in time, which is milder than bug 1.
+
+### What I tried
+Most of this ran on the program that `stet release` builds.
+- 5,000 searches against test/model.py, with numbers near the limits, and turns whose numbers have up to ten digits. All agreed.
+- 40,000 small outlines with repeats, spikes and points on their edges, against a new check. Each was rightly accepted or refused.
+- 250 parts with a cutter's area, each mirrored, given a quarter turn, moved and scaled. Where nothing was skipped, `Found` stayed the same.
+- Gears, a rack, a comb, drilling patterns, 62,500 typed placements, and a drawing of 115,200 arrangements.
+- Mixed fractions such as `"1 1/2"`, repeated fields, two jobs in one file, and odd file names.
+- A job replaced during a search, a search that's killed, and two runs that draw to one file.
+
+I couldn't view the drawing either.
+
+### Bug 3: holes to be drilled make a search take minutes
+This plate is 94 pitches wide. Its cutter's areas are round holes, all at least six pitches inside the outline. Save this as holes.py, and run `python3 holes.py 240 180 | tmp/main -`.
+
+    import json, math, sys
+    holes, n = map(int, sys.argv[1:])
+    def ring(x, y):
+        return [[round(x + 5 * math.cos(i * math.tau / n), 3),
+                 round(y + 5 * math.sin(i * math.tau / n), 3)] for i in range(n)]
+    print(json.dumps({"pitch": 10, "part": [[0,0],[700,0],[855,290],[480,565],[-85,415]],
+        "cutter_areas": [ring(150 + k % 20 * 25, 75 + k // 20 * 25) for k in range(holes)]}))
+
+- **Right:** `Found: 2073` in about the time that the bare plate takes, since no hole is near a peg or a clamp. README.md says that such a plate "takes a few seconds", and doesn't say that the cutter's areas add to that.
+- **Did:** it took 10 s with no holes, 72 s with 240 holes of 64 corners each, and 177 s with 240 of 180 corners. The three reports were the same, byte for byte. A plate that's 19 pitches wide, with 240 holes of 64 corners, took under a second.
+
+### For the owner to decide
+These follow on from the five above.
+
+6. **A search that skipped placements still ends with "no arrangement holds the part".** `{"pitch": 25, "part": [[0,0],[134.3165,0],[160.6066,55.2986],[96.9619,103.4703],[-31.4937,85.9804]]}` gives `Found: 0`, though test/model.py holds it at 8 positions, such as (2100230931/552986000, 0). Those are beyond the limits, and can't be typed either. The report warns that some weren't tried, but the message and the drawing don't, and the exit code is 1. It happened to 45 of 100 such plates with four decimal places. It also happened to 35 of 100 with three places that were drawn at (2000, 2000), and to none with two places. Should the message and the drawing say that the search was incomplete?
+7. **The first arrangement's clamp can lie almost along its edge.** For `{"pitch": 25, "part": [[0,0],[129,0],[183,51],[91,101],[-23,97]]}`, 1.1 has `clamp from (25, 100) right to (69.66, 100)`. That meets the edge at 2°, from a hole that's 1.3 from the part, so a real clamp wouldn't fit, and would be loaded almost wholly from the side. 1.2 has the same pegs, and a clamp at 88°. In 33 of 398 such plates, 1.1's clamp was under 10°, and each time the same pegs held with one over 60°. Should the squarest clamp come first?
+8. **README.md doesn't say that a peg is a point.** SPEC.md does. A peg's hole is centered on the outline, so a real peg that's 6 wide would reach 3 into the part. Should README.md or the help warn of that?
