@@ -635,3 +635,48 @@ test "--decimals is in the help, and takes no value" with scenarios {
     expect run_command("square.json --decimals=4").exit_code == 2
   })
 }
+
+// The number that comes after each `label` in the drawing.
+fn drawn_numbers(label: Str) -> List<Int> {
+  saved_drawing().split_text(label).list()[1..].map(rest => {
+    rest[..rest.skip(0, digits)].to_int() else panic("a number follows its label")
+  })
+}
+
+const digits = ascii_set("0123456789")
+
+// In DejaVu Sans, the clamp's caption is 425 pixels long, and the turned title is 533.
+test "the drawing has room for long numbers" with scenarios {
+  input = `{"pitch": 25.4, "part": [[0, 0], [146.059, 0], [149.401, 40.636], `
+    + `[100.352, 130.111], [-18.293, 104.68]]}`
+  expected = """
+    Turns: [1, 0]
+    Found: 10 (1 shown)
+
+    Placement 1: at (133614161/8477000, 0)
+      Places: 7 for a peg, 24 for a clamp
+      Ruled out: 2 (1 shown)
+        clamp from (203.2, 0) left to (171469538/1059625, 0): on a corner
+      Holding: 56 (1 shown)
+        1.1  pegs (25.4, 0) (152.4, 0) (101.6, 127), clamp from (203.2, 25.4) left to (3528892160809/21529460750, 25.4)
+      Rejected: 664 (1 shown)
+        pegs (25.4, 0) (50.8, 0) (76.2, 0), clamp from (101.6, -25.4) up to (101.6, 0)
+          can slide in direction (1, 0)
+
+    """
+  with_tool(() => {
+    expect run_command("- -n 1 -o out.svg", input: input) == CommandResult { stdout: expected }
+    expect saved_drawing().contains(" left to (3528892160809/21529460750, 25.4)<")
+    expect drawn_numbers("viewBox='0 0 ")[0] >= 20 + 425
+
+    expect run_command("- -n 2 -o out.svg", input: input).exit_code == 0
+    lefts = drawn_numbers("<g transform='translate(")
+    expect lefts[1] - lefts[0] > 425
+
+    turned = with_field(input, `"turns": [[4, 3]]`)
+    expect run_command("- -n 1 -o out.svg --decimals", input: turned).exit_code == 0
+    expect saved_drawing()
+      .contains(">1.1: at (42818177/3271250, 211544281/13085000), turned to [4, 3]<")
+    expect drawn_numbers("viewBox='0 0 ")[0] >= 20 + 533
+  })
+}
