@@ -1,0 +1,111 @@
+#!/usr/bin/env python3
+"""Measures every word that the built program draws for random jobs, as set in DejaVu Sans."""
+import random
+import re
+import xml.etree.ElementTree as xml
+from collections import Counter
+from fractions import Fraction
+from itertools import combinations
+
+from jobs import run, source
+
+# The font's own figures, in 2048ths of its size. The widths are those of ' ' to '~'.
+ASCENT, DESCENT = 1901, 483
+WIDTHS = {
+    "normal": """
+        651 821 942 1716 1303 1946 1597 563 799 799 1024 1716 651 739 651 690 1303 1303 1303 1303
+        1303 1303 1303 1303 1303 1303 690 690 1716 1716 1716 1087 2048 1401 1405 1430 1577 1294
+        1178 1587 1540 604 604 1343 1141 1767 1532 1612 1235 1612 1423 1300 1251 1499 1401 2025
+        1403 1251 1403 799 690 799 1716 1024 1024 1255 1300 1126 1300 1260 721 1300 1298 569 569
+        1186 569 1995 1298 1253 1300 1300 842 1067 803 1298 1212 1675 1212 1212 1075 1303 690 1303
+        1716""".split(),
+    "bold": """
+        713 934 1067 1716 1425 2052 1786 627 936 936 1071 1716 778 850 778 748 1425 1425 1425 1425
+        1425 1425 1425 1425 1425 1425 819 819 1716 1716 1716 1188 2048 1585 1561 1503 1700 1399
+        1399 1681 1714 762 762 1587 1305 2038 1714 1741 1501 1741 1577 1475 1397 1663 1585 2259
+        1579 1483 1485 936 748 936 1716 1024 1024 1382 1466 1214 1466 1389 891 1466 1458 702 702
+        1362 702 2134 1458 1407 1466 1466 1010 1219 979 1458 1335 1892 1321 1335 1192 1458 748 1458
+        1716""".split(),
+}
+LEAST_SIZES = {"text": 12, ".title": 14}
+MIN_GAP = 10  # In pixels, beside a line. Any less, and two numbers could read as one.
+
+tried = Counter()
+
+
+def box_of_words(text, style):
+    selector = "." + text.get("class") if text.get("class") else "text"
+    rule = re.search(re.escape(selector) + r" \{(.*)\}", style)[1]
+    size = float(re.search(r"font-size: ([\d.]+)px", rule)[1])
+    assert size >= LEAST_SIZES[selector]
+    widths = WIDTHS["bold" if "bold" in rule else "normal"]
+    words = " ".join("".join(text.itertext()).split())
+    width = sum(int(widths[ord(letter) - 32]) for letter in words) * size / 2048
+    width += sum(float(span.get("dx", 0)) for span in text)
+    tried["long", words.split()[0] if selector == "text" else "title"] += width > 380
+    x, y = float(text.get("x", 0)), float(text.get("y"))
+    return x, y - ASCENT * size / 2048, x + width + MIN_GAP, y + DESCENT * size / 2048
+
+
+def boxes_in(group, style):
+    """Where each line of words and each picture is, as (left, top, right, bottom)."""
+    for text in group.findall("{*}text"):
+        yield box_of_words(text, style)
+    for picture in group.findall("{*}svg"):
+        x, y, width, height = (float(picture.get(at, 0)) for at in ("x", "y", "width", "height"))
+        yield x, y, x + width, y + height
+    for panel in group.findall("{*}g"):
+        x, y = map(float, re.fullmatch(r"translate\((.*),(.*)\)", panel.get("transform")).groups())
+        for left, top, right, bottom in boxes_in(panel, style):
+            yield x + left, y + top, x + right, y + bottom
+
+
+def check(job, *options):
+    report = run(job, *options, "-o", "words.svg").stdout
+    sheet = xml.parse("words.svg").getroot()
+    boxes = list(boxes_in(sheet, sheet.find("{*}style").text))
+    for left, top, right, bottom in boxes:
+        assert left >= 0 and top >= 0
+        assert right <= float(sheet.get("width")), "words run off the sheet"
+        assert bottom <= float(sheet.get("height"))
+    for a, b in combinations(boxes, 2):
+        assert a[2] <= b[0] or b[2] <= a[0] or a[3] <= b[1] or b[3] <= a[1], "words overlap"
+
+    # Each line is the report's, and is whole.
+    titles = dict(re.findall(r"^Placement (\d+): (.*)", report, re.MULTILINE))
+    assert [text.text for text in sheet.findall("{*}g/{*}text")] == [
+        line
+        for number, rank, pegs, clamp in re.findall(r"(\d+)\.(\d+)  (pegs .*), (clamp .*)", report)
+        for line in (f"{number}.{rank}: {titles[number]}", pegs, clamp)
+    ]
+    tried["no panels"] += len(boxes) == 1
+
+
+def random_plate(rng):
+    """Fine corners make long fractions, and a plate that's typed far away has long decimals."""
+    parts = 10 ** rng.randint(0, 3)
+    corners = [(0, 0), (140, 0), (171, 58), (96, 113), (-17, 83)]
+
+    def near(at):
+        return at and at + Fraction(rng.randint(-9 * parts, 9 * parts), parts)
+
+    pitch = Fraction(rng.choice(["25", "25.4", "12.3456"]))
+    job = {"pitch": pitch, "part": [(near(x), near(y)) for x, y in corners]}
+    if rng.random() < 0.3:
+        job["part"][-1] = (0, job["part"][-1][1])
+        job["placements"] = [{"at": [pitch * rng.randint(-300_000, 300_000) for _ in "xy"]}]
+    elif rng.random() < 0.5:
+        job["turns"] = [rng.choice([(4, 3), (-12, -5)])]
+    return job
+
+
+for seed in range(150):
+    job = random_plate(random.Random(seed))
+    try:
+        check(job, "-n", str(1 + seed % 4))
+        check(job, "-n", str(1 + seed % 4), "--decimals")
+    except AssertionError as error:
+        raise AssertionError(source(job)) from error
+
+# The jobs have to reach each kind of long line.
+assert len(+tried) == 4 and min((+tried).values()) >= 10, tried
