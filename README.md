@@ -19,6 +19,8 @@ The report begins:
 
 It lists four entries under each heading, or N with `-n N`, or every one with `--all`. `-o FILE` draws the listed arrangements that hold, as SVG. Positions are on the board, and a clamp runs from the hole that it's mounted in to its tip.
 
+The drawing's panels widen to fit their longest title or caption, so no number is cut off. That goes by the widths of DejaVu Sans. If you don't have that font and your viewer uses a wider one, long lines may not fit.
+
 A rejected arrangement comes with a slide or a turn that the part can really make. A few have none, as when a square has a contact in the middle of each side. Those say that the part "can start to turn …, but then jams": nothing resists the start of that turn, so the part isn't held firmly.
 
 It exits with 0 if some arrangement holds the part, 1 if none does, 2 for a bad job or option, and 3 if the drawing can't be saved. If the report can't be written, it exits with 101, or with 141 for a closed pipe, as after `| head`. The drawing comes last, so its file may then still hold an earlier one.
@@ -131,7 +133,7 @@ A point is "in" a shape if a ray from it crosses the outline an odd number of ti
 - That each placement gets its report, the options and the exit codes.
 - That no number within the limits overflows.
 
-test/model.py works jobs out again in fractions. test/oracle.py compares it with the built program's whole report, for random jobs with all kinds of outlines, pitches and placements. test/drawing.py does the same for where each thing is drawn, and test/finding.py for searches, whose placements it types back. test/decimals.py compares the report and the drawing with and without `--decimals`. test/large.sh runs the largest jobs, and test/overwrite.sh tries to draw over a job.
+test/model.py works jobs out again in fractions. test/oracle.py compares it with the built program's whole report, for random jobs with all kinds of outlines, pitches and placements. test/drawing.py does the same for where each thing is drawn, and test/finding.py for searches, whose placements it types back. test/lettering.py measures the drawing's words. test/decimals.py compares the report and the drawing with and without `--decimals`. test/large.sh runs the largest jobs, and test/overwrite.sh tries to draw over a job.
 
 ## What's checked at run time
 Either of these would stop the program, and not give a wrong answer:

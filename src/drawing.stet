@@ -9,9 +9,8 @@ import ./search { Arrangement, Fixture }
 import ./wording
 
 // These are in pixels.
-const board_size = 360.0
+const board_size = 360
 const margin = 20
-const panel_width = 380
 const panel_height = 448
 const legend_height = 44
 const min_hole_spacing = 6.0
@@ -30,7 +29,7 @@ fn View.around(points: [Point]) -> View {
   View {
     left: (F64(xs[0] + xs[last]) - side) / 2.0,
     top: (F64(ys[0] + ys[last]) + side) / 2.0,
-    zoom: board_size / side,
+    zoom: F64(board_size) / side,
   }
 }
 
@@ -54,7 +53,7 @@ fn holes(view: View, pitch: F64) -> Html {
   if spacing < min_hole_spacing { return "" }
   x = (view.left / pitch).ceil() * pitch
   var y = (view.top / pitch).floor() * pitch, rows = ""
-  while (view.top - y) * view.zoom <= board_size {
+  while (view.top - y) * view.zoom <= F64(board_size) {
     rows.add("M{view.pixel(x, y)}H{board_size}")
     y -= pitch
   }
@@ -91,14 +90,40 @@ fn board(setup: Setup, arrangement: Arrangement) -> Html {
     """
 }
 
+// No character is wider than this in DejaVu Sans, as a caption and as a title in
+// drawing_style.html. They're whole pixels, since some viewers round each character's width.
+table widths_of(character: u8) -> (Int, Int) {
+  ' ' or ',' or '.' or 'i' or 'l' => (4, 6)
+  '(' or ')' or '[' or ']' or ':' => (5, 7)
+  '-' or '/' or 'f' or 'r' or 't' => (5, 7)
+  '0'..='9'                       => (8, 10)
+  'a'..='l' or 'n'..='v'          => (8, 11)
+  else                            => (12, 16)
+}
+
+// How wide its picture or its longest line is, in either notation. So --decimals moves nothing.
+fn Panel.width(self) -> Int {
+  (arrangement, scale) = (@fixture.arrangement, @trial.setup.scale)
+  var widest = max(board_size, caption_width(wording.pegs(arrangement, scale)))
+  for notation in Notation.all {
+    title = "{@label}: {wording.placement(@trial.placement, notation)}"
+    clamp = wording.clamp(arrangement.clamp.value, scale, notation)
+    widest = max(widest, max(title_width(title), caption_width(clamp)))
+  }
+
+  widest
+}
+
+fn caption_width(line: Str) -> Int { line.bytes.sum(character => widths_of(character).0) }
+fn title_width(line: Str) -> Int { line.bytes.sum(character => widths_of(character).1) }
+
 fn Panel.draw(self, x: Int, y: Int, notation: Notation) -> Html {
   arrangement = @fixture.arrangement
   scale = @trial.setup.scale
-  size = board_size.to_fixed(0)
   """
     <g transform='translate({x},{y})'>
     <text class='title' y='18'>{@label}: {@title}</text>
-    <svg y='28' width='{size}' height='{size}'>{board(@trial.setup, arrangement)}</svg>
+    <svg y='28' width='{board_size}' height='{board_size}'>{board(@trial.setup, arrangement)}</svg>
     <text y='407'>{wording.pegs(arrangement, scale)}</text>
     <text y='424'>{wording.clamp(arrangement.clamp.value, scale, notation)}</text>
     </g>
@@ -117,6 +142,7 @@ const legend: Html = """
 
 pub fn sheet(panels: [Panel], notation: Notation) -> Text {
   columns = panels.size.clamp(1, max_columns)
+  panel_width = (panels.map(panel => panel.width()).max() else board_size) + margin
   width = margin + columns * panel_width
   height = legend_height + panels.size.ceil_div(columns) * panel_height
   var drawn = List<Html>()

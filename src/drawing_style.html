@@ -1,5 +1,5 @@
 <style>
-  text { font-family: sans-serif; font-size: 12px; fill: #222 }
+  text { font-family: DejaVu Sans, sans-serif; font-size: 12px; fill: #222 }
   .title { font-size: 14px; font-weight: bold }
   .plate { fill: #f4eee0 }
   .holes { stroke: #b3a68c; stroke-width: 4; stroke-linecap: round }
