@@ -680,3 +680,19 @@ test "the drawing has room for long numbers" with scenarios {
     expect drawn_numbers("viewBox='0 0 ")[0] >= 20 + 533
   })
 }
+
+// Eight positions hold this plate, and all of them are beyond the limits.
+test "a search that skipped placements doesn't say that nothing holds" with scenarios {
+  input = `{"pitch": 25, "part": [[0, 0], [134.3165, 0], [160.6066, 55.2986], `
+    + `[96.9619, 103.4703], [-31.4937, 85.9804]]}`
+  with_tool(() => {
+    expect run_command("- -o out.svg", input: input) == CommandResult {
+      exit_code: 1,
+      stdout: "Turns: [1, 0]\nFound: 0\nSome placements were beyond the limits, and weren't tried\n",
+      stderr: "pegs: nothing was found, but some placements weren't tried\n",
+    }
+
+    expect saved_drawing().contains(">Nothing was found, but some placements weren't tried.<")
+    expect not saved_drawing().contains("holds")
+  })
+}
