@@ -1,6 +1,7 @@
 #!/usr/bin/env python3
 """Checks the placements that the built program finds for random parts, and types them back."""
 import random
+import re
 from collections import Counter
 from fractions import Fraction
 from pathlib import Path
@@ -39,6 +40,18 @@ def summary(turns, count, skips_some, limit):
     return "\n".join(lines + [SKIPPED] * skips_some) + "\n"
 
 
+def check_last_word(message, drawing, is_found, skips_some):
+    """The user is told that nothing holds the part only if every placement was tried."""
+    words = "no arrangement holds the part"
+    if skips_some:
+        words = "nothing was found, but some placements weren't tried"
+    if is_found:
+        assert message == "" and not re.search("Nothing|No arrangement", drawing), message
+    else:
+        assert message == f"pegs: {words}\n", message
+        assert re.findall(r">([^<]*)</text>", drawing) == [words.capitalize() + "."], drawing
+
+
 def check(job, limit):
     turns, placements, skips_some = search(job)
     typed = {name: value for name, value in job.items() if name != "turns"}
@@ -51,6 +64,7 @@ def check(job, limit):
             assert Path("found.svg").read_text() == Path("typed.svg").read_text()
         assert result.stdout == expected, (result.stdout[:300], result.stderr, expected[:300])
         assert result.returncode == (0 if placements else 1), result.stderr
+        check_last_word(result.stderr, Path("found.svg").read_text(), bool(placements), skips_some)
 
     # A report that's typed back is checked line by line, for the finest position.
     if placements:
@@ -62,6 +76,7 @@ def check(job, limit):
     tried["found at two turns"] += len({placement["turn"] for placement in placements}) > 1
     tried["found at a listed turn"] += bool(placements) and "turns" in job
     tried["something skipped"] += skips_some
+    tried["something skipped, and nothing found"] += skips_some and not placements
 
 
 if __name__ == "__main__":
@@ -73,4 +88,4 @@ if __name__ == "__main__":
             raise AssertionError(source(job)) from error
 
     # The jobs have to reach each kind of answer.
-    assert len(tried) == 6 and min(tried.values()) >= 10, tried
+    assert len(tried) == 7 and min(tried.values()) >= 10, tried
