@@ -16,6 +16,7 @@
 9. `--decimals` never changes which placements and arrangements I'm given, their order, or any count.
 10. No decimal that I'm shown is more than 0.00005 from the true value.
 11. Every number in the drawing can be read whole, and is the report's.
+12. I'm never told that nothing holds my part when the search skipped some placements.
 
 ## Other rules
 - An arrangement in which the part can only start to turn, and then jams, is rejected.
@@ -44,6 +45,6 @@
 - The outline's length in pitches is one of the limits that refuse or skip a turn.
 - An edge that no exact turn lays along the grid adds no turn, and isn't reported as skipped.
 - A position that's beyond the limits is reported as skipped even if the holes that touch there are in the cutter's area.
-- If nothing holds, the drawing is still saved, and says so. It may not replace the job's file, whether that's named or redirected to standard input.
+- If nothing is found, the drawing is still saved, and says so. It may not replace the job's file, whether that's named or redirected to standard input.
 - A drawing leaves out the board's holes if they're too close together to tell apart.
 - No line of a drawing wraps. All of its panels are as wide as its longest line would be, with or without `--decimals`.

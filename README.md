@@ -23,7 +23,7 @@ The drawing's panels widen to fit their longest title or caption, so no number i
 
 A rejected arrangement comes with a slide or a turn that the part can really make. A few have none, as when a square has a contact in the middle of each side. Those say that the part "can start to turn …, but then jams": nothing resists the start of that turn, so the part isn't held firmly.
 
-It exits with 0 if some arrangement holds the part, 1 if none does, 2 for a bad job or option, and 3 if the drawing can't be saved. If the report can't be written, it exits with 101, or with 141 for a closed pipe, as after `| head`. The drawing comes last, so its file may then still hold an earlier one.
+It exits with 0 if some arrangement holds the part, 1 if none was found, 2 for a bad job or option, and 3 if the drawing can't be saved. If the report can't be written, it exits with 101, or with 141 for a closed pipe, as after `| head`. The drawing comes last, so its file may then still hold an earlier one.
 
 ## Finding placements
 Leave `placements` out of the job, and they're found for you:
@@ -41,7 +41,7 @@ The search tries [1, 0], and every exact turn that lays an edge along a row or a
 
 The placement with the largest pegs' triangle comes first. Ties go to the earlier turn, then the smaller y, then the smaller x. `-n` and `--all` also say how many placements to list. Each reads as it would if you'd typed it, apart from its position under `--decimals`, and you can type it back, as `{"at": ["124/11", 0]}`.
 
-"Some placements were beyond the limits, and weren't tried" means that a turn was skipped, and is missing from "Turns", or that a position was, where three holes touch the part. To avoid that line:
+"Some placements were beyond the limits, and weren't tried" means that a turn was skipped, and is missing from "Turns", or that a position was, where three holes touch the part. If nothing else was found, the message and the drawing then say "Nothing was found, but some placements weren't tried", since one of those may hold the part. To avoid skipping any:
 - Give the corners and the pitch no more decimal places than they really have. Finer numbers make longer fractions.
 - Put the part's origin near its middle, and don't make the cutter's areas or the clamp larger than they need to be.
 - List `turns` with small numbers, such as `[1, 0]` and `[4, 3]`.
@@ -131,6 +131,7 @@ A point is "in" a shape if a ray from it crosses the outline an odd number of ti
 - That a motion that jams is shown only if no slide, and no turn about a fixed center, is free. No curved path is looked for, so such a part may still work loose.
 - Which places are listed as ruled out, and with which reason.
 - That each placement gets its report, the options and the exit codes.
+- That the message and the drawing don't say that nothing holds after a search that skipped something.
 - That no number within the limits overflows.
 
 test/model.py works jobs out again in fractions. test/oracle.py compares it with the built program's whole report, for random jobs with all kinds of outlines, pitches and placements. test/drawing.py does the same for where each thing is drawn, and test/finding.py for searches, whose placements it types back. test/lettering.py measures the drawing's words. test/decimals.py compares the report and the drawing with and without `--decimals`. test/large.sh runs the largest jobs, and test/overwrite.sh tries to draw over a job.

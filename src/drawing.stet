@@ -4,6 +4,7 @@ import ./geometry { Point, Polygon }
 import ./holding { Contact }
 import ./job { Trial }
 import ./placing { Setup }
+import ./report { Coverage }
 import ./rounding { Notation }
 import ./search { Arrangement, Fixture }
 import ./wording
@@ -140,7 +141,12 @@ const legend: Html = """
   <tspan dx='4'>Arrows: pushes.</tspan>
   """
 
-pub fn sheet(panels: [Panel], notation: Notation) -> Text {
+table empty_caption(coverage: Coverage) -> Html {
+  :complete => "No arrangement holds the part."
+  :partial  => "Nothing was found, but some placements weren't tried."
+}
+
+pub fn sheet(panels: [Panel], notation: Notation, coverage: Coverage) -> Text {
   columns = panels.size.clamp(1, max_columns)
   panel_width = (panels.map(panel => panel.width()).max() else board_size) + margin
   width = margin + columns * panel_width
@@ -152,7 +158,7 @@ pub fn sheet(panels: [Panel], notation: Notation) -> Text {
     drawn.push(panel.draw(x, y, notation))
   }
 
-  caption: Html = if panels.is_empty() { "No arrangement holds the part." } else { legend }
+  caption: Html = if panels.is_empty() { empty_caption(coverage) } else { legend }
   picture: Html = """
     <svg xmlns='http://www.w3.org/2000/svg'
       width='{width}' height='{height}' viewBox='0 0 {width} {height}'>

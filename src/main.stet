@@ -6,7 +6,7 @@ import ./drawing { Panel }
 import ./finder
 import ./job { Job, Trial }
 import ./placing { Setup }
-import ./report
+import ./report { Coverage }
 import ./rounding { Notation }
 import ./turns { Turns }
 import ./wording
@@ -54,12 +54,14 @@ fn protect_from_drawing(input: io.Stat, options: Options) {
 }
 
 // Searches, says what was found, and returns the placements to list.
-fn find_trials(drawn: Setup, turns: Turns, limit: Int) -> List<Trial> {
+fn find_trials(drawn: Setup, turns: Turns, limit: Int) -> (List<Trial>, Coverage) {
   findings = finder.find(drawn, turns)
   report.summarize(findings, limit, line => Console.print(line))
-  findings.finds.first_items(limit).map(found => {
+  trials = findings.finds.first_items(limit).map(found => {
     Trial(drawn, found.placement) catch _ { panic("a placement that's found is within the limits") }
   })
+
+  (trials, if findings.skips_some { :partial } else { :complete })
 }
 
 fn run(options: Options) {
@@ -74,8 +76,8 @@ fn run(options: Options) {
 
   limit = if options.all { Int.max_value() } else { options.show else default_count }
   notation: Notation = if options.decimals { :decimals } else { :fractions }
-  trials = match asked {
-    :typed(typed) => typed
+  (trials, coverage) = match asked {
+    :typed(typed) => (typed, Coverage.complete)
     :search(drawn, turns) => find_trials(drawn, turns, limit)
   }
 
@@ -94,13 +96,13 @@ fn run(options: Options) {
 
   // An empty sheet is saved too, so that an earlier job's drawing isn't taken for this one's.
   if options.svg is some(file) {
-    io.save(file.path(), drawing.sheet(panels, notation)) catch e {
+    io.save(file.path(), drawing.sheet(panels, notation, coverage)) catch e {
       fail Failure { exit_code: 3, message: "{e}" }
     }
   }
 
   if panels.is_empty() {
-    fail Failure { exit_code: 1, message: "no arrangement holds the part" }
+    fail Failure { exit_code: 1, message: coverage.empty_message }
   }
 }
 

@@ -103,6 +103,12 @@ pub fn try_placement(
   survey.best
 }
 
+// Whether every placement was tried, and so what can be said if none of those holds the part.
+pub table Coverage | empty_message: Str {
+  complete         | "no arrangement holds the part"
+  partial          | "nothing was found, but some placements weren't tried"
+}
+
 // Begins the report of a search for placements.
 pub fn summarize(findings: Findings, limit: search.Limit, print: fn(Str)) {
   print("Turns: " + findings.turns.map(wording.turn).join(" "))

@@ -34,6 +34,14 @@ def random_search(rng):
     return job
 
 
+def fine_search(rng):
+    """One edge is along a row, and four decimal places put most positions beyond the limits."""
+    corners = [(140, 0), (171, 58), (96, 113), (-17, 83)]
+    step = Fraction("0.0001")
+    part = [[at and at + step * rng.randint(-90_000, 90_000) for at in xy] for xy in corners]
+    return {"pitch": Fraction(25), "part": [(Fraction(0), Fraction(0)), *map(tuple, part)]}
+
+
 def summary(turns, count, skips_some, limit):
     lines = ["Turns: " + " ".join(f"[{run}, {rise}]" for run, rise in turns)]
     lines.append(f"Found: {count}" + f" ({limit} shown)" * (count > limit))
@@ -80,8 +88,8 @@ def check(job, limit):
 
 
 if __name__ == "__main__":
-    for seed in range(300):
-        job = random_search(random.Random(seed))
+    for seed, draw in enumerate([random_search] * 300 + [fine_search] * 30):
+        job = draw(random.Random(seed))
         try:
             check(job, limit=1 + seed % 5)
         except AssertionError as error:
