@@ -12,7 +12,7 @@ import ./rounding { Notation }
 import ./rules {
   are_same_clamp, clamp_fits, has_every_clamp, has_every_peg, peg_fits, presses_on, spot_of,
 }
-import ./search { Arrangement, Choice, Fixture, choices, count_as_wide }
+import ./search { Arrangement, Choice, Fixture, choices, count_as_good }
 import ./vectors { Triple }
 import ./wording
 
@@ -45,12 +45,12 @@ pub spec fn has_peg(choice: Choice, peg: Peg) -> Bool {
   peg.hole == choice.a.hole or peg.hole == choice.b.hole or peg.hole == choice.c.hole
 }
 
-// An arrangement that holds is listed, unless the list is full of ones that are at least as wide.
+// An arrangement that holds is listed, unless the list is full of ones that are at least as good.
 pub spec fn misses_nothing(listed: [Fixture], setup: Setup, limit: Int) -> Bool {
   every wanted: Choice {
     if is_allowed(wanted, setup) and wanted.holds() {
       (any fixture in listed { are_alike(fixture.arrangement.choice(), wanted) })
-        or count_as_wide(listed, wanted.spread()) >= limit
+        or count_as_good(listed, wanted) >= limit
     }
   }
 }
@@ -66,7 +66,7 @@ pub fn try_placement(
 ) -> List<Fixture> {
   claim every fixture in result { is_allowed(fixture.arrangement.choice(), trial.setup) }
   claim misses_nothing(result, trial.setup, limit)
-  claim result.size <= limit, search.is_widest_first(result)
+  claim result.size <= limit, search.is_best_first(result)
 
   // The notation plays no part in which are listed, or in their order.
   claim identical(

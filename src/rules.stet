@@ -59,6 +59,19 @@ pub spec fn is_mounted(clamp: Clamp, setup: Setup) -> Bool {
       < (setup.clamp_length + setup.pitch) * tip.divisor
 }
 
+// The square of the cosine of the angle between a clamp and its push, as a fraction. The push is
+// square to the edge, so this is 1 if the clamp is too, and near 0 if it lies almost along the
+// edge.
+pub spec fn squareness(clamp: Clamp) -> (Int, Int) {
+  (x, y) = (clamp.wrench.contact.push_x, clamp.wrench.contact.push_y)
+  (if clamp.heading is :left | :right { x * x } else { y * y }, x * x + y * y)
+}
+
+pub spec fn is_squarer(a: Clamp, b: Clamp) -> Bool {
+  opaque
+  squareness(a).0 * squareness(b).1 > squareness(b).0 * squareness(a).1
+}
+
 pub spec fn is_on_clamp(spot: Spot, clamp: Clamp) -> Bool {
   is_between(spot, spot_at(clamp.mount), spot_of(clamp.wrench.contact))
 }

@@ -6,7 +6,7 @@ import ./pegs { Peg }
 import ./plane { is_at }
 import ./placing { Distance }
 import ./rounding { Notation }
-import ./rules { are_in_different_holes, spot_of }
+import ./rules { are_in_different_holes, is_squarer, spot_of }
 import ./way_out { WayOut, can_go_on }
 
 part proofs/search
@@ -51,22 +51,27 @@ pub spec fn Choice.spread(self) -> Int {
   plane.side(plane.spot_at(@a.hole), plane.spot_at(@b.hole), plane.spot_at(@c.hole)).abs()
 }
 
-pub spec fn is_widest_first(fixtures: [Fixture]) -> Bool {
+// It has the larger triangle, or else one that's as large, and the squarer clamp.
+pub spec fn Choice.beats(self, other: Choice) -> Bool {
+  @spread() > other.spread() or (@spread() == other.spread() and is_squarer(@clamp, other.clamp))
+}
+
+pub spec fn is_best_first(fixtures: [Fixture]) -> Bool {
   every at, fixture in fixtures {
     every earlier in 0..at {
-      fixtures[earlier].arrangement.choice().spread() >= fixture.arrangement.choice().spread()
+      not fixture.arrangement.choice().beats(fixtures[earlier].arrangement.choice())
     }
   }
 }
 
-pub spec fn count_as_wide(fixtures: [Fixture], spread: Int) -> Int {
-  fixtures.count(fixture => fixture.arrangement.choice().spread() >= spread)
+pub spec fn count_as_good(fixtures: [Fixture], choice: Choice) -> Int {
+  fixtures.count(fixture => not choice.beats(fixture.arrangement.choice()))
 }
 
-// The choice is among the fixtures, or else `limit` of them are at least as wide.
+// The choice is among the fixtures, or else `limit` of them are at least as good.
 pub spec fn is_kept_or_beaten(choice: Choice, fixtures: [Fixture], limit: Int) -> Bool {
   (any fixture in fixtures { fixture.arrangement.choice() == choice })
-    or count_as_wide(fixtures, choice.spread()) >= limit
+    or count_as_good(fixtures, choice) >= limit
 }
 
 // An arrangement that holds the part.
@@ -162,7 +167,7 @@ pub fn survey(pegs: [Peg], clamps: [Clamp], limit: Limit) -> Survey {
   proved require are_in_different_holes(pegs)
   claim result.accepted == choices(pegs, clamps).count(choice => choice.holds())
   claim result.accepted + result.rejected == choices(pegs, clamps).size
-  claim result.best.size == min(result.accepted, limit), is_widest_first(result.best)
+  claim result.best.size == min(result.accepted, limit), is_best_first(result.best)
   claim every fixture in result.best { fixture.arrangement.choice().is_made_of(pegs, clamps) }
   claim every choice in choices(pegs, clamps) {
     if choice.holds() { is_kept_or_beaten(choice, result.best, limit) }
@@ -242,7 +247,7 @@ fn Survey.keep_widest(edit self) {
     @limit == old @limit,
     @accepted == old @accepted,
     @rejected == old @rejected
-  claim @best.size == min(@accepted, @limit), is_widest_first(@best)
+  claim @best.size == min(@accepted, @limit), is_best_first(@best)
 
   @best.sort_by(fixture => -fixture.arrangement.spread())
   proof cutting_keeps_widest(@best, @limit)

@@ -121,6 +121,13 @@ class Board:
         else:
             self.clamps[clamp] = push
 
+    def squareness(self, clamp):
+        """The square of the sine of the angle between a clamp and the edge that it touches."""
+        mount, _, tip = clamp
+        [along] = [minus(b, a) for a, b in edges(self.part) if is_on(tip, a, b)]
+        body = minus(tip, mount)
+        return cross(body, along) ** 2 / (dot(body, body) * dot(along, along))
+
     def arrangement_count(self):
         return sum(math.comb(len(self.pegs) - (tip in self.pegs), 3) for *_, tip in self.clamps)
 

@@ -75,15 +75,16 @@ def read_arrangement(board, text):
 
 
 def check_arrangements(number, board, holding, rejected):
-    seen, areas = set(), []
+    seen, ranks = set(), []
     for rank, line in enumerate(holding, 1):
         assert line.startswith(f"{number}.{rank}  pegs "), line
         places, contacts = read_arrangement(board, line)
         assert hold(contacts), line
         seen.add(places)
         a, b, c = (point for point, _ in contacts[:3])
-        areas.append(abs(cross(minus(b, a), minus(c, a))))
-    assert areas == sorted(areas, reverse=True), holding
+        ranks.append((abs(cross(minus(b, a), minus(c, a))), board.squareness(read_clamp(line))))
+    assert ranks == sorted(ranks, reverse=True), holding
+    tried["an order that the clamps decide"] += len(set(ranks)) > len({area for area, _ in ranks})
 
     for line in rejected:
         arrangement, motion = line.split("; can ")
@@ -141,4 +142,4 @@ if __name__ == "__main__":
             raise AssertionError(source(job)) from error
 
     # The jobs have to reach each kind of answer.
-    assert len(tried) == 12 and min(tried.values()) >= 10, tried
+    assert len(tried) == 13 and min(tried.values()) >= 10, tried

@@ -116,7 +116,7 @@ pub proof fn choices_are_complete(pegs: [Peg], clamps: [Clamp]) {
 
 // Once fixtures are in order, cutting them down to the limit loses none that isn't beaten.
 proof fn cutting_keeps_widest(fixtures: [Fixture], limit: Int) {
-  require is_widest_first(fixtures), limit >= 0
+  require is_best_first(fixtures), limit >= 0
 
   spec kept = fixtures[..min(limit, fixtures.size)]
   claim every choice: Choice {
