@@ -33,7 +33,7 @@
 - A place that's ruled out is listed once, with the first of these reasons that applies: a corner, the part, the cutter's area.
 - A clamp whose tip is on one of the three pegs makes no arrangement, and isn't counted.
 - The same four points count again for each different clamp that can stand at one of them.
-- Arrangements that hold are listed by the area of their pegs' triangle, largest first. How hard the pegs are loaded plays no part.
+- Arrangements that hold are listed by the area of their pegs' triangle, largest first, and then by how square the clamp is to its edge. Those still tied go by their pegs' order around the part, and then their clamps'. How hard the pegs are loaded plays no part.
 - A motion is shown as a straight slide or a turn about a fixed center. No curved path is looked for, so a part that's said to jam might still work loose along one.
 - A position that four decimal places can't give exactly is printed as a fraction, such as 130/3, unless `--decimals` rounds it.
 - `--decimals` rounds only what's printed, after everything has been judged. So a clamp's tip may read as up to 0.00005 off the outline, and two different clamps may read alike. Both are still listed and counted.

@@ -19,6 +19,8 @@ The report begins:
 
 It lists four entries under each heading, or N with `-n N`, or every one with `--all`. `-o FILE` draws the listed arrangements that hold, as SVG. Positions are on the board, and a clamp runs from the hole that it's mounted in to its tip.
 
+Of the arrangements that hold, the one with the largest pegs' triangle comes first. Among equal triangles, it's the one whose clamp is nearest to square with the edge that it touches.
+
 The drawing's panels widen to fit their longest title or caption, so no number is cut off. That goes by the widths of DejaVu Sans. If you don't have that font and your viewer uses a wider one, long lines may not fit.
 
 A rejected arrangement comes with a slide or a turn that the part can really make. A few have none, as when a square has a contact in the middle of each side. Those say that the part "can start to turn …, but then jams": nothing resists the start of that turn, so the part isn't held firmly.
@@ -55,7 +57,7 @@ A coordinate that four decimal places can't give exactly is printed as a fractio
 
 The first arrangement then reads:
 
-    1.1  pegs (25, 0) (150, 0) (125, 100), clamp from (25, 100) right to (58.3061, 100)
+    1.1  pegs (25, 0) (150, 0) (125, 100), clamp from (-50, 75) right to (-4.0887, 75)
 
 A value that's halfway goes away from zero. You get the same placements, arrangements, counts and picture as without the option, and every peg and clamp is in decimals. Two things stay as fractions, since they'd be wrong if they were rounded:
 - **The position of a placement that's found,** so that you can type it back. The plate is held at (124/11, 0), and not at (11.2727, 0). You needn't measure it, since the pegs locate the part. A position that you type is printed as a decimal, but keep the fraction in your job.
@@ -106,7 +108,7 @@ A point is "in" a shape if a ray from it crosses the outline an odd number of ti
 
 **Nothing is missed** (src/report.stet, src/search.stet)
 - Every peg and every clamp that would meet the rules above is found, and every three pegs are judged with every clamp whose tip isn't on one of them.
-- So any arrangement that meets those rules and holds the part is listed, unless the list is full of ones whose pegs' triangles are at least as large. The largest come first.
+- So any arrangement that meets those rules and holds the part is listed, unless the list is full of ones that rank at least as high. The largest pegs' triangles come first, and among equal ones, the clamps that are nearest to square with their edges.
 
 **The search for placements** (src/finder.stet, src/tracks.stet, src/position.stet)
 - Every placement found is within the limits, and some arrangement that meets the rules above holds the part there.
@@ -124,7 +126,7 @@ A point is "in" a shape if a ray from it crosses the outline an odd number of ti
 ## What's only tested
 - Decoding the JSON and the digits of a fraction, and that a good job isn't refused.
 - Where the limits fall, and that a search doesn't say that it skipped something when it didn't.
-- The order of placements that tie, and that each position is found once and is from 0 up to the pitch.
+- The order of placements or arrangements that tie, and that each position is found once and is from 0 up to the pitch.
 - That the placements that are listed are the first ones found, and that typing one back as it's printed gives the same report.
 - That `--decimals` changes no count, no placement and no other list, and which fractions it keeps.
 - The counts under "Places" and each heading, that no clamp or arrangement is listed twice, and that `--all` lists every rejection.

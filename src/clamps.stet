@@ -8,7 +8,7 @@ import ./proofs/paths { in_order, products_cancel, stays_between }
 import ./proofs/placement { body_covers_clamp, clear_clamp_fits, is_body_of }
 import ./rules {
   are_same_clamp, clamp_fits, clears, has_clamp, has_every_clamp, is_mounted, is_on_clamp,
-  presses_on, reaches, spot_of,
+  is_squarer, presses_on, reaches, spot_of,
 }
 
 part proofs/clamps
@@ -144,4 +144,19 @@ fn obstacle_to(body: Span, mount: Point, edge: Edge, setup: Setup) -> Obstacle? 
 pub fn Clamp.has_tip_at(self, hole: Point) -> Bool {
   tip = @wrench.contact
   tip.x == i128(hole.x) * tip.divisor and tip.y == i128(hole.y) * tip.divisor
+}
+
+// True if it's nearer than the other to square with the edge that it touches.
+pub fn Clamp.is_squarer_than(self, other: Clamp) -> Bool {
+  claim result == is_squarer(self, other)
+
+  ((along, across), (other_along, other_across)) = (@push_parts(), other.push_parts())
+  proof tangents_decide(along, across, other_along, other_across)
+  (i128(along) * other_across).abs() > (i128(other_along) * across).abs()
+}
+
+// How much of its push is along its own length, and how much is across it.
+fn Clamp.push_parts(self) -> (Int, Int) {
+  Contact { push_x, push_y, .. } = @wrench.contact
+  if @heading is :left | :right { (push_x, push_y) } else { (push_y, push_x) }
 }

@@ -121,7 +121,7 @@ test "a placement may be typed as a fraction" with scenarios {
       Ruled out: 2 (1 shown)
         clamp from (200, 0) left to (12895/83, 0): on a corner
       Holding: 13 (1 shown)
-        1.1  pegs (25, 0) (150, 0) (0, 75), clamp from (175, 100) left to (117858/913, 100)
+        1.1  pegs (25, 0) (150, 0) (0, 75), clamp from (125, 150) down to (125, 128233/1245)
       Rejected: 707 (1 shown)
         pegs (25, 0) (50, 0) (75, 0), clamp from (100, -25) up to (100, 0)
           can slide in direction (1, 0)
@@ -131,7 +131,7 @@ test "a placement may be typed as a fraction" with scenarios {
       Ruled out: 2 (1 shown)
         clamp from (175, 0) left to (1389/11, 0): on a corner
       Holding: 74 (1 shown)
-        2.1  pegs (0, 0) (125, 0) (100, 100), clamp from (0, 100) right to (10991/330, 100)
+        2.1  pegs (0, 0) (125, 0) (100, 100), clamp from (-75, 75) right to (-26558/913, 75)
       Rejected: 646 (1 shown)
         pegs (0, 0) (25, 0) (50, 0), clamp from (75, -25) up to (75, 0)
           can slide in direction (1, 0)
@@ -151,7 +151,7 @@ test "a job with no placements is searched" with scenarios {
       Ruled out: 2 (1 shown)
         clamp from (200, 0) left to (1664/11, 0): on a corner
       Holding: 74 (1 shown)
-        1.1  pegs (25, 0) (150, 0) (125, 100), clamp from (25, 100) right to (19241/330, 100)
+        1.1  pegs (25, 0) (150, 0) (125, 100), clamp from (-50, 75) right to (-3733/913, 75)
       Rejected: 646 (1 shown)
         pegs (25, 0) (50, 0) (75, 0), clamp from (100, -25) up to (100, 0)
           can slide in direction (1, 0)
@@ -172,8 +172,8 @@ test "a search turns an edge to lie along the grid" with scenarios {
         clamp from (0, 120) down to (0, 17740/207): on a corner
         clamp from (0, -20) up to (0, 1180/207): on a corner
       Holding: 10 (2 shown)
-        1.1  pegs (0, 20) (0, 80) (-40, 20), clamp from (-60, 80) right to (-50740/1863, 80)
-        1.2  pegs (0, 20) (0, 80) (-40, 20), clamp from (-20, 120) down to (-20, 725560/8901)
+        1.1  pegs (0, 20) (0, 80) (-40, 20), clamp from (-20, 120) down to (-20, 725560/8901)
+        1.2  pegs (0, 20) (0, 80) (-40, 20), clamp from (-40, 100) down to (-40, 688300/8901)
       Rejected: 74 (2 shown)
         pegs (0, 20) (0, 40) (0, 60), clamp from (20, 80) left to (0, 80)
           can slide in direction (0, 1)
@@ -218,8 +218,8 @@ test "a search tries the turns that are listed" with scenarios {
       Holding: 6 (4 shown)
         1.1  pegs (60, 40) (-10, 50) (0, 10), clamp from (70, 50) left to (57.5, 50)
         1.2  pegs (60, 40) (-10, 50) (0, 10), clamp from (60, 60) down to (60, 140/3)
-        1.3  pegs (20, 10) (60, 40) (0, 10), clamp from (20, 50) right to (265/7, 50)
-        1.4  pegs (20, 10) (60, 40) (0, 10), clamp from (50, 70) down to (50, 1385/26)
+        1.3  pegs (20, 10) (60, 40) (0, 10), clamp from (50, 70) down to (50, 1385/26)
+        1.4  pegs (20, 10) (60, 40) (0, 10), clamp from (40, 70) down to (40, 1315/26)
       Rejected: 65 (4 shown)
         pegs (20, 10) (60, 40) (-10, 50), clamp from (60, 30) left to (140/3, 30)
           can slide in direction (4, 3)
@@ -238,10 +238,10 @@ test "a search tries the turns that are listed" with scenarios {
         clamp from (0, 50) right to (55/3, 50): through the part
         clamp from (20, 50) left to (10, 50): through the part
       Holding: 11 (4 shown)
-        2.1  pegs (60, 50) (-10, 60) (-10, 30), clamp from (70, 60) left to (55, 60)
-        2.2  pegs (60, 50) (-10, 60) (-10, 30), clamp from (60, 70) down to (60, 160/3)
-        2.3  pegs (60, 50) (-10, 60) (-10, 30), clamp from (50, 80) down to (50, 62.5)
-        2.4  pegs (20, 20) (60, 50) (-10, 30), clamp from (30, 60) right to (285/7, 60)
+        2.1  pegs (60, 50) (-10, 60) (-10, 30), clamp from (50, 80) down to (50, 62.5)
+        2.2  pegs (60, 50) (-10, 60) (-10, 30), clamp from (70, 60) left to (55, 60)
+        2.3  pegs (60, 50) (-10, 60) (-10, 30), clamp from (60, 70) down to (60, 160/3)
+        2.4  pegs (20, 20) (60, 50) (-10, 30), clamp from (40, 70) down to (40, 1555/26)
       Rejected: 191 (4 shown)
         pegs (20, 20) (60, 50) (10, 50), clamp from (20, 10) left to (20/3, 10)
           can slide in direction (-4, -3)
@@ -331,7 +331,7 @@ test "a search says if it skipped a position" with scenarios {
       Ruled out: 2 (1 shown)
         clamp from (200, 0) left to (1664/11, 0): on a corner
       Holding: 74 (1 shown)
-        1.1  pegs (25, 0) (150, 0) (125, 100), clamp from (25, 100) right to (190949911/3286393, 100)
+        1.1  pegs (25, 0) (150, 0) (125, 100), clamp from (-50, 75) right to (-1126639/277079, 75)
       Rejected: 646 (1 shown)
         pegs (25, 0) (50, 0) (75, 0), clamp from (100, -25) up to (100, 0)
           can slide in direction (1, 0)
@@ -378,8 +378,8 @@ test "--decimals rounds a clamp's tip" with scenarios {
         peg (0, 0): on a corner
         peg (70, 0): on a corner
       Holding: 148 (2 shown)
-        1.1  pegs (10, 0) (60, 0) (0, 40), clamp from (70, 50) left to (52.3077, 50)
-        1.2  pegs (10, 0) (60, 0) (0, 40), clamp from (60, 60) down to (60, 45.2381)
+        1.1  pegs (10, 0) (60, 0) (0, 40), clamp from (60, 60) down to (60, 45.2381)
+        1.2  pegs (10, 0) (60, 0) (0, 40), clamp from (50, 70) down to (50, 51.4286)
       Rejected: 2492 (2 shown)
         pegs (10, 0) (20, 0) (30, 0), clamp from (40, -10) up to (40, 0)
           can slide in direction (1, 0)
@@ -398,8 +398,8 @@ test "without --decimals, a clamp's tip is exact" with scenarios {
         peg (0, 0): on a corner
         peg (70, 0): on a corner
       Holding: 148 (2 shown)
-        1.1  pegs (10, 0) (60, 0) (0, 40), clamp from (70, 50) left to (680/13, 50)
-        1.2  pegs (10, 0) (60, 0) (0, 40), clamp from (60, 60) down to (60, 950/21)
+        1.1  pegs (10, 0) (60, 0) (0, 40), clamp from (60, 60) down to (60, 950/21)
+        1.2  pegs (10, 0) (60, 0) (0, 40), clamp from (50, 70) down to (50, 360/7)
       Rejected: 2492 (2 shown)
         pegs (10, 0) (20, 0) (30, 0), clamp from (40, -10) up to (40, 0)
           can slide in direction (1, 0)
@@ -466,7 +466,7 @@ test "--decimals rounds negative positions" with scenarios {
         clamp from (-127, -127) up to (-127, -101.6): on a corner
       Holding: 30 (2 shown)
         1.1  pegs (-101.6, -101.6) (0, -101.6) (-127, -25.4), clamp from (-50.8, -25.4) left to (-99.1237, -25.4)
-        1.2  pegs (0, -101.6) (-127, -25.4) (-127, -76.2), clamp from (0, -76.2) left to (-31.0412, -76.2)
+        1.2  pegs (0, -101.6) (-127, -25.4) (-127, -76.2), clamp from (-25.4, -50.8) down to (-25.4, -80.4092)
       Rejected: 530 (2 shown)
         pegs (-101.6, -101.6) (-76.2, -101.6) (-50.8, -101.6), clamp from (-25.4, -127) up to (-25.4, -101.6)
           can slide in direction (1, 0)
@@ -571,9 +571,9 @@ test "the drawing's words are rounded as the report's are" with scenarios {
   with_tool(() => {
     expect run_command("- -n 1 -o out.svg", input: pentagon).exit_code == 0
     exact_picture = saved_drawing()
-    expect exact_picture.contains(">clamp from (70, 50) left to (680/13, 50)<")
+    expect exact_picture.contains(">clamp from (60, 60) down to (60, 950/21)<")
     expect run_command("- -n 1 -o out.svg --decimals", input: pentagon).exit_code == 0
-    expect saved_drawing() == exact_picture.replace("680/13", "52.3077")
+    expect saved_drawing() == exact_picture.replace("950/21", "45.2381")
   })
 }
 
@@ -599,7 +599,7 @@ test "--decimals leaves a position that's found exact, so it can be typed back" 
       Ruled out: 2 (1 shown)
         clamp from (200, 0) left to (151.2727, 0): on a corner
       Holding: 74 (1 shown)
-        1.1  pegs (25, 0) (150, 0) (125, 100), clamp from (25, 100) right to (58.3061, 100)
+        1.1  pegs (25, 0) (150, 0) (125, 100), clamp from (-50, 75) right to (-4.0887, 75)
       Rejected: 646 (1 shown)
         pegs (25, 0) (50, 0) (75, 0), clamp from (100, -25) up to (100, 0)
           can slide in direction (1, 0)

@@ -5,6 +5,7 @@ import ./holding { Motion, Nest, escapes, hold_still }
 import ./pegs { Peg }
 import ./plane { is_at }
 import ./placing { Distance }
+import ./proofs/paths
 import ./rounding { Notation }
 import ./rules { are_in_different_holes, is_squarer, spot_of }
 import ./way_out { WayOut, can_go_on }
@@ -53,6 +54,7 @@ pub spec fn Choice.spread(self) -> Int {
 
 // It has the larger triangle, or else one that's as large, and the squarer clamp.
 pub spec fn Choice.beats(self, other: Choice) -> Bool {
+  opaque
   @spread() > other.spread() or (@spread() == other.spread() and is_squarer(@clamp, other.clamp))
 }
 
@@ -144,7 +146,7 @@ pub fn each_rejection(pegs: [Peg], clamps: [Clamp], visit: fn(Rejection) -> Bool
   }
 }
 
-// The verdicts so far. `best` keeps the fixtures with the widest spread of pegs.
+// The verdicts so far. `best` keeps the fixtures that rank first.
 pub type Survey {
   pub readonly limit: Limit,
   pub readonly best: List<Fixture> = [],
@@ -162,7 +164,7 @@ pub type Survey {
 
 pub type Limit = Int where it >= 0
 
-// Judges every arrangement, and keeps up to `limit` fixtures, those with the widest spread first.
+// Judges every arrangement, and keeps up to `limit` fixtures, the best first.
 pub fn survey(pegs: [Peg], clamps: [Clamp], limit: Limit) -> Survey {
   proved require are_in_different_holes(pegs)
   claim result.accepted == choices(pegs, clamps).count(choice => choice.holds())
@@ -194,7 +196,7 @@ pub fn survey(pegs: [Peg], clamps: [Clamp], limit: Limit) -> Survey {
     }
   }
 
-  found.keep_widest()
+  found.keep_best()
   proof choices_are_complete(pegs, clamps)
   found
 }
@@ -235,23 +237,33 @@ fn Survey.add(edit self, verdict: Verdict) {
     :accepted(fixture) => {
       @accepted += 1
       @best.push(fixture)
-      if @best.size / 2 > @limit { @keep_widest() }
+      if @best.size / 2 > @limit { @keep_best() }
     }
     :rejected(_) => @rejected += 1
   }
 }
 
-// Pegs that are far apart locate a part more accurately.
-fn Survey.keep_widest(edit self) {
+// Fixtures that tie stay in the order in which they were judged.
+fn Survey.keep_best(edit self) {
   claim @judged == old @judged,
     @limit == old @limit,
     @accepted == old @accepted,
     @rejected == old @rejected
   claim @best.size == min(@accepted, @limit), is_best_first(@best)
 
-  @best.sort_by(fixture => -fixture.arrangement.spread())
-  proof cutting_keeps_widest(@best, @limit)
+  proof ranking_is_consistent()
+  @best.sort_with(ranks_above)
+  proof cutting_keeps_best(@best, @limit)
   @best.truncate(@limit)
+}
+
+// Pegs that are far apart locate a part more accurately, and a square clamp isn't pushed sideways.
+fn ranks_above(a: Fixture, b: Fixture) -> Bool {
+  claim result == a.arrangement.choice().beats(b.arrangement.choice())
+
+  (spread, other_spread) = (a.arrangement.spread(), b.arrangement.spread())
+  if spread != other_spread { return spread > other_spread }
+  a.arrangement.clamp.is_squarer_than(b.arrangement.clamp.value)
 }
 
 fn Arrangement.spread(self) -> i128 {

@@ -31,6 +31,19 @@ test "a limit keeps the start of the whole ranking" {
   expect survey(all_pegs.usable, all_clamps.usable, limit).best == whole.best[..limit]
 }
 
+// Each contact of the square is pushed along a row or a column, so every clamp is equally square.
+test "fixtures that tie are in the order of their pegs, and then of their clamps" {
+  setup = Setup { pitch: 10, clamp_length: 10, outline: rectangle(0, 0, 40, 40) }
+  (all_pegs, all_clamps) = (pegs.find(setup).usable, clamps.find(setup).usable)
+  keys = survey(all_pegs, all_clamps, each(5, 1000)).best.map(fixture => {
+    Arrangement { a, b, c, clamp } = fixture.arrangement
+    order = [a, b, c].map(peg => all_pegs.find(peg.value)) + [all_clamps.find(clamp.value)]
+    (-fixture.arrangement.spread(), order.map(at => at else panic("it's in its list")))
+  })
+
+  expect keys.is_sorted() and keys[0].0 == keys[4].0
+}
+
 fn model_row(contact: holding.Contact) -> [Int; 3] {
   moment = Int(contact.x * contact.push_y - contact.y * contact.push_x)
   [contact.push_x * contact.divisor, contact.push_y * contact.divisor, moment]

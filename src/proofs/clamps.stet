@@ -212,3 +212,13 @@ proof fn obstacles_decide(
     nothing_obstructs(clamp, wanted, edge, setup)
   }
 }
+
+// The angle with the smaller tangent has the larger cosine.
+proof fn tangents_decide(along: Int, across: Int, other_along: Int, other_across: Int) {
+  claim ((along * other_across).abs() > (other_along * across).abs())
+    == (along * along * (other_along * other_along + other_across * other_across)
+      > other_along * other_along * (along * along + across * across))
+
+  (a, b) = (along * other_across, other_along * across)
+  paths.signs_multiply(a - b, a + b)
+}

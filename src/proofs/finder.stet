@@ -80,7 +80,7 @@ proof fn shifting_keeps_touch(track: Track, moved: Edge, hole: Point, shift: Spo
   prove inner == outer or inner == -outer
 }
 
-spec fn is_square_to(contact: Contact, edge: Edge) -> Bool {
+pub spec fn is_square_to(contact: Contact, edge: Edge) -> Bool {
   (edge.to.x - edge.from.x) * contact.push_x + (edge.to.y - edge.from.y) * contact.push_y == 0
 }
 
@@ -121,7 +121,7 @@ proof fn peg_has_track(peg: Peg, start: Setup, placed: Setup, shift: Spot) {
   shifting_keeps_square(peg.wrench.contact, edge, moved, shift)
 }
 
-proof fn parallel_edges_are_pushed_alike(a: Contact, b: Contact, first: Edge, second: Edge) {
+pub proof fn parallel_edges_are_pushed_alike(a: Contact, b: Contact, first: Edge, second: Edge) {
   require is_square_to(a, first), is_square_to(b, second), tracks.are_parallel(first, second)
   claim a.push_x * b.push_y == a.push_y * b.push_x
 

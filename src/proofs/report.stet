@@ -54,7 +54,23 @@ proof fn peg_was_found(pegs: [Peg], wanted: Peg, setup: Setup) {
 }
 
 spec fn clamp_stands_in(clamp: Clamp, wanted: Clamp) -> Bool {
-  are_same_clamp(clamp, wanted) and act_alike(clamp.wrench.contact, wanted.wrench.contact)
+  are_same_clamp(clamp, wanted)
+    and act_alike(clamp.wrench.contact, wanted.wrench.contact)
+    and not rules.is_squarer(wanted, clamp)
+}
+
+proof fn same_clamp_is_as_square(a: Clamp, b: Clamp, edge: Edge, setup: Setup) {
+  require are_same_clamp(a, b), rules.is_mounted(a, setup), rules.is_mounted(b, setup)
+  require rules.reaches(a, edge), rules.reaches(b, edge)
+  claim not rules.is_squarer(b, a)
+
+  (p, q) = (a.wrench.contact, b.wrench.contact)
+  paths.in_order(spot_at(a.mount), spot_of(p), spot_of(q))
+  prove setup.clamp_length * p.divisor > 0 and setup.clamp_length * q.divisor > 0
+  prove a.heading == b.heading
+  finder.parallel_edges_are_pushed_alike(p, q, edge, edge)
+  prove (p.push_x * q.push_y) * (p.push_x * q.push_y)
+    == (p.push_y * q.push_x) * (p.push_y * q.push_x)
 }
 
 proof fn clamp_was_found(clamps: [Clamp], wanted: Clamp, setup: Setup) {
@@ -67,6 +83,7 @@ proof fn clamp_was_found(clamps: [Clamp], wanted: Clamp, setup: Setup) {
     clamp => are_same_clamp(clamp, wanted) and clamp_fits(clamp, edge, setup)
   ) else return
   same_place_acts_alike(clamp.wrench.contact, wanted.wrench.contact, edge)
+  same_clamp_is_as_square(clamp, wanted, edge, setup)
 }
 
 pub spec fn does_the_same(choice: Choice, wanted: Choice) -> Bool {
@@ -74,6 +91,7 @@ pub spec fn does_the_same(choice: Choice, wanted: Choice) -> Bool {
     and choice.holds()
     and choice.has_four_points()
     and choice.spread() == wanted.spread()
+    and not wanted.beats(choice)
 }
 
 proof fn stand_ins_do_the_same(choice: Choice, wanted: Choice) {
@@ -151,5 +169,15 @@ proof fn nothing_is_missed(
     }
   } by {
     is_searched(pegs, clamps, wanted, setup)
+  }
+
+  prove every wanted: Choice {
+    every choice: Choice {
+      if not wanted.beats(choice) {
+        count_as_good(listed, choice) <= count_as_good(listed, wanted)
+      }
+    }
+  } by {
+    search.ranking_is_consistent()
   }
 }

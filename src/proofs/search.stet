@@ -114,8 +114,35 @@ pub proof fn choices_are_complete(pegs: [Peg], clamps: [Clamp]) {
   start_is_complete(pegs, clamps, pegs.size)
 }
 
+// No two choices beat each other, and if one beats another, a third can't tie with both.
+pub proof fn ranking_is_consistent() {
+  claim every a: Choice {
+    every b: Choice { not (a.beats(b) and b.beats(a)) }
+  }
+
+  claim every a: Choice {
+    every b: Choice {
+      every c: Choice { not a.beats(c) or a.beats(b) or b.beats(c) }
+    }
+  } by {
+    angles_are_ordered(a.clamp, b.clamp, c.clamp)
+  }
+}
+
+proof fn angles_are_ordered(a: Clamp, b: Clamp, c: Clamp) {
+  claim not is_squarer(a, c) or is_squarer(a, b) or is_squarer(b, c)
+
+  (p, q, r) = (rules.squareness(a), rules.squareness(b), rules.squareness(c))
+  prove p.1 > 0 and q.1 > 0 and r.1 > 0
+  paths.in_order(
+    plane.Spot { x: p.0, y: 0, divisor: p.1 },
+    plane.Spot { x: q.0, y: 0, divisor: q.1 },
+    plane.Spot { x: r.0, y: 0, divisor: r.1 },
+  )
+}
+
 // Once fixtures are in order, cutting them down to the limit loses none that isn't beaten.
-proof fn cutting_keeps_widest(fixtures: [Fixture], limit: Int) {
+proof fn cutting_keeps_best(fixtures: [Fixture], limit: Int) {
   require is_best_first(fixtures), limit >= 0
 
   spec kept = fixtures[..min(limit, fixtures.size)]
