@@ -13,6 +13,10 @@ pub type Motion = Vector
 pub data Contact { x: i128, y: i128, divisor: Int = 1, push_x: Int, push_y: Int }
   where divisor > 0 and (push_x != 0 or push_y != 0)
 
+pub fn Contact.pushes_like(self, other: Contact) -> Bool {
+  @push_x == other.push_x and @push_y == other.push_y
+}
+
 // A contact blocks a motion if the point that it touches would move against its push.
 pub spec fn blocks(contact: Contact, motion: Triple) -> Bool {
   velocity_x = motion.x * contact.divisor - motion.z * contact.y

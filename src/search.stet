@@ -1,7 +1,8 @@
 // Tries every three pegs with every clamp.
+import ./banks
 import ./clamps { Clamp }
 import ./geometry
-import ./holding { Motion, Nest, escapes, hold_still }
+import ./holding { Contact, Motion, Nest, escapes, hold_still }
 import ./pegs { Peg }
 import ./plane { is_at }
 import ./placing { Distance }
@@ -295,6 +296,7 @@ pub fn widest_spread(pegs: [Peg], clamps: [Clamp]) -> i128? {
   proved require are_in_different_holes(pegs)
   claim is_reached(result, pegs, clamps), is_unbeaten(result, choices(pegs, clamps))
 
+  all_banks = banks.split(clamps)
   var widest: i128? = none
   for first, a in pegs {
     invariant is_reached(widest, pegs, clamps)
@@ -307,7 +309,13 @@ pub fn widest_spread(pegs: [Peg], clamps: [Clamp]) -> i128? {
         choices_before(pegs, clamps, first) + with_peg(a, pegs, clamps, first + 1, second),
       )
 
+      // If a third peg lets the part slide past any clamp, so do the others on its edge.
+      var useless: Contact? = none
       for third in second + 1..pegs.size {
+        invariant if useless is some(known) {
+          banks.lets_slide(all_banks, a.wrench.contact, pegs[second].wrench.contact, known)
+        }
+
         invariant is_reached(widest, pegs, clamps)
         invariant is_unbeaten(
           widest,
@@ -320,28 +328,15 @@ pub fn widest_spread(pegs: [Peg], clamps: [Clamp]) -> i128? {
         proof trio_is_complete(a, b, c, clamps)
         spread = geometry.bend(a.hole, b.hole, c.hole).abs()
         if widest is some(known) and known >= spread { continue }
-        if has_holding_clamp(a, b, c, clamps) { widest = spread }
+        if useless is some(known) and known.pushes_like(c.wrench.contact) { continue }
+        if not banks.stop_slides(all_banks, a.wrench.contact, b.wrench.contact, c.wrench.contact) {
+          useless = c.wrench.contact
+        } else if banks.have_holding_clamp(all_banks, a, b, c) {
+          widest = spread
+        }
       }
     }
   }
 
   widest
-}
-
-fn has_holding_clamp(a: Peg, b: Peg, c: Peg, clamps: [Clamp]) -> Bool {
-  proved require a.hole != b.hole, a.hole != c.hole, b.hole != c.hole
-  claim result == any clamp in clamps {
-    Choice { a, b, c, clamp }.holds() and Choice { a, b, c, clamp }.has_four_points()
-  }
-
-  if holding.are_parallel(a.wrench.contact, b.wrench.contact, c.wrench.contact) {
-    proof holding.parallel_pegs_dont_hold(a.wrench.contact, b.wrench.contact, c.wrench.contact)
-    return false
-  }
-
-  nest = Nest(a.wrench, b.wrench, c.wrench)
-  clamps.any(clamp => {
-    nest.escape(clamp.wrench) is none
-      and not [a.hole, b.hole, c.hole].any(hole => clamp.has_tip_at(hole))
-  })
 }
