@@ -1,19 +1,20 @@
 #!/usr/bin/env python3
 """Times the built program's search, on plates that are 100 pitches wide."""
+import math
 import os
 import pty
 import random
 import resource
 import subprocess
 
-from jobs import source
+from jobs import run, source
 
 # In seconds of CPU. It leaves room for a slow machine, and a search is stopped when it's used up.
 FEW_SECONDS = 15
 
 
 def search(job):
-    """Returns the line that says how many were found, and the seconds that it took to get there.
+    """Returns the line that says how many were found.
 
     Output to a terminal isn't held back, so this can stop before any arrangements are counted.
     """
@@ -32,10 +33,10 @@ def search(job):
             found = next((line.strip() for line in lines if line.startswith("Found")), None)
         except OSError:  # This is how Linux says that the program has ended.
             found = None
-    os.kill(program.pid, 9)
-    _, _, used = os.wait4(program.pid, 0)
+    program.kill()
+    program.wait()
     assert found, f"no answer in {FEW_SECONDS} s: {source(job)[:300]}"
-    return found, used.ru_utime + used.ru_stime
+    return found
 
 
 def rectangle(left, bottom, right, top):
@@ -57,12 +58,30 @@ def random_plate(rng):
     return {"pitch": 5, "part": part}
 
 
-assert search({"pitch": 5, "part": rectangle(0, 0, 502, 502)})[0] == "Found: 0"
+def ring(x, y, corner_count):
+    angles = [corner * math.tau / corner_count for corner in range(corner_count)]
+    return [[round(x + 5 * math.cos(at), 3), round(y + 5 * math.sin(at), 3)] for at in angles]
+
+
+def whole_run(job):
+    """Returns the report, and the seconds that it took."""
+    before = os.times()
+    report = run(job, "-n", "1").stdout
+    return report, os.times().children_user - before.children_user
+
+
+assert search({"pitch": 5, "part": rectangle(0, 0, 502, 502)}) == "Found: 0"
 for seed in range(24):
     search(random_plate(random.Random(seed)))
 
 # Every slide can be blocked here, but what's left of each side would turn the part the same way.
 halves = [(-9, -9, 249, 9), (490, -9, 510, 249), (251, 490, 510, 510), (-9, 251, 9, 510)]
 areas = [rectangle(*half) for half in halves]
-found, _ = search({"pitch": 5, "part": rectangle(0, 0, 500, 500), "cutter_areas": areas})
-assert found == "Found: 0"
+assert search({"pitch": 5, "part": rectangle(0, 0, 500, 500), "cutter_areas": areas}) == "Found: 0"
+
+plate = {"pitch": 10, "part": [[0, 0], [700, 0], [855, 290], [480, 565], [-85, 415]]}
+holes = [ring(150 + 25 * i, 75 + 25 * j, 180) for i in range(20) for j in range(12)]
+bare_report, bare_seconds = whole_run(plate)
+report, seconds = whole_run({**plate, "cutter_areas": holes})
+assert report == bare_report and "Found: 2073 " in report
+assert seconds < 2 * bare_seconds, f"{seconds:.1f} s with holes, and {bare_seconds:.1f} s without"
