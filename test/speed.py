@@ -8,6 +8,7 @@ import resource
 import subprocess
 
 from jobs import run, source
+from model import covers, dot, edges, minus, moved
 
 # In seconds of CPU. It leaves room for a slow machine, and a search is stopped when it's used up.
 FEW_SECONDS = 15
@@ -63,6 +64,30 @@ def ring(x, y, corner_count):
     return [[round(x + 5 * math.cos(at), 3), round(y + 5 * math.sin(at), 3)] for at in angles]
 
 
+def drilled_plate(rng):
+    """Returns a job, and holes all over its part. Some nearly touch its outline."""
+    part = [[0, 0], [700, 0], [855, 290], [480, 565], [-85, 415]]
+    if rng.random() < 0.5:
+        part.insert(4, [300, 250])
+    job = {"pitch": 10, "part": part, "clamp_length": rng.choice([10, 300])}
+    if rng.random() < 0.5:
+        job["part"] = part = [[(4 * x + 3 * y) / 5, (4 * y - 3 * x) / 5] for x, y in part]
+        job["turns"] = [[4, 3]]
+
+    holes = []
+    while len(holes) < 500:
+        x, y = rng.randint(-100, 900), rng.randint(-500, 600)
+        if covers(part, (x, y)) and all(distance((x, y), *edge) > 5.5 for edge in edges(part)):
+            holes.append(ring(x, y, 64))
+    return job, holes
+
+
+def distance(point, a, b):
+    along = minus(b, a)
+    share = min(max(dot(minus(point, a), along) / dot(along, along), 0), 1)
+    return math.dist(point, moved(a, along, share))
+
+
 def whole_run(job):
     """Returns the report, and the seconds that it took."""
     before = os.times()
@@ -85,3 +110,8 @@ bare_report, bare_seconds = whole_run(plate)
 report, seconds = whole_run({**plate, "cutter_areas": holes})
 assert report == bare_report and "Found: 2073 " in report
 assert seconds < 2 * bare_seconds, f"{seconds:.1f} s with holes, and {bare_seconds:.1f} s without"
+
+# Whatever the plate, its turn or its clamp, a hole that's inside it is in the way of nothing.
+for seed in range(6):
+    job, holes = drilled_plate(random.Random(seed))
+    assert search({**job, "cutter_areas": holes}) == search(job), source(job)
