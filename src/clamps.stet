@@ -134,7 +134,7 @@ fn obstacle_to(body: Span, mount: Point, edge: Edge, setup: Setup) -> Obstacle? 
   // The body reaches its edge from outside, so it could only get inside by meeting another.
   if setup.outline.edges.any(other => other != edge and body.meets(other)) { return :part }
   for area in setup.cutter_areas {
-    if area.covers(mount) or area.edges.any(border => body.meets(border)) { return :cutter }
+    if area.covers(mount) or body.meets_border(area) { return :cutter }
   }
 
   none

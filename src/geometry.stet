@@ -1,4 +1,5 @@
 // Exact plane geometry on whole numbers. x runs to the right, and y runs up.
+import ./bounds { Bounds }
 import ./plane {
   Spot, are_apart, crosses_ray, follows, has_inside_on_left, is_between, is_closed, is_covered,
   is_on_edge, is_on_leg, is_on_loop, is_on_outline, is_simple, lie_properly, spot_at,
@@ -51,8 +52,9 @@ pub fn Edge.meets(self, other: Edge) -> Bool {
 
 // An outline that doesn't touch itself, and that bends at every corner. Its edges run
 // counterclockwise, so the inside is on their left.
-pub type Polygon { pub readonly edges: List<Edge> } where edges.size >= 3
-  claim is_simple(@edges), has_inside_on_left(@edges)
+pub type Polygon { pub readonly edges: List<Edge>, pub readonly bounds: Bounds }
+  where edges.size >= 3
+  claim is_simple(@edges), has_inside_on_left(@edges), @bounds.has_edges(@edges)
 
 pub table BadOutline | message: Str {
   too_few_corners    | "needs at least three corners that aren't in a line"
@@ -152,20 +154,34 @@ pub fn Polygon.of_edges(take edges: List<Edge>) -> Polygon {
 
   claim has_edges_of(result.edges, old edges), has_edges_of(old edges, result.edges)
 
+  around = bounds_of(edges)
+
   // At its highest corner, an outline bends the way that it runs.
   top = edges.find_max_by(edge => edge.to.y) else panic("an outline has edges")
   next = (top + 1) % edges.size
   proof no_start_is_higher(edges, top)
   if bend(edges[top].from, edges[top].to, edges[next].to) > 0 {
     proof inside_is_on_left(edges, top, next)
-    return Polygon { edges }
+    return Polygon { edges, bounds: around }
   }
 
   backward = reversed(edges)
   proof reversal_keeps_outline(edges, backward)
   proof reversal_keeps_edges(edges, backward)
   proof reversal_bends_left(edges, backward, top, next)
-  Polygon { edges: backward }
+  Polygon { edges: backward, bounds: around }
+}
+
+fn bounds_of(edges: [Edge]) -> Bounds {
+  proved require edges.size > 0, is_closed(edges)
+  claim result.has_edges(edges)
+
+  corners = edges.map(edge => edge.from)
+  prove every at, edge in edges {
+    edge.to == corners[if at == edges.size - 1 { 0 } else { at + 1 }]
+  }
+
+  Bounds.around(corners)
 }
 
 // The same corners in the opposite order.
@@ -182,6 +198,11 @@ fn reversed(edges: [Edge]) -> List<Edge> {
 // True if the point is inside the polygon or on its outline.
 pub fn Polygon.covers(self, point: Point) -> Bool {
   claim result == is_covered(spot_at(point), self)
+
+  if not @bounds.has(point) {
+    proof bounds.shape_is_within(@bounds, @edges, spot_at(point))
+    return false
+  }
 
   @edges.any(edge => edge.has(point)) or @edges.count(edge => edge.passes_right_of(point)) % 2 == 1
 }

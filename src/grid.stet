@@ -1,5 +1,6 @@
 // The board's rows and columns of holes, and where edges cross them.
-import ./geometry { Coordinate, Edge, Point }
+import ./bounds
+import ./geometry { Coordinate, Edge, Point, Polygon }
 import ./placing { Distance }
 import ./plane { Spot, is_on_edge }
 import ./proofs/placement { lies_along, overlap_has_spot, part_way, shared_spot_overlaps }
@@ -157,6 +158,29 @@ pub fn Span.meets(self, edge: Edge) -> Bool {
 
   proof if is_met { overlap_has_spot(self, edge) }
   is_met
+}
+
+pub fn Span.meets_border(self, shape: Polygon) -> Bool {
+  proved require @is_in_order()
+  claim result == not every edge in shape.edges { @misses(edge) }
+
+  around = shape.bounds
+  (low, high) =
+    (Point { x: around.left, y: around.bottom }, Point { x: around.right, y: around.top })
+  axis = @line.axis
+  (from, to) = (Fraction { numerator: axis.along(low) }, Fraction { numerator: axis.along(high) })
+  is_near = axis.level(low) <= @line.level <= axis.level(high) and @overlaps(from, to)
+  prove every edge in shape.edges {
+    every spot: Spot {
+      if is_on_edge(spot, edge) and @has(spot) { is_near }
+    }
+  } by {
+    bounds.edge_is_within(around, edge)
+    prove around.has_spot(spot)
+    shared_spot_overlaps(self, spot, from, to)
+  }
+
+  is_near and shape.edges.any(edge => @meets(edge))
 }
 
 fn Span.overlaps(self, low: Fraction, high: Fraction) -> Bool {
