@@ -45,6 +45,7 @@
 - The outline's length in pitches is one of the limits that refuse or skip a turn.
 - An edge that no exact turn lays along the grid adds no turn, and isn't reported as skipped.
 - A position that's beyond the limits is reported as skipped even if the holes that touch there are in the cutter's area.
+- A cutter's area counts toward the limits even if no peg or clamp could reach it.
 - If nothing is found, the drawing is still saved, and says so. It may not replace the job's file, whether that's named or redirected to standard input.
 - A drawing leaves out the board's holes if they're too close together to tell apart.
 - No line of a drawing wraps. All of its panels are as wide as its longest line would be, with or without `--decimals`.

@@ -48,7 +48,7 @@ The placement with the largest pegs' triangle comes first. Ties go to the earlie
 - Put the part's origin near its middle, and don't make the cutter's areas or the clamp larger than they need to be.
 - List `turns` with small numbers, such as `[1, 0]` and `[4, 3]`.
 
-Searching a plate that's 100 pitches wide takes a few seconds, also where its edges lie along both rows and columns. Each placement that's listed then has its arrangements counted, and that can take minutes if hundreds of holes touch the part there. `-n 1` counts just one. A search's time grows at least with the square of the outline's length, and 10,000 pitches take about 10 seconds even if three holes never touch it.
+Searching a plate that's 100 pitches wide takes a few seconds, also where its edges lie along both rows and columns. Cutter's areas that no peg or clamp could reach, such as holes to be drilled, add little to that. Each placement that's listed then has its arrangements counted, and that can take minutes if hundreds of holes touch the part there. `-n 1` counts just one. A search's time grows at least with the square of the outline's length, and 10,000 pitches take about 10 seconds even if three holes never touch it.
 
 ## Decimals
 A coordinate that four decimal places can't give exactly is printed as a fraction. With `--decimals` it's the nearest decimal of four places, in the report and in the drawing's words:
@@ -110,7 +110,7 @@ A point is "in" a shape if a ray from it crosses the outline an odd number of ti
 - Every peg and every clamp that would meet the rules above is found, and every three pegs are judged with every clamp whose tip isn't on one of them.
 - So any arrangement that meets those rules and holds the part is listed, unless the list is full of ones that rank at least as high. The largest pegs' triangles come first, and among equal ones, the clamps that are nearest to square with their edges.
 
-**The search for placements** (src/finder.stet, src/tracks.stet, src/banks.stet, src/position.stet)
+**The search for placements** (src/finder.stet, src/tracks.stet, src/banks.stet, src/reach.stet, src/position.stet)
 - Every placement found is within the limits, and some arrangement that meets the rules above holds the part there.
 - At each turn that's tried, no position that holds the part is missed, if it's within the limits and its x and y are from 0 up to the pitch.
 - The search says so if it skips a turn on its list. Making that list, from your `turns` or from the part's edges, is only tested.

@@ -1,5 +1,5 @@
 // Upright rectangles around shapes, so that those that are far away can be passed over quickly.
-import ./geometry { Coordinate, Edge, Point }
+import ./geometry { Coordinate, Edge, Point, bend }
 import ./plane {
   Spot, crosses_ray, is_closed, is_inside, is_on_edge, is_on_outline, misses, spot_at,
 }
@@ -31,6 +31,34 @@ pub fn Bounds.around(points: [Point]) -> Bounds {
 
 pub fn Bounds.has(self, point: Point) -> Bool {
   @left <= point.x <= @right and @bottom <= point.y <= @top
+}
+
+// True if the edge has a point within the bounds.
+pub fn Bounds.meets(self, edge: Edge) -> Bool {
+  claim every spot: Spot {
+    if @has_spot(spot) and is_on_edge(spot, edge) { result }
+  }
+
+  Edge { from, to } = edge
+  proof edge_is_near(self, edge)
+  if max(from.x, to.x) < @left or @right < min(from.x, to.x) { return false }
+  if max(from.y, to.y) < @bottom or @top < min(from.y, to.y) { return false }
+
+  // These corners are the furthest to the edge's left, and to its right.
+  (inner_x, outer_x) = if to.y < from.y { (@right, @left) } else { (@left, @right) }
+  (inner_y, outer_y) = if to.x > from.x { (@top, @bottom) } else { (@bottom, @top) }
+  (inner, outer) = (Point { x: inner_x, y: inner_y }, Point { x: outer_x, y: outer_y })
+  proof corners_are_astride(self, edge, inner, outer)
+  bend(from, to, outer) <= 0 <= bend(from, to, inner)
+}
+
+pub fn Bounds.corners(self) -> [Point; 4] {
+  [
+    Point { x: @left, y: @bottom },
+    Point { x: @right, y: @bottom },
+    Point { x: @right, y: @top },
+    Point { x: @left, y: @top },
+  ]
 }
 
 pub spec fn Bounds.has_spot(self, spot: Spot) -> Bool {

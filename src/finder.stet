@@ -8,6 +8,7 @@ import ./placing { Placement, Setup, Turn }
 import ./plane { Spot, is_within, side, spot_at }
 import ./position { Position }
 import ./proofs/paths { products_cancel }
+import ./reach
 import ./report { is_allowed }
 import ./rules { peg_fits }
 import ./search { Choice }
@@ -153,13 +154,18 @@ fn Sweep.try_positions(edit self, positions: [Position], drawn: Setup) {
 
     if @tried.has(at) { continue }
     placement = Placement { turn: @turn, at }
-    trial = Trial(drawn, placement) catch _ {
+    setup = reach.place(drawn, placement) catch _ {
       @skips_some = true
       continue
     }
 
     @tried.add(at)
-    if widest_spread(trial.setup) is some(spread) { @finds.push(Find { placement, spread }) }
+    proof if Trial(drawn, placement) returns trial { are_held_alike(setup, trial.setup) }
+    if widest_spread(setup) is some(spread) {
+      found = Find { placement, spread }
+      prove found.is_right(drawn)
+      @finds.push(found)
+    }
   }
 }
 

@@ -52,6 +52,8 @@ pub type Excess = too_large | too_many_holes
 
 // Placements that are typed and those that are found both go through this.
 pub fn Trial.new(drawn: Setup, placement: Placement) -> Trial {
+  claim never panics
+
   setup = drawn.placed(placement) catch _ { fail Excess.too_large }
   if setup.outline.length_along_axes() > max_pitches_around * setup.pitch {
     fail Excess.too_many_holes

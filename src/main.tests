@@ -777,3 +777,27 @@ test "a clamp that's squarer by a hair comes first, even with other pegs" with s
     """
   expect_report("- -n 4 --decimals", input, expected)
 }
+
+test "a search heeds the cutter's areas that are in the way, among others that aren't"
+    with scenarios {
+  input = `{"pitch": 25, "part": [[0, 0], [140, 0], [171, 58], [96, 113], [-17, 83]], `
+    + `"cutter_areas": [[[35, 40], [40, 35], [45, 40], [40, 45]], [[65, 40], [70, 35], `
+    + `[75, 40], [70, 45]], [[95, 40], [100, 35], [105, 40], [100, 45]], [[9, 2], [14, -3], `
+    + `[19, 2], [14, 7]], [[-34, 75], [-30, 71], [-26, 75], [-30, 79]]]}`
+  expected = """
+    Turns: [1, 0]
+    Found: 8 (1 shown)
+
+    Placement 1: at (89/30, 0)
+      Places: 6 for a peg, 21 for a clamp
+      Ruled out: 3 (1 shown)
+        clamp from (175, 0) left to (4289/30, 0): on a corner
+      Holding: 46 (1 shown)
+        1.1  pegs (25, 0) (125, 0) (50, 100), clamp from (200, 25) left to (68003/435, 25)
+      Rejected: 304 (1 shown)
+        pegs (25, 0) (50, 0) (75, 0), clamp from (100, -25) up to (100, 0)
+          can slide in direction (1, 0)
+
+    """
+  expect_report("- -n 1", input, expected)
+}

@@ -1,5 +1,6 @@
 // Puts the part on the board. A turn divides by a hypotenuse, and a position by its divisor, so to
 // stay in whole numbers, everything else is multiplied by both.
+import ./bounds { Bounds }
 import ./geometry { Edge, Point, Polygon }
 import ./plane {
   Spot, are_apart, is_between, is_on_edge, is_on_outline, is_same, is_simple, lie_properly, side,
@@ -96,30 +97,59 @@ pub spec fn Placement.puts_edges(self, drawn: Polygon, placed: Polygon) -> Bool 
     }
 }
 
+pub spec fn Placement.fits_point(self, point: Point) -> Bool {
+  placed = @image(spot_at(point))
+  placed.x.abs() <= max_extent and placed.y.abs() <= max_extent
+}
+
+// Each of the shape's corners is within the limits once it's been moved.
+pub spec fn Placement.fits(self, shape: Polygon) -> Bool {
+  every edge in shape.edges { @fits_point(edge.from) and @fits_point(edge.to) }
+}
+
 pub data TooLarge {}
 
+// Any placement that's within a job's limits is, and moving a point by one of these can't overflow.
+pub fn Placement.is_in_range(self) -> Bool {
+  limit = i128(max_extent) * max_extent
+  @at.divisor <= max_extent and -limit <= @at.x <= limit and -limit <= @at.y <= limit
+}
+
 fn in_range(length: i128) -> Int {
-  if length.abs() > max_extent { fail TooLarge {} }
+  if not (-max_extent <= length <= max_extent) { fail TooLarge {} }
   Int(length)
 }
 
 fn Placement.move(self, point: Point) -> Point {
+  proved require @is_in_range()
+  claim never panics
+  claim succeeds == @fits_point(point)
   claim if succeeds { @carries(point, result) }
 
   Turn { run, rise, hypotenuse } = @turn
   (x, y) = (point.x * @at.divisor, point.y * @at.divisor)
+  prove -(1 << 80) <= x <= 1 << 80 and -(1 << 80) <= y <= 1 << 80
+  prove -(1 << 112) <= x * run <= 1 << 112 and -(1 << 112) <= x * rise <= 1 << 112
+  prove -(1 << 112) <= y * run <= 1 << 112 and -(1 << 112) <= y * rise <= 1 << 112
+  prove -(1 << 112) <= @at.x * hypotenuse <= 1 << 112
+  prove -(1 << 112) <= @at.y * hypotenuse <= 1 << 112
   Point {
     x: in_range(x * run - y * rise + @at.x * hypotenuse),
     y: in_range(x * rise + y * run + @at.y * hypotenuse),
   }
 }
 
-fn Placement.move_shape(self, shape: Polygon) -> Polygon {
+pub fn Placement.move_shape(self, shape: Polygon) -> Polygon {
+  proved require @is_in_range()
+  claim never panics
+  claim succeeds == @fits(shape)
   claim if succeeds { @puts(shape, result) and @puts_edges(shape, result) }
 
   var edges = List<Edge>()
   for edge in shape.edges {
-    edges.push(Edge { from: @move(edge.from), to: @move(edge.to) })
+    (from, to) = (@move(edge.from), @move(edge.to))
+    proof ends_stay_apart(self, edge, from, to)
+    edges.push(Edge { from, to })
   }
 
   proof outline_is_carried(self, shape.edges, edges)
@@ -127,8 +157,58 @@ fn Placement.move_shape(self, shape: Polygon) -> Polygon {
   Polygon.of_edges(edges)
 }
 
+pub spec fn Placement.makes(self, shape: Polygon, placed: Polygon) -> Bool {
+  @is_in_range() and @move_shape(shape) returns moved and moved == placed
+}
+
+// Bounds for the shape once it's moved, or none if it might then be too large.
+pub fn Placement.move_bounds(self, shape: Polygon) -> Bounds? {
+  proved require @is_in_range()
+  claim if result is some(around) {
+    @fits(shape) and every placed: Polygon {
+      if @puts_edges(shape, placed) { around.has_edges(placed.edges) }
+    }
+  }
+
+  [a, b, c, d] = shape.bounds.corners()
+  around = Bounds.around([@move(a), @move(b), @move(c), @move(d)]) catch _ { return none }
+  proof corners_are_furthest(self, shape.bounds)
+  prove every point: Point {
+    every placed: Point {
+      if shape.bounds.has(point) and @carries(point, placed) { around.has(placed) }
+    }
+  } by {
+    prove @image(spot_at(point)) == spot_at(placed)
+  }
+
+  prove every placed: Polygon {
+    if @puts_edges(shape, placed) { around.has_edges(placed.edges) }
+  } by {
+    unfold @puts_edges(shape, placed)
+  }
+
+  around
+}
+
 // The cutter's areas belong to the part, so they move with it.
 pub fn Setup.placed(self, placement: Placement) -> Setup {
+  spec factor = placement.at.divisor * placement.turn.hypotenuse
+  claim never panics
+  claim succeeds
+    == (placement.is_in_range()
+      and factor * max(@scale, max(@pitch, @clamp_length)) <= max_extent
+      and placement.fits(@outline)
+      and every area in @cutter_areas { placement.fits(area) })
+  claim if succeeds {
+    (result.pitch, result.clamp_length) == (factor * @pitch, factor * @clamp_length)
+      and placement.makes(@outline, result.outline)
+      and result.cutter_areas.size == @cutter_areas.size
+      and every at, area in @cutter_areas {
+        placement.makes(area, result.cutter_areas[at])
+          and placement.puts_edges(area, result.cutter_areas[at])
+      }
+  }
+
   claim if succeeds {
     result.scale == @scale * placement.turn.hypotenuse * placement.at.divisor
       and result.pitch * @scale == @pitch * result.scale
@@ -139,7 +219,8 @@ pub fn Setup.placed(self, placement: Placement) -> Setup {
       and every at, area in @cutter_areas { placement.puts(area, result.cutter_areas[at]) }
   }
 
-  scale = i128(in_range(placement.at.divisor)) * placement.turn.hypotenuse
+  if not placement.is_in_range() { fail TooLarge {} }
+  scale = placement.at.divisor * placement.turn.hypotenuse
   var cutter_areas = List<Polygon>()
   for area in @cutter_areas { cutter_areas.push(placement.move_shape(area)) }
 

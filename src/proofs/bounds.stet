@@ -61,3 +61,57 @@ pub proof fn shape_is_within(bounds: Bounds, edges: [Edge], spot: Spot) {
     no_way_in(edges, spot, above)
   }
 }
+
+proof fn edge_is_near(bounds: Bounds, edge: Edge) {
+  spec (from, to) = (edge.from, edge.to)
+  claim every spot: Spot {
+    if bounds.has_spot(spot) and is_on_edge(spot, edge) {
+      bounds.left <= max(from.x, to.x)
+        and min(from.x, to.x) <= bounds.right
+        and bounds.bottom <= max(from.y, to.y)
+        and min(from.y, to.y) <= bounds.top
+    }
+  } by {
+    stays_within(min(from.x, to.x), max(from.x, to.x), from.x, to.x, spot.x, spot.divisor)
+    stays_within(min(from.y, to.y), max(from.y, to.y), from.y, to.y, spot.y, spot.divisor)
+  }
+}
+
+proof fn corners_are_astride(bounds: Bounds, edge: Edge, inner: Point, outer: Point) {
+  spec (from, to) = (spot_at(edge.from), spot_at(edge.to))
+
+  require (inner.x, outer.x)
+    == if to.y < from.y { (bounds.right, bounds.left) } else { (bounds.left, bounds.right) }
+  require (inner.y, outer.y)
+    == if to.x > from.x { (bounds.top, bounds.bottom) } else { (bounds.bottom, bounds.top) }
+
+  claim every spot: Spot {
+    if bounds.has_spot(spot) and is_on_edge(spot, edge) {
+      plane.side(from, to, spot_at(outer)) <= 0 <= plane.side(from, to, spot_at(inner))
+    }
+  } by {
+    side_follows_steps(edge, spot, spot_at(inner))
+    side_follows_steps(edge, spot, spot_at(outer))
+  }
+}
+
+// Which side of an edge a corner is on follows from the steps to it from a spot on that edge.
+proof fn side_follows_steps(edge: Edge, spot: Spot, corner: Spot) {
+  require is_on_edge(spot, edge), corner.divisor == 1
+
+  spec (a, b) = (spot_at(edge.from), spot_at(edge.to))
+  claim paths.can_cancel(
+    -plane.side(a, b, corner),
+    paths.product_sign(plane.run(a, b), plane.rise(spot, corner)),
+    paths.product_sign(-plane.rise(a, b), plane.run(spot, corner)),
+  )
+
+  paths.products_cancel(
+    -plane.side(a, b, corner),
+    spot.divisor,
+    plane.run(a, b),
+    plane.rise(spot, corner),
+    -plane.rise(a, b),
+    plane.run(spot, corner),
+  )
+}

@@ -39,7 +39,7 @@ spec fn comes_along(clamp: Clamp, line: Line, edge: Edge, setup: Setup) -> Bool 
     }
 }
 
-proof fn line_is_crossed(clamp: Clamp, edge: Edge, setup: Setup) {
+pub proof fn line_is_crossed(clamp: Clamp, edge: Edge, setup: Setup) {
   require is_mounted(clamp, setup), reaches(clamp, edge)
   claim comes_along(clamp, line_of(clamp), edge, setup), line_of(clamp).level % setup.pitch == 0
 

@@ -143,3 +143,49 @@ proof fn stays_simple(placement: Placement, drawn: [Edge], placed: [Edge]) {
     }
   }
 }
+
+proof fn ends_are_furthest(low: Int, high: Int, at: Int, factor: Int) {
+  require low <= at <= high
+  claim min(low * factor, high * factor) <= at * factor <= max(low * factor, high * factor)
+}
+
+// No point within some bounds is moved further, in any of the four directions, than a corner is.
+proof fn corners_are_furthest(placement: Placement, around: Bounds) {
+  spec (xs, ys) = (
+    around.corners().map(corner => placement.image(spot_at(corner)).x),
+    around.corners().map(corner => placement.image(spot_at(corner)).y),
+  )
+
+  claim every point: Point {
+    placed = placement.image(spot_at(point))
+    if around.has(point) {
+      min(min(xs[0], xs[1]), min(xs[2], xs[3]))
+          <= placed.x
+          <= max(max(xs[0], xs[1]), max(xs[2], xs[3]))
+        and min(min(ys[0], ys[1]), min(ys[2], ys[3]))
+          <= placed.y
+          <= max(max(ys[0], ys[1]), max(ys[2], ys[3]))
+    }
+  } by {
+    if around.has(point) {
+      (run, rise) =
+        (placement.at.divisor * placement.turn.run, placement.at.divisor * placement.turn.rise)
+      ends_are_furthest(around.left, around.right, point.x, run)
+      ends_are_furthest(around.left, around.right, point.x, rise)
+      ends_are_furthest(around.bottom, around.top, point.y, run)
+      ends_are_furthest(around.bottom, around.top, point.y, rise)
+    }
+  }
+}
+
+proof fn ends_stay_apart(placement: Placement, edge: Edge, from: Point, to: Point) {
+  require placement.carries(edge.from, from), placement.carries(edge.to, to)
+  claim from != to
+
+  (x, y) = (edge.to.x - edge.from.x, edge.to.y - edge.from.y)
+  unit = squared_length(placement.turn.run, placement.turn.rise) * placement.at.divisor
+    * placement.at.divisor
+  prove squared_length(to.x - from.x, to.y - from.y) == squared_length(x, y) * unit
+  prove squared_length(x, y) > 0 and unit > 0
+  paths.signs_multiply(squared_length(x, y), unit)
+}
