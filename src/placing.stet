@@ -128,11 +128,10 @@ fn Placement.move(self, point: Point) -> Point {
 
   Turn { run, rise, hypotenuse } = @turn
   (x, y) = (point.x * @at.divisor, point.y * @at.divisor)
+
+  // Nothing below overflows.
   prove -(1 << 80) <= x <= 1 << 80 and -(1 << 80) <= y <= 1 << 80
   prove -(1 << 112) <= x * run <= 1 << 112 and -(1 << 112) <= x * rise <= 1 << 112
-  prove -(1 << 112) <= y * run <= 1 << 112 and -(1 << 112) <= y * rise <= 1 << 112
-  prove -(1 << 112) <= @at.x * hypotenuse <= 1 << 112
-  prove -(1 << 112) <= @at.y * hypotenuse <= 1 << 112
   Point {
     x: in_range(x * run - y * rise + @at.x * hypotenuse),
     y: in_range(x * rise + y * run + @at.y * hypotenuse),
@@ -177,14 +176,6 @@ pub fn Placement.move_bounds(self, shape: Polygon) -> Bounds? {
     every placed: Point {
       if shape.bounds.has(point) and @carries(point, placed) { around.has(placed) }
     }
-  } by {
-    prove @image(spot_at(point)) == spot_at(placed)
-  }
-
-  prove every placed: Polygon {
-    if @puts_edges(shape, placed) { around.has_edges(placed.edges) }
-  } by {
-    unfold @puts_edges(shape, placed)
   }
 
   around

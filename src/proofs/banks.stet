@@ -24,13 +24,7 @@ proof fn order_carries_on() {
         if are_in_order(a, b) and are_in_order(b, c) { are_in_order(a, c) }
       }
     }
-  } by {
-    paths.in_order(twist(a), twist(b), twist(c))
   }
-}
-
-spec fn twist(contact: Contact) -> Spot {
-  Spot { x: row_of(contact).z, y: 0, divisor: contact.divisor }
 }
 
 pub spec fn are_among(clamp: Clamp, banks: [Bank]) -> Bool {

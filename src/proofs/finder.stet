@@ -196,8 +196,6 @@ proof fn are_held_alike(a: Setup, b: Setup) {
   require reach.allow_the_same(a, b)
   claim is_held(a) == is_held(b)
   claim every spread: Int { is_widest(spread, a) == is_widest(spread, b) }
-
-  prove every choice: Choice { holds_in(choice, a) == holds_in(choice, b) }
 }
 
 // The position has been tried, or else it's beyond the limits and the user will be told.

@@ -187,5 +187,4 @@ proof fn ends_stay_apart(placement: Placement, edge: Edge, from: Point, to: Poin
     * placement.at.divisor
   prove squared_length(to.x - from.x, to.y - from.y) == squared_length(x, y) * unit
   prove squared_length(x, y) > 0 and unit > 0
-  paths.signs_multiply(squared_length(x, y), unit)
 }

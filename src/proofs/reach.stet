@@ -58,12 +58,8 @@ proof fn tip_is_near(
   claim is_near(low, high, toward, length, tip.x, tip.divisor)
 
   (from, to) = (Spot { x: low, y: 0, divisor: 1 }, Spot { x: high, y: 0, divisor: 1 })
-  back = Spot { x: mount, y: 0, divisor: 1 }
-  in_order(back, spot, tip)
   in_order(from, spot, tip)
   in_order(to, spot, tip)
-  in_order(from, spot, back)
-  in_order(to, spot, back)
 }
 
 proof fn clamp_is_near(around: Bounds, clamp: Clamp, edge: Edge, setup: Setup, spot: Spot) {

@@ -66,7 +66,6 @@ proof fn same_clamp_is_as_square(a: Clamp, b: Clamp, edge: Edge, setup: Setup) {
 
   (p, q) = (a.wrench.contact, b.wrench.contact)
   paths.in_order(spot_at(a.mount), spot_of(p), spot_of(q))
-  prove setup.clamp_length * p.divisor > 0 and setup.clamp_length * q.divisor > 0
   prove a.heading == b.heading
   finder.parallel_edges_are_pushed_alike(p, q, edge, edge)
   prove (p.push_x * q.push_y) * (p.push_x * q.push_y)

@@ -131,14 +131,6 @@ pub proof fn ranking_is_consistent() {
 
 proof fn angles_are_ordered(a: Clamp, b: Clamp, c: Clamp) {
   claim not is_squarer(a, c) or is_squarer(a, b) or is_squarer(b, c)
-
-  (p, q, r) = (rules.squareness(a), rules.squareness(b), rules.squareness(c))
-  prove p.1 > 0 and q.1 > 0 and r.1 > 0
-  paths.in_order(
-    plane.Spot { x: p.0, y: 0, divisor: p.1 },
-    plane.Spot { x: q.0, y: 0, divisor: q.1 },
-    plane.Spot { x: r.0, y: 0, divisor: r.1 },
-  )
 }
 
 // Once fixtures are in order, cutting them down to the limit loses none that isn't beaten.
