@@ -1,8 +1,7 @@
 # Notes
 
 ## Open questions about the spec
-- **Does `--decimals` round the position of a placement that was found?** No. The ticket says that every fraction is rounded, but rule 8 outranks it: the example plate has 74 arrangements that hold at (124/11, 0), and none at (11.2727, 0). So that position stays a fraction, in the report and in the drawing. The position of a placement that's typed is rounded.
-- **Does `--decimals` round the center that a rejected part can turn about?** Only if the part can make the same turn about the rounded center. Where a contact would block or jam that turn, rule 2 outranks the ticket, and the center stays exact.
+None.
 
 ## Rules that must always hold
 1. If I'm told that an arrangement holds, my part can't slide or turn in it, even with no friction.
@@ -36,6 +35,8 @@
 - Arrangements that hold are listed by the area of their pegs' triangle, largest first, and then by how square the clamp is to its edge. Those still tied go by their pegs' order around the part, and then their clamps'. How hard the pegs are loaded plays no part.
 - A motion is shown as a straight slide or a turn about a fixed center. No curved path is looked for, so a part that's said to jam might still work loose along one.
 - A position that four decimal places can't give exactly is printed as a fraction, such as 130/3, unless `--decimals` rounds it.
+- `--decimals` keeps the position of a placement that's found as a fraction, for rule 8, and rounds one that's typed.
+- `--decimals` rounds the center of a rejected arrangement's turn only if the part can make the same turn about the rounded one, for rule 2.
 - `--decimals` rounds only what's printed, after everything has been judged. So a clamp's tip may read as up to 0.00005 off the outline, and two different clamps may read alike. Both are still listed and counted.
 - An unknown field, or one bad placement or turn, refuses the whole job, before any search. So does `null` for `placements` or `turns`.
 - A fraction in `at` may have any number of digits. Like a number there, it's from -10,000,000 to 10,000,000.

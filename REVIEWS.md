@@ -1,4 +1,5 @@
 # Reviews
+Bugs 1 to 3 below have been fixed, and so have questions 6 and 7. The owner has settled the other questions as they stand.
 
 ## 2027-01-09, at ab71cc5
 I found no wrong verdict, no missed placement and no panic. There are two bugs, in time and in the drawing.
