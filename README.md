@@ -48,7 +48,7 @@ The placement with the largest pegs' triangle comes first. Ties go to the earlie
 - Put the part's origin near its middle, and don't make the cutter's areas or the clamp larger than they need to be.
 - List `turns` with small numbers, such as `[1, 0]` and `[4, 3]`.
 
-Searching a plate that's 100 pitches wide takes a few seconds, also where its edges lie along both rows and columns. Cutter's areas that no peg or clamp could reach, such as holes to be drilled, add little to that. Each placement that's listed then has its arrangements counted, and that can take minutes if hundreds of holes touch the part there. `-n 1` counts just one. A search's time grows at least with the square of the outline's length, and 10,000 pitches take about 10 seconds even if three holes never touch it.
+Searching a plate that's 100 pitches wide takes a few seconds, also where its edges lie along both rows and columns. Holes to be drilled, and other cutter's areas that are well clear of the pegs and clamps, add little to that. Each placement that's listed then has its arrangements counted, and that can take minutes if hundreds of holes touch the part there. `-n 1` counts just one. A search's time grows at least with the square of the outline's length, and 10,000 pitches take about 10 seconds even if three holes never touch it.
 
 ## Decimals
 A coordinate that four decimal places can't give exactly is printed as a fraction. With `--decimals` it's the nearest decimal of four places, in the report and in the drawing's words:

@@ -109,7 +109,7 @@ pub spec fn Placement.fits(self, shape: Polygon) -> Bool {
 
 pub data TooLarge {}
 
-// Any placement that's within a job's limits is, and moving a point by one of these can't overflow.
+// True of any placement that's within a job's limits. Moving a point by one can't overflow.
 pub fn Placement.is_in_range(self) -> Bool {
   limit = i128(max_extent) * max_extent
   @at.divisor <= max_extent and -limit <= @at.x <= limit and -limit <= @at.y <= limit
