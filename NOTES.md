@@ -15,12 +15,10 @@ None.
 
 ## Other rules
 - The board has no edge, and the part has no holes.
-- A clamp is a line with no width, from its tip back to the hole that it's mounted in.
 - A corner takes no peg or clamp, whether it points out or in. A point given in the middle of a straight edge isn't a corner.
 - A place that's ruled out makes no arrangement, not even a rejected one. It's listed once, with the first of these reasons that applies: a corner, the part, the cutter's area.
 - Three pegs count once with each clamp, even where two clamps share a tip. A clamp whose tip is on one of those pegs isn't counted.
-- An arrangement needs no margin. A peg may be 0.0001 from a corner or from the cutter's area.
-- Arrangements that hold and tie in the ranking go by their pegs' order around the part, and then their clamps'. How hard the pegs are loaded plays no part.
+- Arrangements that hold and tie in the ranking go by their pegs' order around the part, and then their clamps'.
 - Under `--decimals`, a clamp's tip may read as up to 0.00005 off the outline, and two different clamps may read alike. Both are still listed and counted.
 - An unknown field, or one bad placement or turn, refuses the whole job, before any search. So does `null` for `placements` or `turns`.
 - A number or a fraction in `at` is from -10,000,000 to 10,000,000, and a fraction may have any number of digits. A decimal in quotes, such as `"1.5"`, is refused there, though other fields take one.
@@ -28,6 +26,5 @@ None.
 - An edge that no exact turn lays along the grid adds no turn, and isn't reported as skipped.
 - A search skips, and reports, whatever would be beyond a limit if it were typed. That includes the limit on the outline's length, a cutter's area that no peg or clamp could reach, and a position whose holes are in the cutter's area.
 - Nothing limits a job's time.
-- If nothing is found, the drawing is still saved, and says so. It may not replace the job's file, whether that's named or redirected to standard input.
 - A drawing leaves out the board's holes if they're too close together to tell apart.
-- No line of a drawing wraps. All of its panels are as wide as its longest line would be, with or without `--decimals`.
+- A drawing's panels are as wide as its longest line would be in either notation, so `--decimals` moves nothing.

@@ -1,11 +1,37 @@
 # Three Pegs and a Clamp
 
-Finds ways to hold a flat part on a pegboard with three pegs and one clamp, so that it can neither slide nor turn, even with no friction.
+This program finds ways to hold a flat part for machining, on a plate that's drilled with a regular grid of holes. You give it the part's outline, and the areas that the cutter must reach. It tells you where to put three pegs and one clamp so that the part can neither slide nor turn, even with no friction, and so that none of them is in the cutter's way.
+
+**It treats a peg as a point, and a clamp as a line.** A listed hole has its center on the part's outline, so a real peg in that hole would overlap the part by its radius. You have to allow for that, and for the width of your clamp.
+
+## Running a job
+A *job* is a JSON file. This one is examples/bracket.json:
+
+    {
+      "pitch": 10,
+      "part": [[0, 0], [70, 0], [70, 15], [45, 25], [30, 25], [20, 50], [0, 50]],
+      "cutter_areas": [
+        [[32, -6], [48, -6], [48, 12], [32, 12]],
+        [[-6, 34], [12, 34], [12, 56], [-6, 56]]
+      ],
+      "placements": [
+        {"at": [0, 0]},
+        {"at": [2, 4], "turn": [4, 3]},
+        {"at": [5, 0]}
+      ]
+    }
+
+The board has a hole every 10 units. The part is a bracket with seven corners, and the cutter must reach two rectangles. Each of the three *placements* is a way to lay the bracket on the board, and the second also turns it. If you don't know where your part should lie, the program can [find the placements](#finding-placements).
+
+Run these commands from the project's folder. The first builds the program, and the second runs the job:
 
     stet release -o out/pegs
     out/pegs examples/bracket.json -n 1 -o out/bracket.svg
 
-The report begins:
+`-n 1` lists one entry under each heading. You get four without it, and every one with `--all`. `-o` saves a drawing of the listed arrangements that hold, as SVG.
+
+## Reading the report
+The report has a section for each placement, and begins:
 
     Placement 1: at (0, 0)
       Places: 9 for a peg, 15 for a clamp
@@ -17,18 +43,34 @@ The report begins:
         pegs (10, 0) (20, 0) (30, 0), clamp from (50, -10) up to (50, 0)
           can slide in direction (1, 0)
 
-It lists four entries under each heading, or N with `-n N`, or every one with `--all`. `-o FILE` draws the listed arrangements that hold, as SVG. Positions are on the board, and a clamp runs from the hole that it's mounted in to its tip.
+Every position is on the board, where x runs right and y runs up. An *arrangement* is three pegs and one clamp.
+- **Places** counts where a peg or a clamp can touch the part.
+- **Ruled out** lists the places that can't be used, and says why.
+- **Holding** lists the arrangements that hold the part, with the best first. To set up 1.1, put pegs in the holes at (10, 0), (70, 10) and (0, 30), and lay the part against them. Then mount the clamp in the hole at (40, 40), and tighten it leftward until its tip meets the part at (24, 40). The drawing has a panel with the same number.
+- **Rejected** lists the arrangements that don't hold, each with a slide or a turn that the part can really make.
 
-Of the arrangements that hold, the one with the largest pegs' triangle comes first. Among equal triangles, it's the one whose clamp is nearest to square with the edge that it touches.
+The best arrangement is the one whose pegs make the largest triangle. Among equal triangles, it's the one whose clamp is nearest to square with the edge that it touches. The ranking ignores how hard the pegs are loaded, and asks for no margin from a corner or a cutter's area, so look at an arrangement before you use it.
 
-The drawing's panels widen to fit their longest title or caption, so no number is cut off. That goes by the widths of DejaVu Sans. If you don't have that font and your viewer uses a wider one, long lines may not fit.
+A few rejected arrangements leave no free slide or turn, as when a square has a contact in the middle of each side. Those say that the part "can start to turn …, but then jams": nothing resists the start of that turn, so the part isn't held firmly. A part that's said to jam may still work loose along a curved path.
 
-A rejected arrangement comes with a slide or a turn that the part can really make. A few have none, as when a square has a contact in the middle of each side. Those say that the part "can start to turn …, but then jams": nothing resists the start of that turn, so the part isn't held firmly.
+The program exits with 0 if some arrangement holds the part, 1 if none was found, 2 for a bad job or option, and 3 if the drawing can't be saved. If the report can't be written, it exits with 101, or with 141 for a closed pipe, as after `| head`.
 
-It exits with 0 if some arrangement holds the part, 1 if none was found, 2 for a bad job or option, and 3 if the drawing can't be saved. If the report can't be written, it exits with 101, or with 141 for a closed pipe, as after `| head`. The drawing comes last, so its file may then still hold an earlier one.
+## The drawing
+The drawing is saved even if nothing holds the part, and then says so. It's saved after the report is written, so if that fails, its file may still hold an earlier drawing.
+
+The program refuses to draw over the job's file, whether that's named or redirected to standard input. But a job that's piped in, as by `cat job | pegs - -o job`, isn't protected from being drawn over.
+
+No line of the drawing wraps. All of its panels widen to fit the longest title or caption, so no number is cut off. That goes by the widths of DejaVu Sans. If you don't have that font and your viewer uses a wider one, long lines may not fit.
 
 ## Finding placements
-Leave `placements` out of the job, and they're found for you:
+If you leave `placements` out of the job, the program searches for them. examples/plate.json does that:
+
+    {
+      "pitch": 25,
+      "part": [[0, 0], [140, 0], [171, 58], [96, 113], [-17, 83]]
+    }
+
+Run it in the same way:
 
     out/pegs examples/plate.json -n 1
 
@@ -38,6 +80,8 @@ The report begins:
     Found: 8 (1 shown)
 
     Placement 1: at (124/11, 0)
+
+So eight placements hold this plate. The best has the plate's origin at x = 124/11 and y = 0, and its section reads as above. A turn is given as the direction of the part's x axis, so [1, 0] is no turn at all.
 
 The search tries [1, 0], and every exact turn that lays an edge along a row or a column, or else the `turns` that you list. At each turn it finds every position with 0 ≤ x < pitch and 0 ≤ y < pitch at which some arrangement holds the part. **If nothing is found, the part may still be held at a turn that wasn't tried,** so list some others in `turns`.
 
@@ -60,11 +104,11 @@ The first arrangement then reads:
     1.1  pegs (25, 0) (150, 0) (125, 100), clamp from (-50, 75) right to (-4.0887, 75)
 
 A value that's halfway goes away from zero. You get the same placements, arrangements, counts and picture as without the option, and every peg and clamp is in decimals. Two things stay as fractions, since they'd be wrong if they were rounded:
-- **The position of a placement that's found,** so that you can type it back. The plate is held at (124/11, 0), and not at (11.2727, 0). You needn't measure it, since the pegs locate the part. A position that you type is printed as a decimal, but keep the fraction in your job.
+- **The position of a placement that's found,** so that you can type it back. The plate is held at (124/11, 0), and not at (11.2727, 0). You needn't measure it, since the pegs locate the part. A position that you type is printed as a decimal, so one that holds can read just like one that doesn't. Keep the fraction in your job.
 - **The center of a rejected arrangement's turn,** if the part couldn't make the same turn about the rounded one.
 
-## The job
-A job is a JSON file, or `-` for standard input. Use any one unit throughout. x runs right, and y runs up.
+## A job's fields and limits
+Name the job's file, or give `-` to read it from standard input. Use any one unit throughout.
 
 | Field | Meaning |
 |-|-|
@@ -85,7 +129,7 @@ A placement that you type is refused if it's beyond these limits or the one belo
 Every three pegs are tried with every clamp. 100 places for each take about a second, and twice as many take 16 times as long. To limit memory, a placed outline may be at most 100,000 pitches long, measured along the rows and columns.
 
 ## What's proved
-The proofs start once the job's JSON has been decoded, and end at the lists of placements, arrangements and motions. **Printing and drawing those lists is only tested,** and that includes converting their positions back to the job's units. The proofs say nothing of a run that stops early.
+`stet prove` checks what follows for every job. The proofs start once the job's JSON has been decoded, and end at the lists of placements, arrangements and motions. **Printing and drawing those lists is only tested,** and that includes converting their positions back to the job's units. The proofs say nothing of a run that stops early.
 
 **The part on the board** (src/job.stet, src/placing.stet, src/geometry.stet)
 - The part and each cutter's area have just the outline that the job gives, turned and shifted as the placement says, and neither stretched nor mirrored. The pitch and the clamp's length are the job's.
@@ -124,13 +168,14 @@ A point is "in" a shape if a ray from it crosses the outline an odd number of ti
 - `--decimals` doesn't change which arrangements that hold are listed for a placement, or their order.
 
 ## What's only tested
+The tests check these things, and no proof covers them:
 - Decoding the JSON and the digits of a fraction, and that a good job isn't refused.
 - Where the limits fall, and that a search doesn't say that it skipped something when it didn't.
 - The order of placements or arrangements that tie, and that each position is found once and is from 0 up to the pitch.
 - That the placements that are listed are the first ones found, and that typing one back as it's printed gives the same report.
 - That `--decimals` changes no count, no placement and no other list, and which fractions it keeps.
 - The counts under "Places" and each heading, that no clamp or arrangement is listed twice, and that `--all` lists every rejection.
-- That a motion that jams is shown only if no slide, and no turn about a fixed center, is free. No curved path is looked for, so such a part may still work loose.
+- That a motion that jams is shown only if no slide, and no turn about a fixed center, is free.
 - Which places are listed as ruled out, and with which reason.
 - That each placement gets its report, the options and the exit codes.
 - That the message and the drawing don't say that nothing holds after a search that skipped something.
