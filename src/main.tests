@@ -1,13 +1,10 @@
 // These tests run the real main on a simulated machine.
 import server/scenarios { CommandResult, read_file, run_command }
+import ./commands { expect_nothing_holds, expect_report, saved_drawing, with_tool }
+import ./samples { bracket, pentagon, plate, square, with_field }
 
-const square = `{"pitch": 10, "part": [[0, 0], [30, 0], [30, 30], [0, 30]], `
-  + `"cutter_areas": [[[5, -5], [15, -5], [10, 5]]], "placements": [{"at": [0, 0]}, {"at": [1, 1]}]}`
-
-fn with_tool(scene: fn()) {
-  scenarios.run(main, autostart: false, files: [("square.json", square)], scene)
-}
-
+// The rejected arrangement pinches the square between a peg and the clamp. Any turn would wedge it
+// between them, so it's said to slide.
 test "the report covers each placement" with scenarios {
   expected = """
     Placement 1: at (0, 0)
@@ -42,21 +39,27 @@ test "--all gives a motion for every rejection" with scenarios {
   })
 }
 
-// A peg and the clamp face each other across the square, so any turn would wedge it between them.
-test "a part that's pinched is said to slide, and not to turn" with scenarios {
-  with_tool(() => {
-    expect run_command("square.json").stdout.contains(
-      "pegs (20, 0) (30, 10) (30, 20), clamp from (20, 40) down to (20, 30)\n"
-        + "      can slide in direction (-1, 0)\n"
-    )
-  })
-}
-
 test "a part that can't be held exits with 1" with scenarios {
-  with_tool(() => {
-    result = run_command("-", input: square.replace("30", "20"))
-    expect (result.exit_code, result.stderr) == (1, "pegs: no arrangement holds the part\n")
-  })
+  expected = """
+    Placement 1: at (0, 0)
+      Places: 3 for a peg, 3 for a clamp
+      Ruled out: 14 (4 shown)
+        peg (0, 0): on a corner
+        peg (10, 0): in the cutter's area
+        peg (20, 0): on a corner
+        peg (20, 20): on a corner
+      Holding: 0
+      Rejected: 0
+
+    Placement 2: at (1, 1)
+      Places: 0 for a peg, 7 for a clamp
+      Ruled out: 1
+        clamp from (10, -10) up to (10, 1): in the cutter's area
+      Holding: 0
+      Rejected: 0
+
+    """
+  expect_nothing_holds("-", square.replace("30", "20"), expected)
 }
 
 test "a bad job or option exits with 2" with scenarios {
@@ -69,8 +72,6 @@ test "a bad job or option exits with 2" with scenarios {
     expect run_command("square.json -n 1 --all").exit_code == 2
   })
 }
-
-fn saved_drawing() -> Text { read_file("out.svg") else panic("nothing was drawn") }
 
 test "the drawing has a panel for each listed fixture" with scenarios {
   with_tool(() => {
@@ -100,16 +101,6 @@ test "a drawing that can't be saved, or would replace the job, is an error" with
     expect run_command("square.json -o ./square.json")
       == CommandResult { exit_code: 2, stderr: "pegs: the drawing would overwrite the job\n" }
     expect read_file("square.json") == square
-  })
-}
-
-const plate = `{"pitch": 25, "part": [[0, 0], [140, 0], [171, 58], [96, 113], [-17, 83]]}`
-
-fn with_field(source: Str, field: Str) -> Text { source.trim_suffix(`}`) + ", " + field + `}` }
-
-fn expect_report(command: Str, input: Str, expected: Str) {
-  with_tool(() => {
-    expect run_command(command, input: input) == CommandResult { stdout: expected }
   })
 }
 
@@ -199,11 +190,7 @@ test "a search turns an edge to lie along the grid" with scenarios {
 }
 
 test "a search tries the turns that are listed" with scenarios {
-  input =
-    `{"pitch": 10, "part": [[0, 0], [70, 0], [70, 15], [45, 25], [30, 25], [20, 50], [0, 50]], `
-      + `"cutter_areas": [[[32, -6], [48, -6], [48, 12], [32, 12]], `
-      + `[[-6, 34], [12, 34], [12, 56], [-6, 56]]], `
-      + `"turns": [[8, 6], [0, 1], [4, 3], [1, 0]]}`
+  input = with_field(bracket, `"turns": [[8, 6], [0, 1], [4, 3], [1, 0]]`)
   expected = """
     Turns: [4, 3] [0, 1] [1, 0]
     Found: 25 (4 shown)
@@ -341,14 +328,8 @@ test "a search says if it skipped a position" with scenarios {
 }
 
 test "a search that finds nothing exits with 1" with scenarios {
-  with_tool(() => {
-    expect run_command("-", input: `{"pitch": 10, "part": [[0, 0], [35, 0], [35, 25], [0, 25]]}`)
-      == CommandResult {
-        exit_code: 1,
-        stdout: "Turns: [1, 0]\nFound: 0\n",
-        stderr: "pegs: no arrangement holds the part\n",
-      }
-  })
+  input = `{"pitch": 10, "part": [[0, 0], [35, 0], [35, 25], [0, 25]]}`
+  expect_nothing_holds("-", input, "Turns: [1, 0]\nFound: 0\n")
 }
 
 test "turns can't come with placements" with scenarios {
@@ -366,9 +347,6 @@ test "a search draws the arrangements that it lists" with scenarios {
     expect saved_drawing().contains(">1.2: at (124/11, 0)<")
   })
 }
-
-const pentagon = `{"pitch": 10, "part": [[0, 0], [70, 0], [83, 31], [41, 57], [0, 44]], `
-  + `"placements": [{"at": [0, 0]}]}`
 
 test "--decimals rounds a clamp's tip" with scenarios {
   expected = """
@@ -412,11 +390,7 @@ test "without --decimals, a clamp's tip is exact" with scenarios {
 
 test "--decimals rounds clamps that are ruled out or rejected, and leaves turns alone"
     with scenarios {
-  input =
-    `{"pitch": 10, "part": [[0, 0], [70, 0], [70, 15], [45, 25], [30, 25], [20, 50], [0, 50]], `
-      + `"cutter_areas": [[[32, -6], [48, -6], [48, 12], [32, 12]], `
-      + `[[-6, 34], [12, 34], [12, 56], [-6, 56]]], `
-      + `"turns": [[4, 3]]}`
+  input = with_field(bracket, `"turns": [[4, 3]]`)
   expected = """
     Turns: [4, 3]
     Found: 11 (1 shown)
@@ -475,13 +449,6 @@ test "--decimals rounds negative positions" with scenarios {
 
     """
   expect_report("- --decimals -n 2", input, expected)
-}
-
-fn expect_nothing_holds(command: Str, input: Str, stdout: Str) {
-  stderr = "pegs: no arrangement holds the part\n"
-  with_tool(() => {
-    expect run_command(command, input: input) == CommandResult { exit_code: 1, stdout, stderr }
-  })
 }
 
 test "--decimals rounds a half away from zero" with scenarios {
@@ -780,10 +747,10 @@ test "a clamp that's squarer by a hair comes first, even with other pegs" with s
 
 test "a search heeds the cutter's areas that are in the way, among others that aren't"
     with scenarios {
-  input = `{"pitch": 25, "part": [[0, 0], [140, 0], [171, 58], [96, 113], [-17, 83]], `
-    + `"cutter_areas": [[[35, 40], [40, 35], [45, 40], [40, 45]], [[65, 40], [70, 35], `
+  areas = `"cutter_areas": [[[35, 40], [40, 35], [45, 40], [40, 45]], [[65, 40], [70, 35], `
     + `[75, 40], [70, 45]], [[95, 40], [100, 35], [105, 40], [100, 45]], [[9, 2], [14, -3], `
-    + `[19, 2], [14, 7]], [[-34, 75], [-30, 71], [-26, 75], [-30, 79]]]}`
+    + `[19, 2], [14, 7]], [[-34, 75], [-30, 71], [-26, 75], [-30, 79]]]`
+  input = with_field(plate, areas)
   expected = """
     Turns: [1, 0]
     Found: 8 (1 shown)
