@@ -20,4 +20,11 @@ pub fn expect_nothing_holds(command: Str, input: Str, stdout: Str) {
   })
 }
 
+pub fn expect_refusal(input: Str, message: Str) {
+  stderr = "pegs: {message}\n"
+  with_tool(() => {
+    expect run_command("-", input: input) == CommandResult { exit_code: 2, stderr }
+  })
+}
+
 pub fn saved_drawing() -> Text { read_file("out.svg") else panic("nothing was drawn") }

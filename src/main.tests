@@ -1,7 +1,7 @@
 // These tests run the real main on a simulated machine.
-import server/scenarios { CommandResult, read_file, run_command }
-import ./commands { expect_nothing_holds, expect_report, saved_drawing, with_tool }
-import ./samples { bracket, pentagon, plate, square, with_field }
+import server/scenarios { CommandResult, read_file, run_command, write_file }
+import ./commands { expect_nothing_holds, expect_refusal, expect_report, saved_drawing, with_tool }
+import ./samples { bracket, pentagon, plate, square, square_of, with_field }
 
 // The rejected arrangement pinches the square between a peg and the clamp. Any turn would wedge it
 // between them, so it's said to slide.
@@ -92,15 +92,6 @@ test "an old drawing doesn't outlive a job that can't be held" with scenarios {
     expect run_command("square.json -o out.svg").exit_code == 0
     expect run_command("- -o out.svg", input: square.replace("30", "20")).exit_code == 1
     expect saved_drawing().contains("No arrangement holds the part.")
-  })
-}
-
-test "a drawing that can't be saved, or would replace the job, is an error" with scenarios {
-  with_tool(() => {
-    expect run_command("square.json -o missing/out.svg").exit_code == 3
-    expect run_command("square.json -o ./square.json")
-      == CommandResult { exit_code: 2, stderr: "pegs: the drawing would overwrite the job\n" }
-    expect read_file("square.json") == square
   })
 }
 
@@ -334,10 +325,7 @@ test "a search that finds nothing exits with 1" with scenarios {
 
 test "turns can't come with placements" with scenarios {
   input = with_field(plate, `"turns": [[1, 0]], "placements": [{"at": [0, 0]}]`)
-  with_tool(() => {
-    expect run_command("-", input: input)
-      == CommandResult { exit_code: 2, stderr: "pegs: choose either placements or turns\n" }
-  })
+  expect_refusal(input, "choose either placements or turns")
 }
 
 test "a search draws the arrangements that it lists" with scenarios {
@@ -767,4 +755,156 @@ test "a search heeds the cutter's areas that are in the way, among others that a
 
     """
   expect_report("- -n 1", input, expected)
+}
+
+// This is README.md's example.
+test "placements may be turned or shifted, and needn't all hold" with scenarios {
+  placements = `"placements": [{"at": [0, 0]}, {"at": [2, 4], "turn": [4, 3]}, {"at": [5, 0]}]`
+  expected = """
+    Placement 1: at (0, 0)
+      Places: 9 for a peg, 15 for a clamp
+      Ruled out: 20 (1 shown)
+        peg (0, 0): on a corner
+      Holding: 70 (1 shown)
+        1.1  pegs (10, 0) (70, 10) (0, 30), clamp from (40, 40) left to (24, 40)
+      Rejected: 938 (1 shown)
+        pegs (10, 0) (20, 0) (30, 0), clamp from (50, -10) up to (50, 0)
+          can slide in direction (1, 0)
+
+    Placement 2: at (2, 4), turned to [4, 3]
+      Places: 3 for a peg, 19 for a clamp
+      Ruled out: 10 (1 shown)
+        peg (-20, 50): in the cutter's area
+      Holding: 2 (1 shown)
+        2.1  pegs (10, 10) (50, 40) (-10, 20), clamp from (30, 70) down to (30, 1375/26)
+      Rejected: 11 (1 shown)
+        pegs (10, 10) (50, 40) (-10, 20), clamp from (20, 0) up to (20, 17.5)
+          can slide in direction (4, 3)
+
+    Placement 3: at (5, 0)
+      Places: 6 for a peg, 17 for a clamp
+      Ruled out: 12 (1 shown)
+        peg (40, 0): in the cutter's area
+      Holding: 0
+      Rejected: 280 (1 shown)
+        pegs (10, 0) (20, 0) (30, 0), clamp from (60, -10) up to (60, 0)
+          can slide in direction (1, 0)
+
+    """
+  with_tool(() => {
+    write_file("bracket.json", with_field(bracket, placements))
+    expect run_command("bracket.json --show 1") == CommandResult { stdout: expected }
+  })
+}
+
+test "a part that can only start to turn is said to jam" with scenarios {
+  input = square_of(20)
+  expected = """
+    Placement 1: at (0, 0)
+      Places: 4 for a peg, 4 for a clamp
+      Ruled out: 12 (4 shown)
+        peg (0, 0): on a corner
+        peg (20, 0): on a corner
+        peg (20, 20): on a corner
+        peg (0, 20): on a corner
+      Holding: 0
+      Rejected: 4
+        pegs (10, 0) (20, 10) (10, 20), clamp from (-10, 10) right to (0, 10)
+          can start to turn counterclockwise about (10, 10), but then jams
+        pegs (10, 0) (20, 10) (0, 10), clamp from (10, 30) down to (10, 20)
+          can start to turn counterclockwise about (10, 10), but then jams
+        pegs (10, 0) (10, 20) (0, 10), clamp from (30, 10) left to (20, 10)
+          can start to turn clockwise about (10, 10), but then jams
+        pegs (20, 10) (10, 20) (0, 10), clamp from (10, -10) up to (10, 0)
+          can start to turn counterclockwise about (10, 10), but then jams
+
+    """
+  expect_nothing_holds("-", input, expected)
+}
+
+test "--decimals rounds some centers and not others, in one search" with scenarios {
+  input = `{"pitch": 10, "part": [[27, 29], [30, 1], [9, 17]]}`
+  expected = """
+    Turns: [1, 0]
+    Found: 1
+
+    Placement 1: at (7/3, 65/9)
+      Places: 3 for a peg, 10 for a clamp
+      Ruled out: 0
+      Holding: 1
+        1.1  pegs (30, 10) (30, 30) (20, 30), clamp from (50, 10) left to (32.1429, 10)
+      Rejected: 3
+        pegs (30, 10) (30, 30) (20, 30), clamp from (0, 20) right to (16.875, 20)
+          can turn counterclockwise about (22.2164, 28.0165)
+        pegs (30, 10) (30, 30) (20, 30), clamp from (20, 0) up to (20, 17.619)
+          can turn counterclockwise about (24.7134, 26.4319)
+        pegs (30, 10) (30, 30) (20, 30), clamp from (50, 20) left to (31.0714, 20)
+          can turn counterclockwise about (435/14, 20)
+
+    """
+  expect_report("- --all --decimals", input, expected)
+}
+
+test "a search of a huge part lists what's within the limits" with scenarios {
+  input = `{"pitch": 1000000, "part": [[0, 0], [4000000, 0], [0, 3000000]]}`
+  expected = """
+    Turns: [1, 0]
+    Found: 2 (1 shown)
+    Some placements were beyond the limits, and weren't tried
+
+    Placement 1: at (0, 0)
+      Places: 5 for a peg, 10 for a clamp
+      Ruled out: 11 (1 shown)
+        peg (0, 0): on a corner
+      Holding: 11 (1 shown)
+        1.1  pegs (1000000, 0) (3000000, 0) (0, 2000000), clamp from (2000000, 3000000) down to (2000000, 1500000)
+      Rejected: 59 (1 shown)
+        pegs (1000000, 0) (2000000, 0) (3000000, 0), clamp from (4000000, 1000000) left to (8000000/3, 1000000)
+          can slide in direction (-1, 0)
+
+    """
+  expect_report("- -n 1", input, expected)
+}
+
+test "the report is whole even if the drawing can't be saved" with scenarios {
+  expected = """
+    Placement 1: at (0, 0)
+      Places: 8 for a peg, 8 for a clamp
+      Ruled out: 12 (1 shown)
+        peg (0, 0): on a corner
+      Holding: 8 (1 shown)
+        1.1  pegs (10, 0) (30, 20) (20, 30), clamp from (-10, 10) right to (0, 10)
+      Rejected: 272 (1 shown)
+        pegs (10, 0) (20, 0) (30, 10), clamp from (40, 20) left to (30, 20)
+          can slide in direction (-1, 0)
+
+    """
+  with_tool(() => {
+    result = run_command("- -n 1 --svg missing/a.svg", input: square_of(30))
+    expect (result.exit_code, result.stdout) == (3, expected)
+    expect result.stderr.contains("missing")
+  })
+}
+
+test "a job that would be drawn over is refused, and left as it was" with scenarios {
+  with_tool(() => {
+    write_file("job.json", square_of(30))
+    expect run_command("job.json -o ./job.json")
+      == CommandResult { exit_code: 2, stderr: "pegs: the drawing would overwrite the job\n" }
+    expect read_file("job.json") == square_of(30)
+  })
+}
+
+test "a position's fraction can make a part too large" with scenarios {
+  input =
+    `{"pitch": 25, "part": [[0, 0], [1000000, 0], [0, 50]], "placements": [{"at": ["1/11", 0]}]}`
+  expect_refusal(
+    input,
+    "placement 1 is too large: with its turn and its fractions, nothing may exceed 10000000 / 11",
+  )
+}
+
+test "an outline that crosses itself isn't searched" with scenarios {
+  input = `{"pitch": 10, "part": [[0, 0], [30, 30], [30, 0], [0, 30]]}`
+  expect_refusal(input, "the part crosses or touches itself")
 }

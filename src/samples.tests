@@ -14,4 +14,11 @@ pub const bracket =
     + `"cutter_areas": [[[32, -6], [48, -6], [48, 12], [32, 12]], `
     + `[[-6, 34], [12, 34], [12, 56], [-6, 56]]]}`
 
+// A square with no cutter's areas, and one placement.
+pub fn square_of(side: Int) -> Text {
+  `{"pitch": 10, "part": `
+    + "[[0, 0], [{side}, 0], [{side}, {side}], [0, {side}]]"
+    + `, "placements": [{"at": [0, 0]}]}`
+}
+
 pub fn with_field(source: Str, field: Str) -> Text { source.trim_suffix(`}`) + ", " + field + `}` }
