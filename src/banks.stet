@@ -5,9 +5,8 @@
 import ./clamps { Clamp }
 import ./holding { Contact, Nest, Wrench, blocks, escapes, hold_still, row_of }
 import ./pegs { Peg }
-import ./plane { Spot }
 import ./proofs/paths
-import ./search { Choice }
+import ./rules { Choice }
 import ./vectors { Triple }
 
 part proofs/banks

@@ -5,13 +5,13 @@ import ./holding { Contact }
 import ./job { Trial }
 import ./pegs { Peg }
 import ./placing { Placement, Setup, Turn }
-import ./plane { Spot, is_within, side, spot_at }
+import ./plane { Spot, are_parallel, is_within, side, spot_at }
 import ./position { Position }
-import ./proofs/paths { products_cancel }
+import ./proofs/placement { is_square_to, parallel_edges_are_pushed_alike }
+import ./proofs/stand_ins { has_stand_in }
 import ./reach
-import ./report { is_allowed }
-import ./rules { peg_fits }
-import ./search { Choice }
+import ./rules { Choice, holds_in, is_held, peg_fits }
+import ./search
 import ./tracks { Track, is_in_cell, is_junction, shift_to }
 import ./turns { Turns }
 
@@ -24,15 +24,6 @@ pub data Findings {
   turns: List<Turn> = [],  // Just those that were tried.
   finds: List<Find> = [],
   skips_some: Bool,
-}
-
-pub spec fn holds_in(choice: Choice, setup: Setup) -> Bool {
-  is_allowed(choice, setup) and choice.holds()
-}
-
-pub spec fn is_held(setup: Setup) -> Bool {
-  opaque
-  any choice: Choice { holds_in(choice, setup) }
 }
 
 // Some arrangement that holds has this spread, in squares of the grid, and none has a wider one.
@@ -179,7 +170,7 @@ fn widest_spread(setup: Setup) -> i128? {
   prove every wanted: Choice {
     if holds_in(wanted, setup) { widest is some(spread) and wanted.spread() <= spread }
   } by {
-    report.is_searched(all_pegs, all_clamps, wanted, setup)
+    has_stand_in(all_pegs, all_clamps, wanted, setup)
   }
 
   (try widest) / (i128(setup.pitch) * setup.pitch)

@@ -97,6 +97,10 @@ pub spec fn are_apart(a: Edge, b: Edge) -> Bool {
   every spot: Spot { not (is_on_edge(spot, a) and is_on_edge(spot, b)) }
 }
 
+pub spec fn are_parallel(a: Edge, b: Edge) -> Bool {
+  (a.to.x - a.from.x) * (b.to.y - b.from.y) == (a.to.y - a.from.y) * (b.to.x - b.from.x)
+}
+
 // The spot is on the edge, but not at either end.
 pub spec fn is_within(spot: Spot, edge: Edge) -> Bool {
   is_on_edge(spot, edge) and not is_at(spot, edge.from) and not is_at(spot, edge.to)

@@ -8,9 +8,9 @@ import ./pegs { Peg }
 import ./placing { Placement, Setup }
 import ./plane { Spot, is_covered, is_on_edge, spot_at }
 import ./proofs/paths { in_order }
-import ./report { is_allowed }
-import ./rules { avoids, clamp_fits, is_mounted, is_on_clamp, peg_fits, reaches, spot_of }
-import ./search { Choice }
+import ./rules {
+  Choice, avoids, clamp_fits, is_allowed, is_mounted, is_on_clamp, peg_fits, reaches, spot_of,
+}
 
 part proofs/reach
 

@@ -1,49 +1,17 @@
 // Searches one placement, and writes up what was found.
 import ./clamps { Clamp, Clamps }
 import ./finder { Findings }
-import ./geometry { Edge, Point }
-import ./holding { Contact, blocks }
+import ./geometry { Point }
 import ./job { Trial }
 import ./pegs { Peg, Pegs }
 import ./placing { Distance, Setup }
-import ./plane { is_same, rise, run, spot_at }
-import ./proofs/paths { products_cancel }
+import ./proofs/stand_ins { does_the_same, has_stand_in }
 import ./rounding { Notation }
-import ./rules {
-  are_same_clamp, clamp_fits, has_every_clamp, has_every_peg, peg_fits, presses_on, spot_of,
-}
-import ./search { Arrangement, Choice, Fixture, choices, count_as_good }
-import ./vectors { Triple }
+import ./rules { Choice, are_alike, has_every_clamp, has_every_peg, is_allowed }
+import ./search { Arrangement, Fixture, choices, count_as_good }
 import ./wording
 
 part proofs/report
-
-// Each peg and the clamp is properly placed, and no two of them touch the part at the same point.
-pub spec fn is_allowed(choice: Choice, setup: Setup) -> Bool {
-  edges = setup.outline.edges
-  choice.has_four_points()
-    and (any edge in edges { peg_fits(choice.a, edge, setup) })
-    and (any edge in edges { peg_fits(choice.b, edge, setup) })
-    and (any edge in edges { peg_fits(choice.c, edge, setup) })
-    and any edge in edges { clamp_fits(choice.clamp, edge, setup) }
-}
-
-// A clamp doesn't pass over a peg on its way to the part.
-pub proof fn clamp_misses_pegs(choice: Choice, setup: Setup) {
-  require is_allowed(choice, setup)
-  claim not rules.is_on_clamp(spot_at(choice.a.hole), choice.clamp)
-  claim not rules.is_on_clamp(spot_at(choice.b.hole), choice.clamp)
-  claim not rules.is_on_clamp(spot_at(choice.c.hole), choice.clamp)
-}
-
-// The same clamp, and the same holes in any order.
-pub spec fn are_alike(a: Choice, b: Choice) -> Bool {
-  are_same_clamp(a.clamp, b.clamp) and has_peg(a, b.a) and has_peg(a, b.b) and has_peg(a, b.c)
-}
-
-pub spec fn has_peg(choice: Choice, peg: Peg) -> Bool {
-  peg.hole == choice.a.hole or peg.hole == choice.b.hole or peg.hole == choice.c.hole
-}
 
 // An arrangement that holds is listed, unless the list is full of ones that are at least as good.
 pub spec fn misses_nothing(listed: [Fixture], setup: Setup, limit: Int) -> Bool {

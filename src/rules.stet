@@ -1,11 +1,12 @@
-// What it means for a peg or a clamp to be properly placed. Only claims use these definitions.
+// What it means for a peg or a clamp to be properly placed, and for an arrangement to be allowed,
+// to hold the part and to rank above another. Only claims use these definitions.
 import ./clamps { Clamp }
 import ./geometry { Edge, Point, Polygon }
-import ./holding { Contact }
+import ./holding { Contact, Motion, escapes, hold_still }
 import ./pegs { Peg }
 import ./placing { Setup }
 import ./plane {
-  Spot, is_at, is_between, is_covered, is_same, is_within, misses, rise, run, spot_at,
+  Spot, is_at, is_between, is_covered, is_same, is_within, misses, rise, run, side, spot_at,
 }
 
 pub spec fn spot_of(contact: Contact) -> Spot {
@@ -138,4 +139,80 @@ pub spec fn has_every_clamp(clamps: [Clamp], setup: Setup) -> Bool {
       if clamp_fits(wanted, edge, setup) { has_clamp(clamps, wanted, edge, setup) }
     }
   }
+}
+
+// An Arrangement's value, for claims.
+pub spec data Choice { a: Peg, b: Peg, c: Peg, clamp: Clamp }
+
+pub spec fn Choice.holds(self) -> Bool {
+  hold_still(@a.wrench.contact, @b.wrench.contact, @c.wrench.contact, @clamp.wrench.contact)
+}
+
+pub spec fn Choice.allows(self, motion: Motion) -> Bool {
+  escapes(
+    motion.value(),
+    @a.wrench.contact,
+    @b.wrench.contact,
+    @c.wrench.contact,
+    @clamp.wrench.contact,
+  )
+}
+
+pub spec fn Choice.has_four_points(self) -> Bool {
+  tip = spot_of(@clamp.wrench.contact)
+  @a.hole != @b.hole
+    and @a.hole != @c.hole
+    and @b.hole != @c.hole
+    and not (is_at(tip, @a.hole) or is_at(tip, @b.hole) or is_at(tip, @c.hole))
+}
+
+pub spec fn Choice.is_made_of(self, pegs: [Peg], clamps: [Clamp]) -> Bool {
+  pegs.has(@a) and pegs.has(@b) and pegs.has(@c) and clamps.has(@clamp)
+}
+
+// Twice the area of the pegs' triangle.
+pub spec fn Choice.spread(self) -> Int {
+  side(spot_at(@a.hole), spot_at(@b.hole), spot_at(@c.hole)).abs()
+}
+
+// It has the larger triangle, or else one that's as large, and the squarer clamp.
+pub spec fn Choice.beats(self, other: Choice) -> Bool {
+  opaque
+  @spread() > other.spread() or (@spread() == other.spread() and is_squarer(@clamp, other.clamp))
+}
+
+// Each peg and the clamp is properly placed, and no two of them touch the part at the same point.
+pub spec fn is_allowed(choice: Choice, setup: Setup) -> Bool {
+  edges = setup.outline.edges
+  choice.has_four_points()
+    and (any edge in edges { peg_fits(choice.a, edge, setup) })
+    and (any edge in edges { peg_fits(choice.b, edge, setup) })
+    and (any edge in edges { peg_fits(choice.c, edge, setup) })
+    and any edge in edges { clamp_fits(choice.clamp, edge, setup) }
+}
+
+// A clamp doesn't pass over a peg on its way to the part.
+pub proof fn clamp_misses_pegs(choice: Choice, setup: Setup) {
+  require is_allowed(choice, setup)
+  claim not is_on_clamp(spot_at(choice.a.hole), choice.clamp)
+  claim not is_on_clamp(spot_at(choice.b.hole), choice.clamp)
+  claim not is_on_clamp(spot_at(choice.c.hole), choice.clamp)
+}
+
+pub spec fn holds_in(choice: Choice, setup: Setup) -> Bool {
+  is_allowed(choice, setup) and choice.holds()
+}
+
+pub spec fn is_held(setup: Setup) -> Bool {
+  opaque
+  any choice: Choice { holds_in(choice, setup) }
+}
+
+// The same clamp, and the same holes in any order.
+pub spec fn are_alike(a: Choice, b: Choice) -> Bool {
+  are_same_clamp(a.clamp, b.clamp) and has_peg(a, b.a) and has_peg(a, b.b) and has_peg(a, b.c)
+}
+
+pub spec fn has_peg(choice: Choice, peg: Peg) -> Bool {
+  peg.hole == choice.a.hole or peg.hole == choice.b.hole or peg.hole == choice.c.hole
 }

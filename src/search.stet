@@ -2,61 +2,19 @@
 import ./banks
 import ./clamps { Clamp }
 import ./geometry
-import ./holding { Contact, Motion, Nest, escapes, hold_still }
+import ./holding { Contact, Motion, Nest }
 import ./pegs { Peg }
-import ./plane { is_at }
 import ./placing { Distance }
-import ./proofs/paths
 import ./rounding { Notation }
-import ./rules { are_in_different_holes, is_squarer, spot_of }
+import ./rules { Choice, are_in_different_holes, is_squarer }
 import ./way_out { WayOut, can_go_on }
 
 part proofs/search
 
 pub data Arrangement { a: Frozen<Peg>, b: Frozen<Peg>, c: Frozen<Peg>, clamp: Frozen<Clamp> }
 
-// An Arrangement's value, for claims.
-pub spec data Choice { a: Peg, b: Peg, c: Peg, clamp: Clamp }
-
 pub spec fn Arrangement.choice(self) -> Choice {
   Choice { a: @a.value, b: @b.value, c: @c.value, clamp: @clamp.value }
-}
-
-pub spec fn Choice.holds(self) -> Bool {
-  hold_still(@a.wrench.contact, @b.wrench.contact, @c.wrench.contact, @clamp.wrench.contact)
-}
-
-spec fn Choice.allows(self, motion: Motion) -> Bool {
-  escapes(
-    motion.value(),
-    @a.wrench.contact,
-    @b.wrench.contact,
-    @c.wrench.contact,
-    @clamp.wrench.contact,
-  )
-}
-
-pub spec fn Choice.has_four_points(self) -> Bool {
-  tip = spot_of(@clamp.wrench.contact)
-  @a.hole != @b.hole
-    and @a.hole != @c.hole
-    and @b.hole != @c.hole
-    and not (is_at(tip, @a.hole) or is_at(tip, @b.hole) or is_at(tip, @c.hole))
-}
-
-pub spec fn Choice.is_made_of(self, pegs: [Peg], clamps: [Clamp]) -> Bool {
-  pegs.has(@a) and pegs.has(@b) and pegs.has(@c) and clamps.has(@clamp)
-}
-
-// Twice the area of the pegs' triangle.
-pub spec fn Choice.spread(self) -> Int {
-  plane.side(plane.spot_at(@a.hole), plane.spot_at(@b.hole), plane.spot_at(@c.hole)).abs()
-}
-
-// It has the larger triangle, or else one that's as large, and the squarer clamp.
-pub spec fn Choice.beats(self, other: Choice) -> Bool {
-  opaque
-  @spread() > other.spread() or (@spread() == other.spread() and is_squarer(@clamp, other.clamp))
 }
 
 pub spec fn is_best_first(fixtures: [Fixture]) -> Bool {

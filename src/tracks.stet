@@ -5,11 +5,11 @@
 // three tracks meet.
 import ./geometry { Edge, Point, bend }
 import ./placing { Distance, Setup }
-import ./plane { Spot, is_same, is_within, rise, run, side, spot_at }
+import ./plane { Spot, are_parallel, is_same, is_within, side, spot_at }
 import ./position { Position }
 import ./proofs/paths {
   Weights, between_is_mix, in_order, is_mix, mix_keeps_order, mix_keeps_side, product_sign,
-  products_cancel, weights_of,
+  weights_of,
 }
 import ./rules { is_hole }
 
@@ -35,10 +35,6 @@ pub spec fn shift_to(at: Position, setup: Setup) -> Spot {
 
 pub spec fn is_in_cell(spot: Spot, pitch: Int) -> Bool {
   0 <= spot.x < pitch * spot.divisor and 0 <= spot.y < pitch * spot.divisor
-}
-
-pub spec fn are_parallel(a: Edge, b: Edge) -> Bool {
-  (a.to.x - a.from.x) * (b.to.y - b.from.y) == (a.to.y - a.from.y) * (b.to.x - b.from.x)
 }
 
 // The track is that of one of the board's holes and one of the part's edges, and it has the shift.

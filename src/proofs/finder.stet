@@ -80,10 +80,6 @@ proof fn shifting_keeps_touch(track: Track, moved: Edge, hole: Point, shift: Spo
   prove inner == outer or inner == -outer
 }
 
-pub spec fn is_square_to(contact: Contact, edge: Edge) -> Bool {
-  (edge.to.x - edge.from.x) * contact.push_x + (edge.to.y - edge.from.y) * contact.push_y == 0
-}
-
 proof fn shifting_keeps_square(contact: Contact, edge: Edge, moved: Edge, shift: Spot) {
   require shift.divisor > 0, is_shifted_edge(edge, moved, shift), is_square_to(contact, moved)
   claim is_square_to(contact, edge)
@@ -121,19 +117,6 @@ proof fn peg_has_track(peg: Peg, start: Setup, placed: Setup, shift: Spot) {
   shifting_keeps_square(peg.wrench.contact, edge, moved, shift)
 }
 
-pub proof fn parallel_edges_are_pushed_alike(a: Contact, b: Contact, first: Edge, second: Edge) {
-  require is_square_to(a, first), is_square_to(b, second), tracks.are_parallel(first, second)
-  claim a.push_x * b.push_y == a.push_y * b.push_x
-
-  (x, y) = (first.to.x - first.from.x, first.to.y - first.from.y)
-  (u, v) = (second.to.x - second.from.x, second.to.y - second.from.y)
-  (along, across) = (x * b.push_x + y * b.push_y, x * v - y * u)
-
-  // So b is square to the first edge too, as a is.
-  products_cancel(along, u, -x, u * b.push_x + v * b.push_y, across, b.push_y)
-  products_cancel(along, v, -y, u * b.push_x + v * b.push_y, -across, b.push_x)  // In case u is 0.
-}
-
 proof fn held_tracks_meet(choice: Choice, a: Track, b: Track, c: Track, shift: Spot, start: Setup) {
   require choice.holds(), choice.has_four_points()
   require is_track_of(a, choice.a, shift, start),
@@ -141,7 +124,7 @@ proof fn held_tracks_meet(choice: Choice, a: Track, b: Track, c: Track, shift: S
     is_track_of(c, choice.c, shift, start)
   claim tracks.meet_at(a, b, c, shift, start)
 
-  if tracks.are_parallel(a.edge, b.edge) and tracks.are_parallel(a.edge, c.edge) {
+  if are_parallel(a.edge, b.edge) and are_parallel(a.edge, c.edge) {
     (first, second, third) =
       (choice.a.wrench.contact, choice.b.wrench.contact, choice.c.wrench.contact)
     parallel_edges_are_pushed_alike(first, second, a.edge, b.edge)

@@ -5,8 +5,8 @@ import ../grid { Fraction, Line, Span }
 import ../holding { Contact }
 import ../placing { Setup }
 import ../plane {
-  Spot, is_between, is_covered, is_inside, is_on_edge, is_same, misses, rise, run, side, spot_at,
-  steps_off,
+  Spot, are_parallel, is_between, is_covered, is_inside, is_on_edge, is_same, misses, rise, run,
+  side, spot_at, steps_off,
 }
 import ../rules {
   avoids, clamp_fits, clears, is_mounted, is_on_clamp, presses_on, reaches, spot_of,
@@ -226,4 +226,21 @@ pub proof fn clear_clamp_fits(clamp: Clamp, edge: Edge, setup: Setup) {
   } by {
     spot_is_outside(clamp, edge, setup.outline, spot)
   }
+}
+
+pub spec fn is_square_to(contact: Contact, edge: Edge) -> Bool {
+  (edge.to.x - edge.from.x) * contact.push_x + (edge.to.y - edge.from.y) * contact.push_y == 0
+}
+
+pub proof fn parallel_edges_are_pushed_alike(a: Contact, b: Contact, first: Edge, second: Edge) {
+  require is_square_to(a, first), is_square_to(b, second), are_parallel(first, second)
+  claim a.push_x * b.push_y == a.push_y * b.push_x
+
+  (x, y) = (first.to.x - first.from.x, first.to.y - first.from.y)
+  (u, v) = (second.to.x - second.from.x, second.to.y - second.from.y)
+  (along, across) = (x * b.push_x + y * b.push_y, x * v - y * u)
+
+  // So b is square to the first edge too, as a is.
+  products_cancel(along, u, -x, u * b.push_x + v * b.push_y, across, b.push_y)
+  products_cancel(along, v, -y, u * b.push_x + v * b.push_y, -across, b.push_x)  // In case u is 0.
 }

@@ -82,10 +82,10 @@ proof fn peg_is_complete(a: Peg, pegs: [Peg], clamps: [Clamp], start: Int, end: 
 }
 
 // Its pegs are in the list, in the list's order, and the first comes before `end`.
-pub spec fn Choice.has_pegs_from(self, pegs: [Peg], end: Int) -> Bool {
+pub spec fn has_pegs_from(choice: Choice, pegs: [Peg], end: Int) -> Bool {
   any first in 0..min(end, pegs.size) {
-    @a == pegs[first] and any second in first + 1..pegs.size {
-      @b == pegs[second] and any third in second + 1..pegs.size { @c == pegs[third] }
+    choice.a == pegs[first] and any second in first + 1..pegs.size {
+      choice.b == pegs[second] and any third in second + 1..pegs.size { choice.c == pegs[third] }
     }
   }
 }
@@ -94,7 +94,9 @@ proof fn start_is_complete(pegs: [Peg], clamps: [Clamp], end: Int) {
   require 0 <= end <= pegs.size
   claim every choice: Choice {
     choices_before(pegs, clamps, end).has(choice)
-      == (choice.has_pegs_from(pegs, end) and clamps.has(choice.clamp) and choice.has_four_points())
+      == (has_pegs_from(choice, pegs, end)
+        and clamps.has(choice.clamp)
+        and choice.has_four_points())
   }
 
   if end > 0 {
@@ -106,7 +108,7 @@ proof fn start_is_complete(pegs: [Peg], clamps: [Clamp], end: Int) {
 pub proof fn choices_are_complete(pegs: [Peg], clamps: [Clamp]) {
   claim every choice: Choice {
     choices(pegs, clamps).has(choice)
-      == (choice.has_pegs_from(pegs, pegs.size)
+      == (has_pegs_from(choice, pegs, pegs.size)
         and clamps.has(choice.clamp)
         and choice.has_four_points())
   }
