@@ -1,5 +1,4 @@
 // Finds every placement in which some arrangement holds the part, at each of the turns given.
-import ./clamps
 import ./geometry { Edge, Point }
 import ./holding { Contact }
 import ./job { Trial }
@@ -8,17 +7,16 @@ import ./placing { Placement, Setup, Turn }
 import ./plane { Spot, are_parallel, is_within, side, spot_at }
 import ./position { Position }
 import ./proofs/placement { is_square_to, parallel_edges_are_pushed_alike }
-import ./proofs/stand_ins { has_stand_in }
 import ./reach
 import ./rules { Choice, holds_in, is_held, peg_fits }
-import ./search
 import ./tracks { Track, is_in_cell, is_junction, shift_to }
 import ./turns { Turns }
+import ./widest { is_widest }
 
 part proofs/finder
 
-// `spread` is twice the area of its widest pegs' triangle, in squares of the grid.
-pub data Find { placement: Placement, spread: i128 }
+// `grid_spread` is twice the area of its widest pegs' triangle, in squares of the grid.
+pub data Find { placement: Placement, grid_spread: i128 }
 
 pub data Findings {
   turns: List<Turn> = [],  // Just those that were tried.
@@ -26,23 +24,11 @@ pub data Findings {
   skips_some: Bool,
 }
 
-// Some arrangement that holds has this spread, in squares of the grid, and none has a wider one.
-pub spec fn is_widest(spread: Int, setup: Setup) -> Bool {
-  opaque
-  square = setup.pitch * setup.pitch
-  (any choice: Choice {
-    holds_in(choice, setup) and choice.spread() / square == spread
-  })
-    and every choice: Choice {
-      if holds_in(choice, setup) { choice.spread() / square <= spread }
-    }
-}
-
 // If it's typed, the placement is within the limits and holds the part.
 pub spec fn Find.is_right(self, drawn: Setup) -> Bool {
   Trial(drawn, @placement) returns trial
     and is_held(trial.setup)
-    and is_widest(@spread, trial.setup)
+    and is_widest(@grid_spread, trial.setup)
 }
 
 // If the placement would hold the part when it's typed, it's among the finds.
@@ -79,7 +65,9 @@ pub fn find(drawn: Setup, turns: Turns) -> Findings {
   }
 
   claim every found in result.finds { found.is_right(drawn) }
-  claim every at in 1..result.finds.size { result.finds[at - 1].spread >= result.finds[at].spread }
+  claim every at in 1..result.finds.size {
+    result.finds[at - 1].grid_spread >= result.finds[at].grid_spread
+  }
 
   var findings = Findings { skips_some: turns.skips_some }
   for turn in turns.list {
@@ -96,7 +84,7 @@ pub fn find(drawn: Setup, turns: Turns) -> Findings {
     if sweep.skips_some { findings.skips_some = true }
   }
 
-  findings.finds.sort_by(found => -found.spread)
+  findings.finds.sort_by(found => -found.grid_spread)
   findings
 }
 
@@ -152,26 +140,10 @@ fn Sweep.try_positions(edit self, positions: [Position], drawn: Setup) {
 
     @tried.add(at)
     proof if Trial(drawn, placement) returns trial { are_held_alike(setup, trial.setup) }
-    if widest_spread(setup) is some(spread) {
-      found = Find { placement, spread }
+    if widest.grid_spread(setup) is some(grid_spread) {
+      found = Find { placement, grid_spread }
       prove found.is_right(drawn)
       @finds.push(found)
     }
   }
-}
-
-// Returns none if nothing holds the part.
-fn widest_spread(setup: Setup) -> i128? {
-  claim (result is not none) == is_held(setup)
-  claim if result is some(spread) { is_widest(spread, setup) }
-
-  (all_pegs, all_clamps) = (pegs.find(setup).usable, clamps.find(setup).usable)
-  widest = search.widest_spread(all_pegs, all_clamps)
-  prove every wanted: Choice {
-    if holds_in(wanted, setup) { widest is some(spread) and wanted.spread() <= spread }
-  } by {
-    has_stand_in(all_pegs, all_clamps, wanted, setup)
-  }
-
-  (try widest) / (i128(setup.pitch) * setup.pitch)
 }

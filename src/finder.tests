@@ -29,7 +29,7 @@ test "ties go to the earlier turn, then the smaller y, then the smaller x" {
   keys = finds.map(found => {
     at = found.placement.at
     (
-      -found.spread,
+      -found.grid_spread,
       found.placement.turn.run,
       F64(at.y) / F64(at.divisor),
       F64(at.x) / F64(at.divisor),

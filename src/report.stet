@@ -5,10 +5,11 @@ import ./geometry { Point }
 import ./job { Trial }
 import ./pegs { Peg, Pegs }
 import ./placing { Distance, Setup }
+import ./proofs/choices { choices }
 import ./proofs/stand_ins { does_the_same, has_stand_in }
 import ./rounding { Notation }
 import ./rules { Choice, are_alike, has_every_clamp, has_every_peg, is_allowed }
-import ./search { Arrangement, Fixture, choices, count_as_good }
+import ./search { Arrangement, Fixture, count_as_good }
 import ./wording
 
 part proofs/report

@@ -1,10 +1,12 @@
 // Tries every three pegs with every clamp.
-import ./banks
 import ./clamps { Clamp }
 import ./geometry
-import ./holding { Contact, Motion, Nest }
+import ./holding { Motion, Nest }
 import ./pegs { Peg }
 import ./placing { Distance }
+import ./proofs/choices {
+  choices, choices_are_complete, choices_before, with_pair, with_peg, with_trio,
+}
 import ./rounding { Notation }
 import ./rules { Choice, are_in_different_holes, is_squarer }
 import ./way_out { WayOut, can_go_on }
@@ -225,76 +227,8 @@ fn ranks_above(a: Fixture, b: Fixture) -> Bool {
   a.arrangement.clamp.is_squarer_than(b.arrangement.clamp.value)
 }
 
-fn Arrangement.spread(self) -> i128 {
+pub fn Arrangement.spread(self) -> i128 {
   claim result == @choice().spread()
 
   geometry.bend(@a.hole, @b.hole, @c.hole).abs()
-}
-
-// If there's a spread, some arrangement that holds has it.
-pub spec fn is_reached(widest: i128?, pegs: [Peg], clamps: [Clamp]) -> Bool {
-  spread = widest else return true
-  any choice: Choice {
-    choice.is_made_of(pegs, clamps)
-      and choice.has_four_points()
-      and choice.holds()
-      and choice.spread() == spread
-  }
-}
-
-pub spec fn is_unbeaten(widest: i128?, judged: [Choice]) -> Bool {
-  every choice in judged {
-    if choice.holds() { widest is some(spread) and choice.spread() <= spread }
-  }
-}
-
-// The spread of the best fixture that a survey would find, or none if nothing holds. This counts
-// nothing, so it can pass over most sets of pegs.
-pub fn widest_spread(pegs: [Peg], clamps: [Clamp]) -> i128? {
-  proved require are_in_different_holes(pegs)
-  claim is_reached(result, pegs, clamps), is_unbeaten(result, choices(pegs, clamps))
-
-  all_banks = banks.split(clamps)
-  var widest: i128? = none
-  for first, a in pegs {
-    invariant is_reached(widest, pegs, clamps)
-    invariant is_unbeaten(widest, choices_before(pegs, clamps, first))
-
-    for second in first + 1..pegs.size {
-      invariant is_reached(widest, pegs, clamps)
-      invariant is_unbeaten(
-        widest,
-        choices_before(pegs, clamps, first) + with_peg(a, pegs, clamps, first + 1, second),
-      )
-
-      // If a third peg lets the part slide past any clamp, so do the others on its edge.
-      var useless: Contact? = none
-      for third in second + 1..pegs.size {
-        invariant if useless is some(known) {
-          banks.lets_slide(all_banks, a.wrench.contact, pegs[second].wrench.contact, known)
-        }
-
-        invariant is_reached(widest, pegs, clamps)
-        invariant is_unbeaten(
-          widest,
-          choices_before(pegs, clamps, first)
-            + with_peg(a, pegs, clamps, first + 1, second)
-            + with_pair(a, pegs[second], pegs, clamps, second + 1, third),
-        )
-
-        (b, c) = (pegs[second], pegs[third])
-        proof trio_is_complete(a, b, c, clamps)
-        spread = geometry.bend(a.hole, b.hole, c.hole).abs()
-        if widest is some(known) and known >= spread { continue }
-        if useless is some(known) and known.pushes_like(c.wrench.contact) { continue }
-        if not banks.stop_slides(all_banks, a.wrench.contact, b.wrench.contact, c.wrench.contact) {
-          useless = c.wrench.contact
-        } else if banks.have_holding_clamp(all_banks, a, b, c) {
-          widest = spread
-        }
-      }
-    }
-  }
-
-  widest
 }

@@ -76,10 +76,3 @@ test "no arrangement that holds is missed" (sketch: Sketch) {
 
   expect survey(all_pegs.usable, all_clamps.usable, Int.max_value()).best.size == expected
 }
-
-test "the widest spread is that of a survey's best fixture" (sketch: Sketch) {
-  setup = sketch.setup()
-  (all_pegs, all_clamps) = (pegs.find(setup).usable, clamps.find(setup).usable)
-  expect widest_spread(all_pegs, all_clamps)
-    == survey(all_pegs, all_clamps, 1).best.first().map(fixture => fixture.arrangement.spread())
-}

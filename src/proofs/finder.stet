@@ -178,7 +178,7 @@ proof fn only_junctions_hold(drawn: Setup, start: Trial, placement: Placement, p
 proof fn are_held_alike(a: Setup, b: Setup) {
   require reach.allow_the_same(a, b)
   claim is_held(a) == is_held(b)
-  claim every spread: Int { is_widest(spread, a) == is_widest(spread, b) }
+  claim every squares: Int { is_widest(squares, a) == is_widest(squares, b) }
 }
 
 // The position has been tried, or else it's beyond the limits and the user will be told.

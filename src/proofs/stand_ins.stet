@@ -10,8 +10,8 @@ import ../rules {
   Choice, are_alike, are_same_clamp, clamp_fits, has_every_clamp, has_every_peg, is_allowed,
   peg_fits, presses_on, spot_of,
 }
-import ../search { choices }
 import ../vectors { Triple }
+import ./choices { choices, choices_are_complete }
 import ./paths { products_cancel }
 import ./placement { parallel_edges_are_pushed_alike }
 
@@ -140,7 +140,7 @@ proof fn is_listed_in_some_order(
   } else if c < b {
     is_listed_in_some_order(pegs, clamps, a, c, b, clamp, wanted)
   } else {
-    search.choices_are_complete(pegs, clamps)
+    choices_are_complete(pegs, clamps)
     prove choices(pegs, clamps).has(Choice { a: pegs[a], b: pegs[b], c: pegs[c], clamp })
   }
 }
