@@ -144,13 +144,13 @@ Every three pegs are tried with every clamp. 100 places for each take about a se
 
 A point is "in" a shape if a ray from it crosses the outline an odd number of times. src/plane.stet says so without using any of the program's code.
 
-**The verdicts** (src/holding.stet, src/search.stet, src/way_out.stet, src/exact.stet)
+**The verdicts** (src/holding.stet, src/arrangements.stet, src/way_out.stet, src/exact.stet)
 - The contacts of an accepted arrangement block every way in which the part could start to slide or turn.
 - A rejected arrangement has a motion that moves the part, and whose start none of its four contacts blocks.
 - That motion is marked as jamming if even the shortest move along it would drive a contact through the edge that it touches. Otherwise it isn't.
 - The direction that's worked out for a slide, and the sense and center for a turn, are exactly that motion's.
 
-**Nothing is missed** (src/report.stet, src/search.stet)
+**Nothing is missed** (src/report.stet, src/survey.stet, src/ranking.stet)
 - Every peg and every clamp that would meet the rules above is found, and every three pegs are judged with every clamp whose tip isn't on one of them.
 - So any arrangement that meets those rules and holds the part is listed, unless the list is full of ones that rank at least as high. The largest pegs' triangles come first, and among equal ones, the clamps that are nearest to square with their edges.
 

@@ -1,12 +1,12 @@
 // Draws fixtures as a sheet of panels, in SVG. Only the picture is rounded to pixels.
 import markup
+import ./arrangements { Arrangement, Fixture }
 import ./geometry { Point, Polygon }
 import ./holding { Contact }
 import ./job { Trial }
 import ./placing { Setup }
 import ./report { Coverage }
 import ./rounding { Notation }
-import ./search { Arrangement, Fixture }
 import ./wording
 
 // These are in pixels.

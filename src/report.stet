@@ -1,4 +1,5 @@
-// Searches one placement, and writes up what was found.
+// Surveys one placement, and writes up what was found.
+import ./arrangements { Arrangement, Fixture }
 import ./clamps { Clamp, Clamps }
 import ./finder { Findings }
 import ./geometry { Point }
@@ -7,9 +8,10 @@ import ./pegs { Peg, Pegs }
 import ./placing { Distance, Setup }
 import ./proofs/choices { choices }
 import ./proofs/stand_ins { does_the_same, has_stand_in }
+import ./ranking { count_as_good, is_best_first, is_kept_or_beaten, ranking_is_consistent }
 import ./rounding { Notation }
 import ./rules { Choice, are_alike, has_every_clamp, has_every_peg, is_allowed }
-import ./search { Arrangement, Fixture, count_as_good }
+import ./survey { Limit, Survey }
 import ./wording
 
 part proofs/report
@@ -29,18 +31,18 @@ pub fn try_placement(
   number: Int,
   title: Str,
   trial: Trial,
-  limit: search.Limit,
+  limit: Limit,
   notation: Notation,
   print: fn(Str),
 ) -> List<Fixture> {
   claim every fixture in result { is_allowed(fixture.arrangement.choice(), trial.setup) }
   claim misses_nothing(result, trial.setup, limit)
-  claim result.size <= limit, search.is_best_first(result)
+  claim result.size <= limit, is_best_first(result)
 
   // The notation plays no part in which are listed, or in their order.
   claim identical(
     result,
-    search.survey(pegs.find(trial.setup).usable, clamps.find(trial.setup).usable, limit).best,
+    Survey(pegs.find(trial.setup).usable, clamps.find(trial.setup).usable, limit).best,
   )
 
   (all_pegs, all_clamps) = (pegs.find(trial.setup), clamps.find(trial.setup))
@@ -52,24 +54,24 @@ pub fn try_placement(
   print(heading("  Ruled out", places.size, limit))
   for place in places.first_items(limit) { print("    {place.describe(scale, notation)}") }
 
-  survey = search.survey(all_pegs.usable, all_clamps.usable, limit)
-  print(heading("  Holding", survey.accepted, limit))
-  for index, fixture in survey.best {
+  verdicts = Survey(all_pegs.usable, all_clamps.usable, limit)
+  print(heading("  Holding", verdicts.accepted, limit))
+  for index, fixture in verdicts.best {
     print("    {label(number, index)}  {describe(fixture.arrangement, trial.setup, notation)}")
   }
 
   // There can be millions of rejections, so they're found again here and never kept.
-  print(heading("  Rejected", survey.rejected, limit))
+  print(heading("  Rejected", verdicts.rejected, limit))
   var listed = 0
-  search.each_rejection(all_pegs.usable, all_clamps.usable, rejection => {
+  survey.each_rejection(all_pegs.usable, all_clamps.usable, rejection => {
     print("    {describe(rejection.arrangement, trial.setup, notation)}")
     print("      {wording.escape(rejection.way_out(scale, notation), scale)}")
     listed += 1
     listed < limit
   })
 
-  proof nothing_is_missed(survey.best, all_pegs.usable, all_clamps.usable, trial.setup, limit)
-  survey.best
+  proof nothing_is_missed(verdicts.best, all_pegs.usable, all_clamps.usable, trial.setup, limit)
+  verdicts.best
 }
 
 // Whether every placement was tried, and so what can be said if none of those holds the part.
@@ -79,7 +81,7 @@ pub table Coverage | empty_message: Str {
 }
 
 // Begins the report of a search for placements.
-pub fn summarize(findings: Findings, limit: search.Limit, print: fn(Str)) {
+pub fn summarize(findings: Findings, limit: Limit, print: fn(Str)) {
   print("Turns: " + findings.turns.map(wording.turn).join(" "))
   print(heading("Found", findings.finds.size, limit))
   if findings.skips_some {

@@ -1,6 +1,7 @@
 // Puts positions and motions into words, in the job's own units.
 import big { Integer }
 import decimal
+import ./arrangements { Arrangement }
 import ./clamps { Clamp }
 import ./exact { Length }
 import ./geometry { Point }
@@ -8,7 +9,6 @@ import ./holding { Motion }
 import ./job { decimal_places }
 import ./placing { Distance, Placement, Turn }
 import ./rounding { Notation }
-import ./search { Arrangement }
 import ./way_out { WayOut }
 
 pub fn placement(placed: Placement, notation: Notation) -> Text {

@@ -10,7 +10,7 @@ proof fn nothing_is_missed(
 ) {
   require has_every_peg(pegs, setup), has_every_clamp(clamps, setup)
   require every choice in choices(pegs, clamps) {
-    if choice.holds() { search.is_kept_or_beaten(choice, listed, limit) }
+    if choice.holds() { is_kept_or_beaten(choice, listed, limit) }
   }
 
   claim misses_nothing(listed, setup, limit)
@@ -30,6 +30,6 @@ proof fn nothing_is_missed(
       }
     }
   } by {
-    search.ranking_is_consistent()
+    ranking_is_consistent()
   }
 }

@@ -1,5 +1,5 @@
 // Why sorting fixtures and cutting them down keeps the best.
-part of search
+part of ranking
 
 // No two choices beat each other, and if one beats another, a third can't tie with both.
 pub proof fn ranking_is_consistent() {
@@ -21,7 +21,7 @@ proof fn angles_are_ordered(a: Clamp, b: Clamp, c: Clamp) {
 }
 
 // Once fixtures are in order, cutting them down to the limit loses none that isn't beaten.
-proof fn cutting_keeps_best(fixtures: [Fixture], limit: Int) {
+pub proof fn cutting_keeps_best(fixtures: [Fixture], limit: Int) {
   require is_best_first(fixtures), limit >= 0
 
   spec kept = fixtures[..min(limit, fixtures.size)]

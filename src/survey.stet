@@ -1,91 +1,15 @@
-// Tries every three pegs with every clamp.
+// Surveys one placement, by trying every three pegs with every clamp.
+import ./arrangements { Arrangement, Fixture, Rejection, Verdict, judge }
 import ./clamps { Clamp }
-import ./geometry
-import ./holding { Motion, Nest }
+import ./holding { Nest }
 import ./pegs { Peg }
-import ./placing { Distance }
 import ./proofs/choices {
   choices, choices_are_complete, choices_before, with_pair, with_peg, with_trio,
 }
-import ./rounding { Notation }
-import ./rules { Choice, are_in_different_holes, is_squarer }
-import ./way_out { WayOut, can_go_on }
-
-part proofs/search
-
-pub data Arrangement { a: Frozen<Peg>, b: Frozen<Peg>, c: Frozen<Peg>, clamp: Frozen<Clamp> }
-
-pub spec fn Arrangement.choice(self) -> Choice {
-  Choice { a: @a.value, b: @b.value, c: @c.value, clamp: @clamp.value }
+import ./ranking {
+  cutting_keeps_best, is_best_first, is_kept_or_beaten, ranking_is_consistent, ranks_above,
 }
-
-pub spec fn is_best_first(fixtures: [Fixture]) -> Bool {
-  every at, fixture in fixtures {
-    every earlier in 0..at {
-      not fixture.arrangement.choice().beats(fixtures[earlier].arrangement.choice())
-    }
-  }
-}
-
-pub spec fn count_as_good(fixtures: [Fixture], choice: Choice) -> Int {
-  fixtures.count(fixture => not choice.beats(fixture.arrangement.choice()))
-}
-
-// The choice is among the fixtures, or else `limit` of them are at least as good.
-pub spec fn is_kept_or_beaten(choice: Choice, fixtures: [Fixture], limit: Int) -> Bool {
-  (any fixture in fixtures { fixture.arrangement.choice() == choice })
-    or count_as_good(fixtures, choice) >= limit
-}
-
-// An arrangement that holds the part.
-pub type Fixture { pub readonly arrangement: Arrangement }
-  claim @arrangement.choice().holds(), @arrangement.choice().has_four_points()
-
-pub type Rejection { pub readonly arrangement: Arrangement, pub readonly motion: read Motion }
-  claim @arrangement.choice().allows(@motion), @arrangement.choice().has_four_points()
-
-// The motion to show for a rejection, and whether it jams once it has started.
-pub fn Rejection.way_out(self, scale: Distance, notation: Notation) -> WayOut {
-  spec choice = @arrangement.choice()
-  claim choice.allows(result.motion)
-  claim result.jams == not can_go_on(result.motion.value(), [
-    choice.a.wrench,
-    choice.b.wrench,
-    choice.c.wrench,
-    choice.clamp.wrench,
-  ])
-
-  Arrangement { a, b, c, clamp } = @arrangement
-  wrenches = [a.wrench, b.wrench, c.wrench, clamp.wrench]
-  way = way_out.find(wrenches, @motion)
-  if notation is :decimals { way.rounded(wrenches, scale) } else { way }
-}
-
-type Verdict = accepted(Fixture) | rejected(Rejection)
-
-// Returns none if the clamp's tip is on one of the pegs. As a call, it would slow a search by 6%.
-inline fn judge(take arrangement: Arrangement, nest: Nest) -> Verdict? {
-  from nest
-  spec choice = (old arrangement).choice()
-  proved require nest.a == choice.a.wrench.contact,
-    nest.b == choice.b.wrench.contact,
-    nest.c == choice.c.wrench.contact
-  proved require choice.a.hole != choice.b.hole,
-    choice.a.hole != choice.c.hole,
-    choice.b.hole != choice.c.hole
-  claim if result is some(verdict) { verdict.choice() == choice }
-  claim (result is none) == not choice.has_four_points()
-
-  if arrangement.has_clamp_on_peg() { return none }
-  match nest.escape(arrangement.clamp.wrench) {
-    some(motion) => :rejected(Rejection { arrangement, motion })
-    none => :accepted(Fixture { arrangement })
-  }
-}
-
-pub fn Arrangement.holes(self) -> [geometry.Point; 3] { [@a.hole, @b.hole, @c.hole] }
-
-fn Arrangement.has_clamp_on_peg(self) -> Bool { @holes().any(hole => @clamp.has_tip_at(hole)) }
+import ./rules { Choice, are_in_different_holes }
 
 // Passes on each rejection in turn, for as long as `visit` returns true.
 pub fn each_rejection(pegs: [Peg], clamps: [Clamp], visit: fn(Rejection) -> Bool) {
@@ -126,7 +50,7 @@ pub type Survey {
 pub type Limit = Int where it >= 0
 
 // Judges every arrangement, and keeps up to `limit` fixtures, the best first.
-pub fn survey(pegs: [Peg], clamps: [Clamp], limit: Limit) -> Survey {
+pub fn Survey.new(pegs: [Peg], clamps: [Clamp], limit: Limit) -> Survey {
   proved require are_in_different_holes(pegs)
   claim result.accepted == choices(pegs, clamps).count(choice => choice.holds())
   claim result.accepted + result.rejected == choices(pegs, clamps).size
@@ -183,13 +107,6 @@ fn Survey.try_clamps(
   }
 }
 
-spec fn Verdict.choice(self) -> Choice {
-  match self {
-    :accepted(fixture) => fixture.arrangement.choice()
-    :rejected(rejection) => rejection.arrangement.choice()
-  }
-}
-
 fn Survey.add(edit self, verdict: Verdict) {
   claim @judged == old @judged + [verdict.choice()], @limit == old @limit
 
@@ -216,19 +133,4 @@ fn Survey.keep_best(edit self) {
   @best.sort_with(ranks_above)
   proof cutting_keeps_best(@best, @limit)
   @best.truncate(@limit)
-}
-
-// Pegs that are far apart locate a part more accurately, and a square clamp isn't pushed sideways.
-fn ranks_above(a: Fixture, b: Fixture) -> Bool {
-  claim result == a.arrangement.choice().beats(b.arrangement.choice())
-
-  (spread, other_spread) = (a.arrangement.spread(), b.arrangement.spread())
-  if spread != other_spread { return spread > other_spread }
-  a.arrangement.clamp.is_squarer_than(b.arrangement.clamp.value)
-}
-
-pub fn Arrangement.spread(self) -> i128 {
-  claim result == @choice().spread()
-
-  geometry.bend(@a.hole, @b.hole, @c.hole).abs()
 }
