@@ -16,8 +16,6 @@ pub spec fn Arrangement.choice(self) -> Choice {
 
 pub fn Arrangement.holes(self) -> [Point; 3] { [@a.hole, @b.hole, @c.hole] }
 
-fn Arrangement.has_clamp_on_peg(self) -> Bool { @holes().any(hole => @clamp.has_tip_at(hole)) }
-
 // Twice the area of the pegs' triangle.
 pub fn Arrangement.spread(self) -> i128 {
   claim result == @choice().spread()
@@ -71,7 +69,7 @@ pub inline fn judge(take arrangement: Arrangement, nest: Nest) -> Verdict? {
   claim if result is some(verdict) { verdict.choice() == choice }
   claim (result is none) == not choice.has_four_points()
 
-  if arrangement.has_clamp_on_peg() { return none }
+  if arrangement.clamp.has_tip_on(arrangement.holes()) { return none }
   match nest.escape(arrangement.clamp.wrench) {
     some(motion) => :rejected(Rejection { arrangement, motion })
     none => :accepted(Fixture { arrangement })

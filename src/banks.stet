@@ -92,7 +92,7 @@ fn bisect(clamps: [Clamp], nest: Nest, a: Peg, b: Peg, c: Peg) -> Bool {
       proof escapes_half(clamps, middle, motion.value(), a, b, c)
       bisect(if motion.z.sign() < 0 { after } else { before }, nest, a, b, c)
     }
-    none => not [a.hole, b.hole, c.hole].any(hole => clamp.has_tip_at(hole))
+    none => not clamp.has_tip_on([a.hole, b.hole, c.hole])
       or bisect(before, nest, a, b, c)
       or bisect(after, nest, a, b, c)
   }

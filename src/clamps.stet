@@ -141,9 +141,9 @@ fn obstacle_to(body: Span, mount: Point, edge: Edge, setup: Setup) -> Obstacle? 
 }
 
 // Pegs stand on the outline, so the tip is the only part of a usable clamp that could meet one.
-pub fn Clamp.has_tip_at(self, hole: Point) -> Bool {
+pub fn Clamp.has_tip_on(self, pegs: [Point; 3]) -> Bool {
   tip = @wrench.contact
-  tip.x == i128(hole.x) * tip.divisor and tip.y == i128(hole.y) * tip.divisor
+  pegs.any(hole => tip.x == i128(hole.x) * tip.divisor and tip.y == i128(hole.y) * tip.divisor)
 }
 
 // True if it's nearer than the other to square with the edge that it touches.
