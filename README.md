@@ -154,7 +154,7 @@ A point is "in" a shape if a ray from it crosses the outline an odd number of ti
 - Every peg and every clamp that would meet the rules above is found, and every three pegs are judged with every clamp whose tip isn't on one of them.
 - So any arrangement that meets those rules and holds the part is listed, unless the list is full of ones that rank at least as high. The largest pegs' triangles come first, and among equal ones, the clamps that are nearest to square with their edges.
 
-**The search for placements** (src/finder.stet, src/tracks.stet, src/widest.stet, src/banks.stet, src/reach.stet, src/position.stet)
+**The search for placements** (src/search.stet, src/tracks.stet, src/widest.stet, src/banks.stet, src/reach.stet, src/position.stet)
 - Every placement found is within the limits, and some arrangement that meets the rules above holds the part there.
 - At each turn that's tried, no position that holds the part is missed, if it's within the limits and its x and y are from 0 up to the pitch.
 - The search says so if it skips a turn on its list. Making that list, from your `turns` or from the part's edges, is only tested.

@@ -56,7 +56,7 @@ pub spec fn Verdict.choice(self) -> Choice {
   }
 }
 
-// Returns none if the clamp's tip is on one of the pegs. As a call, it would slow a search by 6%.
+// Returns none if the clamp's tip is on one of the pegs. As a call, it would slow a survey by 6%.
 pub inline fn judge(take arrangement: Arrangement, nest: Nest) -> Verdict? {
   from nest
   spec choice = (old arrangement).choice()

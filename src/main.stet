@@ -3,11 +3,11 @@ import cli
 import io
 import system
 import ./drawing { Panel }
-import ./finder
 import ./job { Job, Trial }
 import ./placing { Setup }
 import ./report { Coverage }
 import ./rounding { Notation }
+import ./search
 import ./turns { Turns }
 import ./wording
 
@@ -55,7 +55,7 @@ fn protect_from_drawing(input: io.Stat, options: Options) {
 
 // Searches, says what was found, and returns the placements to list.
 fn find_trials(drawn: Setup, turns: Turns, limit: Int) -> (List<Trial>, Coverage) {
-  findings = finder.find(drawn, turns)
+  findings = search.find(drawn, turns)
   report.summarize(findings, limit, line => Console.print(line))
   trials = findings.finds.first_items(limit).map(found => {
     Trial(drawn, found.placement) catch _ { panic("a placement that's found is within the limits") }

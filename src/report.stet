@@ -1,7 +1,6 @@
 // Surveys one placement, and writes up what was found.
 import ./arrangements { Arrangement, Fixture }
 import ./clamps { Clamp, Clamps }
-import ./finder { Findings }
 import ./geometry { Point }
 import ./job { Trial }
 import ./pegs { Peg, Pegs }
@@ -11,6 +10,7 @@ import ./proofs/stand_ins { does_the_same, has_stand_in }
 import ./ranking { count_as_good, is_best_first, is_kept_or_beaten, ranking_is_consistent }
 import ./rounding { Notation }
 import ./rules { Choice, are_alike, has_every_clamp, has_every_peg, is_allowed }
+import ./search { Findings }
 import ./survey { Limit, Survey }
 import ./wording
 

@@ -1,5 +1,5 @@
 // Why the part can only be held at a junction.
-part of finder
+part of search
 
 // The setup has the part's edges where the placement puts them, on a board that's scaled to suit.
 spec fn is_set_up(setup: Setup, drawn: Setup, placement: Placement) -> Bool {

@@ -1,4 +1,4 @@
-// Finds every placement in which some arrangement holds the part, at each of the turns given.
+// Searches for every placement in which some arrangement holds the part, at each turn given.
 import ./geometry { Edge, Point }
 import ./holding { Contact }
 import ./job { Trial }
@@ -13,7 +13,7 @@ import ./tracks { Track, is_in_cell, is_junction, shift_to }
 import ./turns { Turns }
 import ./widest { is_widest }
 
-part proofs/finder
+part proofs/search
 
 // `grid_spread` is twice the area of its widest pegs' triangle, in squares of the grid.
 pub data Find { placement: Placement, grid_spread: i128 }
