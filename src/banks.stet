@@ -45,7 +45,7 @@ pub fn stop_slides(banks: [Bank], a: Contact, b: Contact, c: Contact) -> Bool {
   claim result or lets_slide(banks, a, b, c)
 
   proof sliding_isnt_holding(banks, a, b, c)
-  not holding.are_parallel(a, b, c) and banks.any(bank => bank.stops_slides(a, b, c))
+  not holding.have_parallel_pushes(a, b, c) and banks.any(bank => bank.stops_slides(a, b, c))
 }
 
 pub fn have_holding_clamp(banks: [Bank], a: Peg, b: Peg, c: Peg) -> Bool {

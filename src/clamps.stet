@@ -4,8 +4,8 @@ import ./grid { Axis, Fraction, Line, Span }
 import ./holding { Contact, Wrench }
 import ./placing { Setup }
 import ./plane { Spot, is_covered, is_on_edge, is_same, rise, run, side, spot_at }
+import ./proofs/fitting { body_covers_clamp, clear_clamp_fits, is_body_of }
 import ./proofs/paths { in_order, products_cancel, stays_between }
-import ./proofs/placement { body_covers_clamp, clear_clamp_fits, is_body_of }
 import ./rules {
   are_same_clamp, clamp_fits, clears, has_clamp, has_every_clamp, is_mounted, is_on_clamp,
   is_squarer, presses_on, reaches, spot_of,

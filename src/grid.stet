@@ -3,7 +3,7 @@ import ./bounds
 import ./geometry { Coordinate, Edge, Point, Polygon }
 import ./placing { Distance }
 import ./plane { Spot, is_on_edge }
-import ./proofs/placement { lies_along, overlap_has_spot, part_way, shared_spot_overlaps }
+import ./proofs/fitting { lies_along, overlap_has_spot, part_way, shared_spot_overlaps }
 
 pub type Axis = row | column
 

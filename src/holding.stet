@@ -39,7 +39,7 @@ pub spec fn push_in_parallel(a: Contact, b: Contact, c: Contact) -> Bool {
 }
 
 // A part can slide either way past three such pegs, and no clamp blocks both.
-pub fn are_parallel(a: Contact, b: Contact, c: Contact) -> Bool {
+pub fn have_parallel_pushes(a: Contact, b: Contact, c: Contact) -> Bool {
   claim result == push_in_parallel(a, b, c)
 
   i128(a.push_x) * b.push_y == i128(a.push_y) * b.push_x

@@ -19,13 +19,13 @@ const max_pitches_around = 100_000
 
 type Number = Decimal(4)
 type Offset = Number where -10_000_000 <= it <= 10_000_000
-type Length = Number where 0 < it <= 10_000_000
+type LengthEntry = Number where 0 < it <= 10_000_000
 type Pair = (Offset, Offset)
 type TurnEntry = (i32, i32)
 
 data JobFile is Json {
-  pitch: Length,
-  clamp_length: Length?,
+  pitch: LengthEntry,
+  clamp_length: LengthEntry?,
   part: List<Pair>,
   cutter_areas: List<List<Pair>> = [],
 
@@ -34,12 +34,12 @@ data JobFile is Json {
   turns: List<TurnEntry>??,
 }
 
-data PlacementEntry { at: (Coordinate, Coordinate), turn: TurnEntry = (1, 0) }
+data PlacementEntry { at: (CoordinateEntry, CoordinateEntry), turn: TurnEntry = (1, 0) }
 
-type Coordinate = number(Offset) | fraction(Fraction)
-type Fraction = Quotient where it.is_within(10_000_000), "must be -10000000 to 10000000"
+type CoordinateEntry = number(Offset) | fraction(FractionEntry)
+type FractionEntry = Quotient where it.is_within(10_000_000), "must be -10000000 to 10000000"
 
-Coordinate is Json { tag = :untagged }
+CoordinateEntry is Json { tag = :untagged }
 
 // A search has the part as it was drawn.
 pub type Job = typed(List<Trial>) | search(Setup, Turns)
@@ -74,7 +74,7 @@ spec fn is_placed(shape: Polygon, corners: [Pair], placement: Placement) -> Bool
 }
 
 // The coordinate is count / divisor of the smallest units.
-spec fn Coordinate.equals(self, count: Int, divisor: Int) -> Bool {
+spec fn CoordinateEntry.equals(self, count: Int, divisor: Int) -> Bool {
   match self {
     :number(number) => number.units * divisor == count
     :fraction(fraction) =>
@@ -193,7 +193,7 @@ fn to_polygon(corners: [Pair], name: Str) -> Polygon {
 }
 
 // How many of the smallest units this is, as a fraction in its lowest terms.
-fn Coordinate.in_units(self) -> (Integer, Integer) {
+fn CoordinateEntry.in_units(self) -> (Integer, Integer) {
   claim result.1.value() > 0, @equals(result.0.value(), result.1.value())
 
   match self {
@@ -204,7 +204,7 @@ fn Coordinate.in_units(self) -> (Integer, Integer) {
 }
 
 // Only a position that's far beyond the limits has numbers too long for an i128.
-fn to_position(x: Coordinate, y: Coordinate) -> Position? {
+fn to_position(x: CoordinateEntry, y: CoordinateEntry) -> Position? {
   claim if result is some(at) { x.equals(at.x, at.divisor) and y.equals(at.y, at.divisor) }
 
   (top_x, bottom_x) = x.in_units()
@@ -222,7 +222,7 @@ fn to_position(x: Coordinate, y: Coordinate) -> Position? {
 
 // A coordinate is the same once it's multiplied above and below, and then put in other terms.
 proof fn keeps_value(
-  given: Coordinate,
+  given: CoordinateEntry,
   top: Int,
   bottom: Int,
   scale: Int,

@@ -4,7 +4,7 @@ import ./grid
 import ./holding { Contact, Wrench }
 import ./placing { Distance, Setup }
 import ./plane { is_on_edge, is_within, spot_at }
-import ./proofs/placement { same_spot_in_lowest_terms }
+import ./proofs/fitting { same_spot_in_lowest_terms }
 import ./proofs/sides { share_only_corners }
 import ./rules { are_in_different_holes, has_every_peg, peg_fits, takes_peg }
 

@@ -6,7 +6,7 @@ import ./pegs { Peg }
 import ./placing { Placement, Setup, Turn }
 import ./plane { Spot, are_parallel, is_within, side, spot_at }
 import ./position { Position }
-import ./proofs/placement { is_square_to, parallel_edges_are_pushed_alike }
+import ./proofs/fitting { is_square_to, parallel_edges_are_pushed_alike }
 import ./reach
 import ./rules { Choice, holds_in, is_held, peg_fits }
 import ./tracks { Track, is_in_cell, is_junction, shift_to }

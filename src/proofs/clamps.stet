@@ -44,7 +44,7 @@ pub proof fn line_is_crossed(clamp: Clamp, edge: Edge, setup: Setup) {
   claim comes_along(clamp, line_of(clamp), edge, setup), line_of(clamp).level % setup.pitch == 0
 
   (mount, tip) = (spot_at(clamp.mount), spot_of(clamp.wrench.contact))
-  placement.ahead_is_left(clamp.wrench.contact, edge, mount)
+  fitting.ahead_is_left(clamp.wrench.contact, edge, mount)
   (a, b) = (spot_at(edge.from), spot_at(edge.to))
   prove side(a, b, mount) < 0
   products_cancel(

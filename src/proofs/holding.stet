@@ -3,7 +3,7 @@ part of holding
 
 spec fn has_force(row: Triple) -> Bool { row.x != 0 or row.y != 0 }
 
-spec fn is_allowed(motion: Triple, a: Triple, b: Triple, c: Triple) -> Bool {
+spec fn gets_past(motion: Triple, a: Triple, b: Triple, c: Triple) -> Bool {
   is_nonzero(motion)
     and dot_product(a, motion) >= 0
     and dot_product(b, motion) >= 0
@@ -23,11 +23,9 @@ spec fn blocks_each(clamp: Triple, exits: [Motion]) -> Bool {
 
 // The pegs allow each exit, and whatever blocks them all blocks anything else that the pegs allow.
 spec fn are_exits(exits: [Motion], a: Triple, b: Triple, c: Triple) -> Bool {
-  (every exit in exits { is_allowed(exit.value(), a, b, c) }) and every clamp: Triple {
+  (every exit in exits { gets_past(exit.value(), a, b, c) }) and every clamp: Triple {
     every motion: Triple {
-      if blocks_each(clamp, exits) and is_allowed(motion, a, b, c) {
-        dot_product(clamp, motion) < 0
-      }
+      if blocks_each(clamp, exits) and gets_past(motion, a, b, c) { dot_product(clamp, motion) < 0 }
     }
   }
 }
@@ -62,14 +60,12 @@ proof fn cross_products_are_exits(exits: [Motion], a: Triple, b: Triple, c: Trip
   require exits[2].value() == cross_product(a, b)
   claim are_exits(exits, a, b, c)
 
-  prove is_allowed(cross_product(b, c), a, b, c)
-  prove is_allowed(cross_product(c, a), a, b, c)
-  prove is_allowed(cross_product(a, b), a, b, c)
+  prove gets_past(cross_product(b, c), a, b, c)
+  prove gets_past(cross_product(c, a), a, b, c)
+  prove gets_past(cross_product(a, b), a, b, c)
   prove every clamp: Triple {
     every motion: Triple {
-      if blocks_each(clamp, exits) and is_allowed(motion, a, b, c) {
-        dot_product(clamp, motion) < 0
-      }
+      if blocks_each(clamp, exits) and gets_past(motion, a, b, c) { dot_product(clamp, motion) < 0 }
     }
   } by {
     // The motion is a mix of the exits, weighted by how fast it leaves each peg.

@@ -12,8 +12,8 @@ import ../rules {
 }
 import ../vectors { Triple }
 import ./choices { choices, choices_are_complete }
+import ./fitting { parallel_edges_are_pushed_alike }
 import ./paths { products_cancel }
-import ./placement { parallel_edges_are_pushed_alike }
 
 spec fn act_alike(a: Contact, b: Contact) -> Bool {
   every motion: Triple { blocks(a, motion) == blocks(b, motion) }
