@@ -3,10 +3,10 @@ import markup
 import ./arrangements { Arrangement, Fixture }
 import ./geometry { Point, Polygon }
 import ./holding { Contact }
-import ./job { Trial }
 import ./placing { Setup }
 import ./report { Coverage }
 import ./rounding { Notation }
+import ./trials { Trial }
 import ./wording
 
 // These are in pixels.

@@ -1,8 +1,8 @@
 // Works out the numbers that the report prints for a length or a motion, with no rounding.
 import big { Integer, Nat }
 import ./holding { Motion }
-import ./job { units_per_whole }
 import ./placing { Distance }
+import ./units { units_per_whole }
 import ./vectors { Triple }
 
 // A decimal counts the smallest units, and a fraction is of the job's own unit.

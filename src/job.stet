@@ -8,18 +8,13 @@ import ./placing { Placement, Setup, Turn, unturned }
 import ./plane { Spot, is_on_loop, is_on_outline }
 import ./position { Position }
 import ./quotient { Quotient }
+import ./trials { Trial }
 import ./turns { Turns }
-
-// Once it's read, a length is a whole number of its smallest units.
-pub const decimal_places = 4
-pub const units_per_whole = 10.pow(decimal_places)
-
-// There's a place for each row or column that the outline crosses, and all of them are kept.
-const max_pitches_around = 100_000
+import ./units { max_wholes, units_per_whole }
 
 type Number = Decimal(4)
-type Offset = Number where -10_000_000 <= it <= 10_000_000
-type LengthEntry = Number where 0 < it <= 10_000_000
+type Offset = Number where -max_wholes <= it <= max_wholes
+type LengthEntry = Number where 0 < it <= max_wholes
 type Pair = (Offset, Offset)
 type TurnEntry = (i32, i32)
 
@@ -37,30 +32,16 @@ data JobFile is Json {
 data PlacementEntry { at: (CoordinateEntry, CoordinateEntry), turn: TurnEntry = (1, 0) }
 
 type CoordinateEntry = number(Offset) | fraction(FractionEntry)
-type FractionEntry = Quotient where it.is_within(10_000_000), "must be -10000000 to 10000000"
+
+// A condition's message can't name a constant, so a test checks that this one gives max_wholes.
+type FractionEntry = Quotient where it.is_within(max_wholes), "must be -10000000 to 10000000"
 
 CoordinateEntry is Json { tag = :untagged }
 
 // A search has the part as it was drawn.
 pub type Job = typed(List<Trial>) | search(Setup, Turns)
 
-pub data Trial { placement: Placement, setup: Setup }
 pub data Invalid { message: Text }
-
-// How a placement is beyond the limits.
-pub type Excess = too_large | too_many_holes
-
-// Placements that are typed and those that are found both go through this.
-pub fn Trial.new(drawn: Setup, placement: Placement) -> Trial {
-  claim never panics
-
-  setup = drawn.placed(placement) catch _ { fail Excess.too_large }
-  if setup.outline.length_along_axes() > max_pitches_around * setup.pitch {
-    fail Excess.too_many_holes
-  }
-
-  Trial { placement, setup }
-}
 
 spec fn points_of(corners: [Pair]) -> [Point] {
   corners.map(pair => Point { x: pair.0.units, y: pair.1.units })
@@ -82,16 +63,17 @@ spec fn CoordinateEntry.equals(self, count: Int, divisor: Int) -> Bool {
   }
 }
 
-spec fn Trial.is_asked_for(self, file: JobFile, entry: PlacementEntry) -> Bool {
-  entry.at.0.equals(@placement.at.x, @placement.at.divisor)
-    and entry.at.1.equals(@placement.at.y, @placement.at.divisor)
-    and @placement.turn.points_along(entry.turn.0, entry.turn.1)
-    and @setup.scale == @placement.turn.hypotenuse * @placement.at.divisor
-    and @setup.pitch == file.pitch.units * @setup.scale
-    and @setup.clamp_length == (file.clamp_length else file.pitch).units * @setup.scale
-    and is_placed(@setup.outline, file.part, @placement)
-    and @setup.cutter_areas.size == file.cutter_areas.size
-    and every at, area in file.cutter_areas { is_placed(@setup.cutter_areas[at], area, @placement) }
+spec fn is_asked_for(trial: Trial, file: JobFile, entry: PlacementEntry) -> Bool {
+  Trial { placement, setup } = trial
+  entry.at.0.equals(placement.at.x, placement.at.divisor)
+    and entry.at.1.equals(placement.at.y, placement.at.divisor)
+    and placement.turn.points_along(entry.turn.0, entry.turn.1)
+    and setup.scale == placement.turn.hypotenuse * placement.at.divisor
+    and setup.pitch == file.pitch.units * setup.scale
+    and setup.clamp_length == (file.clamp_length else file.pitch).units * setup.scale
+    and is_placed(setup.outline, file.part, placement)
+    and setup.cutter_areas.size == file.cutter_areas.size
+    and every at, area in file.cutter_areas { is_placed(setup.cutter_areas[at], area, placement) }
 }
 
 // A mistake in any placement or turn is found here, before a search begins.
@@ -122,7 +104,7 @@ pub fn parse(source: [u8]) -> Job {
 
 spec fn are_asked_for(trials: [Trial], file: JobFile, entries: [PlacementEntry]) -> Bool {
   trials.size == entries.size
-    and every at, entry in entries { trials[at].is_asked_for(file, entry) }
+    and every at, entry in entries { is_asked_for(trials[at], file, entry) }
 }
 
 fn to_trials(drawn: Setup, entries: [PlacementEntry]) -> List<Trial> {
@@ -243,7 +225,7 @@ fn to_turn(entry: TurnEntry, name: Str) -> Turn {
 fn to_trial(drawn: Setup, entry: PlacementEntry, name: Str) -> Trial {
   claim if succeeds {
     every file: JobFile {
-      if file.describes(drawn) { result.is_asked_for(file, entry) }
+      if file.describes(drawn) { is_asked_for(result, file, entry) }
     }
   }
 
@@ -257,17 +239,5 @@ fn to_trial(drawn: Setup, entry: PlacementEntry, name: Str) -> Trial {
 fn place(drawn: Setup, placement: Placement, name: Str) -> Trial {
   Trial(drawn, placement) catch excess {
     fail Invalid { message: "{name} {excess.explain(placement)}" }
-  }
-}
-
-fn Excess.explain(self, placement: Placement) -> Text {
-  match self {
-    :too_large => {
-      cause = if placement.at.divisor == 1 { "its turn" } else { "its turn and its fractions" }
-      scale = Integer.from_i128(placement.at.divisor).mul_int(placement.turn.hypotenuse)
-      "is too large: with {cause}, nothing may exceed 10000000 / {scale}"
-    }
-    :too_many_holes =>
-      "has too many holes to try: the outline may be at most {max_pitches_around} pitches long"
   }
 }

@@ -91,6 +91,11 @@ test "a position's fractions divide the limit, by their least common divisor" {
     == "placement 1 has a fraction that's too fine"
 }
 
+test "a number and a fraction that are beyond the limit are told what it is" {
+  expect complaint(`"at": [1,`, each(`"at": [10000001,`, `"at": ["10000001/1",`))
+    == "\"placements[0].at[0]\": must be -{max_wholes} to {max_wholes}"
+}
+
 test "a pitch that's far too fine for the part is refused" {
   expect parse(sample.replace("0.5", "0.0001").replace("[2, 0]", "[10000, 0]")) fails Invalid {
     message: "placement 1 has too many holes to try: the outline may be at most 100000 pitches long",

@@ -3,11 +3,12 @@ import cli
 import io
 import system
 import ./drawing { Panel }
-import ./job { Job, Trial }
+import ./job { Job }
 import ./placing { Setup }
 import ./report { Coverage }
 import ./rounding { Notation }
 import ./search
+import ./trials { Trial }
 import ./turns { Turns }
 import ./wording
 

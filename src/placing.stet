@@ -8,11 +8,9 @@ import ./plane {
 }
 import ./position { Position }
 import ./proofs/paths { Weights, between_is_mix, is_mix, mix_is_between, weights_of }
+import ./units { max_extent }
 
 part proofs/placing
-
-// A tenth of a coordinate's range, which leaves room to mount a clamp beyond the part.
-const max_extent = 100_000_000_000
 
 pub type Distance = Int where 1 <= it <= max_extent
 

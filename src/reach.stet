@@ -3,7 +3,6 @@
 import ./bounds { Bounds }
 import ./clamps { Clamp }
 import ./geometry { Edge, Point, Polygon }
-import ./job { Excess, Trial }
 import ./pegs { Peg }
 import ./placing { Placement, Setup }
 import ./plane { Spot, is_covered, is_on_edge, spot_at }
@@ -11,6 +10,7 @@ import ./proofs/paths { in_order }
 import ./rules {
   Choice, avoids, clamp_fits, is_allowed, is_mounted, is_on_clamp, peg_fits, reaches, spot_of,
 }
+import ./trials { Excess, Trial }
 
 part proofs/reach
 

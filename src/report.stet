@@ -2,7 +2,6 @@
 import ./arrangements { Arrangement, Fixture }
 import ./clamps { Clamp, Clamps }
 import ./geometry { Point }
-import ./job { Trial }
 import ./pegs { Peg, Pegs }
 import ./placing { Distance, Setup }
 import ./proofs/choices { choices }
@@ -12,6 +11,7 @@ import ./rounding { Notation }
 import ./rules { Choice, are_alike, has_every_clamp, has_every_peg, is_allowed }
 import ./search { Findings }
 import ./survey { Limit, Survey }
+import ./trials { Trial }
 import ./wording
 
 part proofs/report

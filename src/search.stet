@@ -1,7 +1,6 @@
 // Searches for every placement in which some arrangement holds the part, at each turn given.
 import ./geometry { Edge, Point }
 import ./holding { Contact }
-import ./job { Trial }
 import ./pegs { Peg }
 import ./placing { Placement, Setup, Turn }
 import ./plane { Spot, are_parallel, is_within, side, spot_at }
@@ -10,6 +9,7 @@ import ./proofs/fitting { is_square_to, parallel_edges_are_pushed_alike }
 import ./reach
 import ./rules { Choice, holds_in, is_held, peg_fits }
 import ./tracks { Track, is_in_cell, is_junction, shift_to }
+import ./trials { Trial }
 import ./turns { Turns }
 import ./widest { is_widest }
 

@@ -6,9 +6,9 @@ import ./clamps { Clamp }
 import ./exact { Length }
 import ./geometry { Point }
 import ./holding { Motion }
-import ./job { decimal_places }
 import ./placing { Distance, Placement, Turn }
 import ./rounding { Notation }
+import ./units { decimal_places }
 import ./way_out { WayOut }
 
 pub fn placement(placed: Placement, notation: Notation) -> Text {
