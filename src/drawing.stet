@@ -1,10 +1,10 @@
 // Draws fixtures as a sheet of panels, in SVG. Only the picture is rounded to pixels.
 import markup
 import ./arrangements { Arrangement, Fixture }
+import ./coverage { Coverage }
 import ./geometry { Point, Polygon }
 import ./holding { Contact }
 import ./placing { Setup }
-import ./report { Coverage }
 import ./rounding { Notation }
 import ./trials { Trial }
 import ./wording
@@ -141,11 +141,6 @@ const legend: Html = """
   <tspan dx='4'>Arrows: pushes.</tspan>
   """
 
-table empty_caption(coverage: Coverage) -> Html {
-  :complete => "No arrangement holds the part."
-  :partial  => "Nothing was found, but some placements weren't tried."
-}
-
 pub fn sheet(panels: [Panel], notation: Notation, coverage: Coverage) -> Text {
   columns = panels.size.clamp(1, max_columns)
   panel_width = (panels.map(panel => panel.width()).max() else board_size) + margin
@@ -158,7 +153,7 @@ pub fn sheet(panels: [Panel], notation: Notation, coverage: Coverage) -> Text {
     drawn.push(panel.draw(x, y, notation))
   }
 
-  caption: Html = if panels.is_empty() { empty_caption(coverage) } else { legend }
+  caption: Html = if panels.is_empty() { coverage.empty_caption() } else { legend }
   picture: Html = """
     <svg xmlns='http://www.w3.org/2000/svg'
       width='{width}' height='{height}' viewBox='0 0 {width} {height}'>

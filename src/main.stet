@@ -2,10 +2,11 @@
 import cli
 import io
 import system
+import ./coverage { Coverage }
 import ./drawing { Panel }
 import ./job { Job }
 import ./placing { Setup }
-import ./report { Coverage }
+import ./report
 import ./rounding { Notation }
 import ./search
 import ./trials { Trial }
@@ -62,7 +63,7 @@ fn find_trials(drawn: Setup, turns: Turns, limit: Int) -> (List<Trial>, Coverage
     Trial(drawn, found.placement) catch _ { panic("a placement that's found is within the limits") }
   })
 
-  (trials, if findings.skips_some { :partial } else { :complete })
+  (trials, findings.coverage)
 }
 
 fn run(options: Options) {
@@ -103,7 +104,7 @@ fn run(options: Options) {
   }
 
   if panels.is_empty() {
-    fail Failure { exit_code: 1, message: coverage.empty_message }
+    fail Failure { exit_code: 1, message: coverage.empty_message() }
   }
 }
 

@@ -74,19 +74,11 @@ pub fn try_placement(
   verdicts.best
 }
 
-// Whether every placement was tried, and so what can be said if none of those holds the part.
-pub table Coverage | empty_message: Str {
-  complete         | "no arrangement holds the part"
-  partial          | "nothing was found, but some placements weren't tried"
-}
-
 // Begins the report of a search for placements.
 pub fn summarize(findings: Findings, limit: Limit, print: fn(Str)) {
   print("Turns: " + findings.turns.map(wording.turn).join(" "))
   print(heading("Found", findings.finds.size, limit))
-  if findings.skips_some {
-    print("Some placements were beyond the limits, and weren't tried")
-  }
+  if findings.coverage.warning() is some(warning) { print(warning) }
 }
 
 // What a fixture is called, in the report and in the drawing.

@@ -1,4 +1,5 @@
 // Searches for every placement in which some arrangement holds the part, at each turn given.
+import ./coverage { Coverage }
 import ./geometry { Edge, Point }
 import ./holding { Contact }
 import ./pegs { Peg }
@@ -21,7 +22,7 @@ pub data Find { placement: Placement, grid_spread: i128 }
 pub data Findings {
   turns: List<Turn> = [],  // Just those that were tried.
   finds: List<Find> = [],
-  skips_some: Bool,
+  coverage: Coverage,
 }
 
 // If it's typed, the placement is within the limits and holds the part.
@@ -59,8 +60,8 @@ pub spec fn can_try_junctions(start: Trial, drawn: Setup) -> Bool {
 pub fn find(drawn: Setup, turns: Turns) -> Findings {
   require drawn.scale == 1
   claim every turn in result.turns { misses_nothing_at(turn, result.finds, drawn) }
-  claim result.skips_some or (result.turns == turns.list and not turns.skips_some)
-  claim result.skips_some or every turn in result.turns {
+  claim result.coverage is :partial or (result.turns == turns.list and turns.coverage is :complete)
+  claim result.coverage is :partial or every turn in result.turns {
     Trial(drawn, turn.at_origin()) returns start and can_try_junctions(start, drawn)
   }
 
@@ -69,19 +70,19 @@ pub fn find(drawn: Setup, turns: Turns) -> Findings {
     result.finds[at - 1].grid_spread >= result.finds[at].grid_spread
   }
 
-  var findings = Findings { skips_some: turns.skips_some }
+  var findings = Findings { coverage: turns.coverage }
   for turn in turns.list {
     invariant every done in findings.turns { misses_nothing_at(done, findings.finds, drawn) }
 
     start = Trial(drawn, turn.at_origin()) catch _ {
-      findings.skips_some = true
+      findings.coverage = :partial
       continue
     }
 
     sweep = sweep_turn(drawn, start)
     findings.turns.push(turn)
     findings.finds.append(sweep.finds)
-    if sweep.skips_some { findings.skips_some = true }
+    if sweep.coverage is :partial { findings.coverage = :partial }
   }
 
   findings.finds.sort_by(found => -found.grid_spread)
@@ -94,7 +95,7 @@ data Sweep {
   turn: Turn,
   tried: Set<Position> = Set(),
   finds: List<Find> = [],
-  skips_some: Bool = false,
+  coverage: Coverage = :complete,
 }
 
 // `start` has the part turned, and at (0, 0).
@@ -103,7 +104,7 @@ fn sweep_turn(drawn: Setup, start: Trial) -> Sweep {
     start.placement.is_at_origin(),
     is_set_up(start.setup, drawn, start.placement)
   claim misses_nothing_at(start.placement.turn, result.finds, drawn)
-  claim result.skips_some or can_try_junctions(start, drawn)
+  claim result.coverage is :partial or can_try_junctions(start, drawn)
   claim every found in result.finds { found.is_right(drawn) }
 
   all_tracks = tracks.find(start.setup)
@@ -134,7 +135,7 @@ fn Sweep.try_positions(edit self, positions: [Position], drawn: Setup) {
     if @tried.has(at) { continue }
     placement = Placement { turn: @turn, at }
     setup = reach.place(drawn, placement) catch _ {
-      @skips_some = true
+      @coverage = :partial
       continue
     }
 

@@ -15,7 +15,7 @@ fn places(findings: Findings) -> List<((Int, Int), Position)> {
 test "a part may be held only at a fraction, by pegs on three slanted edges" {
   findings = findings_for(polygon([(12, 24), (15, 1), (27, 19), (21, 21)]), 10)
   expect places(findings) == [((1, 0), Position(73, 71, 11))]
-  expect not findings.skips_some
+  expect findings.coverage == :complete
 }
 
 test "three holes aren't enough if no clamp completes them" {
@@ -42,5 +42,5 @@ test "ties go to the earlier turn, then the smaller y, then the smaller x" {
 test "a turn that's beyond the limits is skipped, and the rest are tried" {
   findings =
     findings_for(polygon([(0, 0), (40_000_000_000, 0), (0, 30_000_000_000)]), 40_000_000_000)
-  expect (findings.turns.size, findings.skips_some) == (1, true)
+  expect (findings.turns.size, findings.coverage) == (1, :partial)
 }

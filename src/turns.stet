@@ -1,10 +1,11 @@
 // Chooses the turns that a search tries, if the job lists none.
 import big { Integer }
+import ./coverage { Coverage }
 import ./geometry { Edge, Polygon }
 import ./placing { Turn, unturned }
 
-// `skips_some` is true if there's also an exact turn whose numbers are too long for a Turn.
-pub data Turns { list: List<Turn>, skips_some: Bool = false }
+// The coverage is partial if there's also an exact turn whose numbers are too long for a Turn.
+pub data Turns { list: List<Turn>, coverage: Coverage = :complete }
 
 // No turn at all, and each exact one that lays an edge along the grid, smallest angle first.
 pub fn along_edges(outline: Polygon) -> Turns {
@@ -14,7 +15,7 @@ pub fn along_edges(outline: Polygon) -> Turns {
     if i32.of(run) is some(x) and i32.of(rise) is some(y) {
       if Turn.toward(x, y) is some(turn) { turns.list.push_unique(turn) }
     } else if has_whole_length(run, rise) {
-      turns.skips_some = true
+      turns.coverage = :partial
     }
   }
 

@@ -16,7 +16,8 @@ test "each exact turn is listed once, in its lowest terms and smallest angle fir
 
 test "a turn that's too long to write is skipped, but only if it's exact" {
   exact = along_edges(polygon([(0, 0), (9_999_999_999, 200_000), (0, 200_000)]))
-  expect (exact.list.size, exact.skips_some) == (1, true)
-  expect not along_edges(polygon([(0, 0), (9_999_999_999, 200_002), (0, 200_002)])).skips_some
+  expect (exact.list.size, exact.coverage) == (1, :partial)
+  expect along_edges(polygon([(0, 0), (9_999_999_999, 200_002), (0, 200_002)])).coverage
+    == :complete
   expect listed(polygon([(0, 0), (40_000_000_000, 30_000_000_000), (0, 1)])) == [(1, 0), (3, 4)]
 }

@@ -184,7 +184,8 @@ proof fn are_held_alike(a: Setup, b: Setup) {
 // The position has been tried, or else it's beyond the limits and the user will be told.
 spec fn Sweep.has_settled(self, at: Position, drawn: Setup) -> Bool {
   placement = Placement { turn: @turn, at }
-  is_found_if_held(placement, @finds, drawn) and (@skips_some or Trial(drawn, placement) succeeds)
+  is_found_if_held(placement, @finds, drawn)
+    and (@coverage is :partial or Trial(drawn, placement) succeeds)
 }
 
 spec fn Sweep.is_sound(self, drawn: Setup) -> Bool {
