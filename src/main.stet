@@ -55,15 +55,19 @@ fn protect_from_drawing(input: io.Stat, options: Options) {
   }
 }
 
-// Searches, says what was found, and returns the placements to list.
-fn find_trials(drawn: Setup, turns: Turns, limit: Int) -> (List<Trial>, Coverage) {
+// The placements to report on, whether they were typed or found.
+data Listing { trials: List<Trial>, title_notation: Notation, coverage: Coverage }
+
+// Searches, and says what was found.
+fn list_finds(drawn: Setup, turns: Turns, limit: Int) -> Listing {
   findings = search.find(drawn, turns)
   report.summarize(findings, limit, line => Console.print(line))
   trials = findings.finds.first_items(limit).map(found => {
     Trial(drawn, found.placement) catch _ { panic("a placement that's found is within the limits") }
   })
 
-  (trials, findings.coverage)
+  // A position that's found may be typed back, and once it was rounded it would miss its pegs.
+  Listing { trials, title_notation: :fractions, coverage: findings.coverage }
 }
 
 fn run(options: Options) {
@@ -78,16 +82,14 @@ fn run(options: Options) {
 
   limit = if options.all { Int.max_value() } else { options.show else default_count }
   notation: Notation = if options.decimals { :decimals } else { :fractions }
-  (trials, coverage) = match asked {
-    :typed(typed) => (typed, Coverage.complete)
-    :search(drawn, turns) => find_trials(drawn, turns, limit)
+  Listing { trials, title_notation, coverage } = match take asked {
+    :typed(typed) => Listing { trials: typed, title_notation: notation, coverage: :complete }
+    :search(drawn, turns) => list_finds(drawn, turns, limit)
   }
 
-  // A position that's found may be typed back, and once it was rounded it would miss its pegs.
-  title_notation: Notation = if asked is :search(..) { :fractions } else { notation }
   var panels = List<Panel>()
   for index, trial in trials {
-    if index > 0 or asked is :search(..) { Console.print("") }
+    if index > 0 { Console.print("") }
     title = wording.placement(trial.placement, title_notation)
     fixtures =
       report.try_placement(index + 1, title, trial, limit, notation, line => Console.print(line))

@@ -74,11 +74,12 @@ pub fn try_placement(
   verdicts.best
 }
 
-// Begins the report of a search for placements.
+// Begins the report of a search, and leaves a blank line if any placement is to follow.
 pub fn summarize(findings: Findings, limit: Limit, print: fn(Str)) {
   print("Turns: " + findings.turns.map(wording.turn).join(" "))
   print(heading("Found", findings.finds.size, limit))
   if findings.coverage.warning() is some(warning) { print(warning) }
+  if not findings.finds.is_empty() { print("") }
 }
 
 // What a fixture is called, in the report and in the drawing.
