@@ -18,7 +18,7 @@ const min_hole_spacing = 6.0
 
 const max_columns = 3
 
-pub data Panel { label: Text, title: Text, trial: read Trial, fixture: Fixture }
+pub data Panel { label: Text, title_notation: Notation, trial: read Trial, fixture: Fixture }
 
 // The square of the board that a panel shows.
 data View { left: F64, top: F64, zoom: F64 }
@@ -102,31 +102,51 @@ table widths_of(character: u8) -> (Int, Int) {
   else                            => (12, 16)
 }
 
-// How wide its picture or its longest line is, in either notation. So --decimals moves nothing.
-fn Panel.width(self) -> Int {
+fn caption_width(line: Str) -> Int { line.bytes.sum(character => widths_of(character).0) }
+fn title_width(line: Str) -> Int { line.bytes.sum(character => widths_of(character).1) }
+
+// A line of words, and the room that it needs in either notation. So --decimals moves nothing.
+data TextLine { words: Text, width: Int }
+
+fn TextLine.new(shown: Notation, measure: fn(Str) -> Int, write: fn(Notation) -> Text) -> TextLine {
+  (exact, rounded) = (write(:fractions), write(:decimals))
+  width = max(measure(exact), measure(rounded))
+  TextLine { words: if shown is :decimals { rounded } else { exact }, width }
+}
+
+// Its title and its two captions. These are both what's measured and what's drawn.
+fn Panel.lines(self, shown: Notation) -> [TextLine; 3] {
   (arrangement, scale) = (@fixture.arrangement, @trial.setup.scale)
-  var widest = max(board_size, caption_width(wording.pegs(arrangement, scale)))
-  for notation in Notation.all {
-    title = "{@label}: {wording.placement(@trial.placement, notation)}"
-    clamp = wording.clamp(arrangement.clamp.value, scale, notation)
-    widest = max(widest, max(title_width(title), caption_width(clamp)))
+  [
+    TextLine(@title_notation, title_width, notation => {
+      "{@label}: {wording.placement(@trial.placement, notation)}"
+    }),
+    TextLine(shown, caption_width, _ => wording.pegs(arrangement, scale)),
+    TextLine(shown, caption_width, notation => {
+      wording.clamp(arrangement.clamp.value, scale, notation)
+    }),
+  ]
+}
+
+// Every panel is as wide as its picture, or as the longest line on the sheet.
+fn widest_panel(all_lines: [[TextLine; 3]]) -> Int {
+  var widest = board_size
+  for lines in all_lines {
+    for line in lines { widest = max(widest, line.width) }
   }
 
   widest
 }
 
-fn caption_width(line: Str) -> Int { line.bytes.sum(character => widths_of(character).0) }
-fn title_width(line: Str) -> Int { line.bytes.sum(character => widths_of(character).1) }
-
-fn Panel.draw(self, x: Int, y: Int, notation: Notation) -> Html {
+fn Panel.draw(self, lines: [TextLine; 3], x: Int, y: Int) -> Html {
+  [title, pegs, clamp] = lines
   arrangement = @fixture.arrangement
-  scale = @trial.setup.scale
   """
     <g transform='translate({x},{y})'>
-    <text class='title' y='18'>{@label}: {@title}</text>
+    <text class='title' y='18'>{title.words}</text>
     <svg y='28' width='{board_size}' height='{board_size}'>{board(@trial.setup, arrangement)}</svg>
-    <text y='407'>{wording.pegs(arrangement, scale)}</text>
-    <text y='424'>{wording.clamp(arrangement.clamp.value, scale, notation)}</text>
+    <text y='407'>{pegs.words}</text>
+    <text y='424'>{clamp.words}</text>
     </g>
 
     """
@@ -143,14 +163,15 @@ const legend: Html = """
 
 pub fn sheet(panels: [Panel], notation: Notation, coverage: Coverage) -> Text {
   columns = panels.size.clamp(1, max_columns)
-  panel_width = (panels.map(panel => panel.width()).max() else board_size) + margin
+  all_lines = panels.map(panel => panel.lines(notation))
+  panel_width = widest_panel(all_lines) + margin
   width = margin + columns * panel_width
   height = legend_height + panels.size.ceil_div(columns) * panel_height
   var drawn = List<Html>()
   for index, panel in panels {
     (column, row) = (index % columns, index / columns)
     (x, y) = (margin + column * panel_width, legend_height + row * panel_height)
-    drawn.push(panel.draw(x, y, notation))
+    drawn.push(panel.draw(all_lines[index], x, y))
   }
 
   caption: Html = if panels.is_empty() { coverage.empty_caption() } else { legend }

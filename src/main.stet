@@ -94,7 +94,7 @@ fn run(options: Options) {
     fixtures =
       report.try_placement(index + 1, title, trial, limit, notation, line => Console.print(line))
     for rank, fixture in fixtures {
-      panels.push(Panel { label: report.label(index + 1, rank), title, trial, fixture })
+      panels.push(Panel { label: report.label(index + 1, rank), title_notation, trial, fixture })
     }
   }
 
