@@ -67,7 +67,9 @@ pub spec fn Placement.source(self, spot: Spot) -> Spot {
   }
 }
 
-pub spec fn Placement.puts(self, drawn: Polygon, placed: Polygon) -> Bool {
+// The outline has just the points that it should. This is what job.stet promises the user, since a
+// job's list of points may have repeats and needn't be its polygon's corners.
+pub spec fn Placement.puts_points(self, drawn: Polygon, placed: Polygon) -> Bool {
   every spot: Spot {
     is_on_outline(spot, placed.edges) == is_on_outline(@source(spot), drawn.edges)
   }
@@ -84,7 +86,8 @@ pub spec fn Placement.puts_edge(self, drawn: Edge, placed: Edge) -> Bool {
     or (@carries(drawn.from, placed.to) and @carries(drawn.to, placed.from))
 }
 
-// Each edge comes from one that was drawn, and none is lost.
+// Each edge comes from one that was drawn, and none is lost. The search's proofs follow one edge at
+// a time, and puts_points doesn't say where the edges are.
 pub spec fn Placement.puts_edges(self, drawn: Polygon, placed: Polygon) -> Bool {
   opaque
   (every edge in drawn.edges {
@@ -93,6 +96,16 @@ pub spec fn Placement.puts_edges(self, drawn: Polygon, placed: Polygon) -> Bool 
     and every moved in placed.edges {
       any edge in drawn.edges { @puts_edge(edge, moved) }
     }
+}
+
+// The shape is moved in both of those senses, and is the very polygon that move_shape gives.
+// reach.stet relies on that, since it moves some of the cutter's areas by itself.
+pub spec fn Placement.moves(self, drawn: Polygon, placed: Polygon) -> Bool {
+  @puts_points(drawn, placed)
+    and @puts_edges(drawn, placed)
+    and @is_in_range()
+    and @move_shape(drawn) returns moved
+    and moved == placed
 }
 
 pub spec fn Placement.fits_point(self, point: Point) -> Bool {
@@ -127,7 +140,8 @@ fn Placement.move(self, point: Point) -> Point {
   Turn { run, rise, hypotenuse } = @turn
   (x, y) = (point.x * @at.divisor, point.y * @at.divisor)
 
-  // Nothing below overflows.
+  // Nothing below overflows an i128. A coordinate and a divisor each fit in 40 bits, which makes
+  // 80, and a turn's run or rise adds 32. Each sum has just three terms of at most that size.
   prove -(1 << 80) <= x <= 1 << 80 and -(1 << 80) <= y <= 1 << 80
   prove -(1 << 112) <= x * run <= 1 << 112 and -(1 << 112) <= x * rise <= 1 << 112
   Point {
@@ -140,7 +154,7 @@ pub fn Placement.move_shape(self, shape: Polygon) -> Polygon {
   proved require @is_in_range()
   claim never panics
   claim succeeds == @fits(shape)
-  claim if succeeds { @puts(shape, result) and @puts_edges(shape, result) }
+  claim if succeeds { @puts_points(shape, result) and @puts_edges(shape, result) }
 
   var edges = List<Edge>()
   for edge in shape.edges {
@@ -152,10 +166,6 @@ pub fn Placement.move_shape(self, shape: Polygon) -> Polygon {
   proof outline_is_carried(self, shape.edges, edges)
   proof stays_simple(self, shape.edges, edges)
   Polygon.of_edges(edges)
-}
-
-pub spec fn Placement.makes(self, shape: Polygon, placed: Polygon) -> Bool {
-  @is_in_range() and @move_shape(shape) returns moved and moved == placed
 }
 
 // Bounds for the shape once it's moved, or none if it might then be too large.
@@ -189,23 +199,12 @@ pub fn Setup.placed(self, placement: Placement) -> Setup {
       and placement.fits(@outline)
       and every area in @cutter_areas { placement.fits(area) })
   claim if succeeds {
-    (result.pitch, result.clamp_length) == (factor * @pitch, factor * @clamp_length)
-      and placement.makes(@outline, result.outline)
+    result.scale == factor * @scale
+      and result.pitch == factor * @pitch
+      and result.clamp_length == factor * @clamp_length
+      and placement.moves(@outline, result.outline)
       and result.cutter_areas.size == @cutter_areas.size
-      and every at, area in @cutter_areas {
-        placement.makes(area, result.cutter_areas[at])
-          and placement.puts_edges(area, result.cutter_areas[at])
-      }
-  }
-
-  claim if succeeds {
-    result.scale == @scale * placement.turn.hypotenuse * placement.at.divisor
-      and result.pitch * @scale == @pitch * result.scale
-      and result.clamp_length * @scale == @clamp_length * result.scale
-      and placement.puts(@outline, result.outline)
-      and placement.puts_edges(@outline, result.outline)
-      and result.cutter_areas.size == @cutter_areas.size
-      and every at, area in @cutter_areas { placement.puts(area, result.cutter_areas[at]) }
+      and every at, area in @cutter_areas { placement.moves(area, result.cutter_areas[at]) }
   }
 
   if not placement.is_in_range() { fail TooLarge {} }
