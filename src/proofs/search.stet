@@ -160,6 +160,11 @@ proof fn hold_is_at_junction(choice: Choice, start: Setup, placed: Setup, at: Po
   }
 }
 
+proof fn cell_is_scaled(at: Position, pitch: Int, start: Setup) {
+  require start.pitch == pitch * start.scale, is_in_cell(at.spot(), pitch)
+  claim is_in_cell(shift_to(at, start), start.pitch)
+}
+
 proof fn only_junctions_hold(drawn: Setup, start: Trial, placement: Placement, placed: Setup) {
   require start.placement.is_at_origin(), placement.turn == start.placement.turn
   require is_set_up(start.setup, drawn, start.placement), is_set_up(placed, drawn, placement)
@@ -167,7 +172,7 @@ proof fn only_junctions_hold(drawn: Setup, start: Trial, placement: Placement, p
   claim is_junction(placement.at, start.setup)
 
   placing_is_shifting(drawn, start.setup, placed, placement, start.placement)
-  prove is_in_cell(shift_to(placement.at, start.setup), start.setup.pitch)
+  cell_is_scaled(placement.at, drawn.pitch, start.setup)
   prove every choice: Choice {
     if holds_in(choice, placed) { is_junction(placement.at, start.setup) }
   } by {
