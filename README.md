@@ -129,18 +129,18 @@ A placement that you type is refused if it's beyond these limits or the one belo
 Every three pegs are tried with every clamp. 100 places for each take about a second, and twice as many take 16 times as long. To limit memory, a placed outline may be at most 100,000 pitches long, measured along the rows and columns.
 
 ## What's proved
-`stet prove` checks what follows for every job. The proofs start once the job's JSON has been decoded, and end at the lists of placements, arrangements and motions. **Printing and drawing those lists is only tested,** and that includes converting their positions back to the job's units. The proofs say nothing of a run that stops early.
+`stet prove` checks what follows for every job. The proofs start once the job's JSON has been decoded, and end at the lists of placements, arrangements and motions. **Printing and drawing those lists is only tested,** and that includes converting their positions back to the job's units. The proofs say nothing of a run that stops early. A name in parentheses is a lemma that exists only to prove that promise, so nothing calls it.
 
 **The part on the board** (src/job.stet, src/placing.stet, src/geometry.stet)
-- The part and each cutter's area have just the outline that the job gives, turned and shifted as the placement says, and neither stretched nor mirrored. The pitch and the clamp's length are the job's.
+- The part and each cutter's area have just the outline that the job gives, turned and shifted as the placement says (`axis_is_placed`), and neither stretched nor mirrored (`part_is_rigid`). The pitch and the clamp's length are the job's.
 - No accepted outline crosses or touches itself.
 
 **Each listed arrangement,** whether it holds or not (src/rules.stet, src/report.stet)
 - Each peg stands in a hole. The clamp runs along a row or a column in the direction of its heading, from the nearest hole that leaves room for its length.
-- Each peg and the clamp's tip touches an edge between its corners, and pushes square to it, into the part.
+- Each peg and the clamp's tip touches an edge between its corners, and pushes square to it, into the part (`pushes_inward`).
 - Apart from its tip, no point of the clamp is in the part or on its outline.
 - No peg, and no point of the clamp, is in a cutter's area or on its border.
-- The four contacts are at four different points, and the clamp passes over none of the three pegs.
+- The four contacts are at four different points, and the clamp passes over none of the three pegs (`clamp_misses_pegs`).
 
 A point is "in" a shape if a ray from it crosses the outline an odd number of times. src/plane.stet says so without using any of the program's code.
 
@@ -163,7 +163,7 @@ A point is "in" a shape if a ray from it crosses the outline an odd number of ti
 - A position is kept in its lowest terms, so it's the same placement whether it's found or typed.
 
 **Rounding** (src/rounding.stet, src/way_out.stet, src/report.stet)
-- Rounding moves a number by at most 0.00005, and a half goes away from zero. One that already fits four decimal places isn't changed.
+- Rounding moves a number by at most 0.00005, and a half goes away from zero. One that already fits four decimal places isn't changed (`keeps_decimals`).
 - A turn's center is either rounded in that way or left exact. Either way, no contact blocks the start of that turn, and it's rightly marked as jamming or not.
 - `--decimals` doesn't change which arrangements that hold are listed for a placement, or their order.
 

@@ -32,7 +32,8 @@ pub fn length(count: Integer, divisor: Integer, notation: Notation) -> Length {
   :decimal(nearest(count, divisor).to_i128() else panic("a position is within the limits"))
 }
 
-// A length that's already a decimal isn't changed.
+// Nothing calls this, but keep it. It proves README.md's promise that rounding doesn't change a
+// number that already fits four decimal places.
 pub proof fn keeps_decimals(units: Int, count: Int, divisor: Int, rounded: Int) {
   require units * divisor == count, is_nearest(rounded, count, divisor)
   claim rounded == units

@@ -191,7 +191,8 @@ pub spec fn is_allowed(choice: Choice, setup: Setup) -> Bool {
     and any edge in edges { clamp_fits(choice.clamp, edge, setup) }
 }
 
-// A clamp doesn't pass over a peg on its way to the part.
+// Nothing calls this, but keep it. It proves README.md's promise that the clamp passes over none of
+// the three pegs.
 pub proof fn clamp_misses_pegs(choice: Choice, setup: Setup) {
   require is_allowed(choice, setup)
   claim not is_on_clamp(spot_at(choice.a.hole), choice.clamp)

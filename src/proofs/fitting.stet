@@ -164,8 +164,10 @@ pub proof fn ahead_is_left(contact: Contact, edge: Edge, spot: Spot) {
   )
 }
 
-// A contact pushes into the part: what's straight ahead of it is inside, and what's behind it
-// isn't.
+// What's straight ahead of a contact is inside the part, and what's behind it isn't.
+//
+// Nothing calls this, but keep it. It proves README.md's promise that each peg and clamp pushes
+// into the part.
 pub proof fn pushes_inward(contact: Contact, edge: Edge, outline: Polygon, spot: Spot) {
   require outline.edges.has(edge), presses_on(contact, edge)
   require spot.divisor > 0, ahead(contact, spot) != 0

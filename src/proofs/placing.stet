@@ -10,6 +10,9 @@ spec fn carries_edges(placement: Placement, drawn: [Edge], placed: [Edge]) -> Bo
 spec fn squared_length(x: Int, y: Int) -> Int { x * x + y * y }
 
 // The part's origin goes to `at`, and a step along its x axis becomes a step along the turn.
+//
+// Nothing calls this, but keep it. It proves README.md's promise that the part is turned and
+// shifted as the placement says.
 pub proof fn axis_is_placed(placement: Placement, steps: Int) {
   spec turn = placement.turn
   spec x = placement.at.x * turn.hypotenuse + steps * turn.run * placement.at.divisor
@@ -17,8 +20,11 @@ pub proof fn axis_is_placed(placement: Placement, steps: Int) {
   claim is_same(placement.source(Spot { x, y, divisor: 1 }), Spot { x: steps, y: 0, divisor: 1 })
 }
 
-// The part is neither stretched nor mirrored. A length on it, times the scale, is the length
-// on the scaled board, and a triangle keeps its area and its direction in the same way.
+// A length on the part, times the scale, is the length on the scaled board, and a triangle keeps
+// its area and its direction in the same way.
+//
+// Nothing calls this, but keep it. It proves README.md's promise that the part is neither stretched
+// nor mirrored.
 pub proof fn part_is_rigid(placement: Placement, a: Point, b: Point, c: Point) {
   spec square = placement.turn.hypotenuse * placement.turn.hypotenuse
   spec from = placement.source(spot_at(a))
