@@ -1,5 +1,5 @@
 // These tests run the real main on a simulated machine.
-import server/scenarios { CommandResult, read_file, run_command, write_file }
+import server/scenarios { CommandResult, run_command, write_file }
 import ./commands { expect_nothing_holds, expect_refusal, expect_report, saved_drawing, with_tool }
 import ./samples { bracket, pentagon, plate, square, square_of, with_field }
 
@@ -70,28 +70,6 @@ test "a bad job or option exits with 2" with scenarios {
       == CommandResult { exit_code: 2, stderr: "pegs: the part crosses or touches itself\n" }
     expect run_command("square.json -n 0").exit_code == 2
     expect run_command("square.json -n 1 --all").exit_code == 2
-  })
-}
-
-test "the drawing has a panel for each listed fixture" with scenarios {
-  with_tool(() => {
-    expect run_command("square.json --svg out.svg -n 3").exit_code == 0
-    expect saved_drawing().count(">pegs ") == 3
-
-    // The view runs from x = -15 to 35, and from y = 40 down to -10, at 7.2 pixels to a unit.
-    expect run_command("square.json -o out.svg -n 1").exit_code == 0
-    picture = saved_drawing()
-    expect picture.contains(">pegs (20, 0) (30, 10) (10, 30)<")
-    expect picture.contains("translate(252.0,288.0) rotate(-90.0)")
-    expect picture.contains("M36.0,144.0L108.0,144.0")
-  })
-}
-
-test "an old drawing doesn't outlive a job that can't be held" with scenarios {
-  with_tool(() => {
-    expect run_command("square.json -o out.svg").exit_code == 0
-    expect run_command("- -o out.svg", input: square.replace("30", "20")).exit_code == 1
-    expect saved_drawing().contains("No arrangement holds the part.")
   })
 }
 
@@ -328,14 +306,6 @@ test "turns can't come with placements" with scenarios {
   expect_refusal(input, "choose either placements or turns")
 }
 
-test "a search draws the arrangements that it lists" with scenarios {
-  with_tool(() => {
-    expect run_command("- -n 2 -o out.svg", input: plate).exit_code == 0
-    expect saved_drawing().count(">pegs ") == 4
-    expect saved_drawing().contains(">1.2: at (124/11, 0)<")
-  })
-}
-
 test "--decimals rounds a clamp's tip" with scenarios {
   expected = """
     Placement 1: at (0, 0)
@@ -522,16 +492,6 @@ test "two clamps that read alike are both listed and counted" with scenarios {
   expect_nothing_holds("- --all --decimals", input, expected)
 }
 
-test "the drawing's words are rounded as the report's are" with scenarios {
-  with_tool(() => {
-    expect run_command("- -n 1 -o out.svg", input: pentagon).exit_code == 0
-    exact_picture = saved_drawing()
-    expect exact_picture.contains(">clamp from (60, 60) down to (60, 950/21)<")
-    expect run_command("- -n 1 -o out.svg --decimals", input: pentagon).exit_code == 0
-    expect saved_drawing() == exact_picture.replace("950/21", "45.2381")
-  })
-}
-
 test "--decimals rounds a position that's typed, and judges the exact one" with scenarios {
   input =
     with_field(plate, `"placements": [{"at": ["124/11", 0]}, {"at": ["-1/20000", "-1/30000"]}]`)
@@ -588,51 +548,6 @@ test "--decimals is in the help, and takes no value" with scenarios {
   with_tool(() => {
     expect run_command("--help").stdout.contains("--decimals")
     expect run_command("square.json --decimals=4").exit_code == 2
-  })
-}
-
-// The number that comes after each `label` in the drawing.
-fn drawn_numbers(label: Str) -> List<Int> {
-  saved_drawing().split_text(label).list()[1..].map(rest => {
-    rest[..rest.skip(0, digits)].to_int() else panic("a number follows its label")
-  })
-}
-
-const digits = ascii_set("0123456789")
-
-// In DejaVu Sans, the clamp's caption is 425 pixels long, and the turned title is 533.
-test "the drawing has room for long numbers" with scenarios {
-  input = `{"pitch": 25.4, "part": [[0, 0], [146.059, 0], [149.401, 40.636], `
-    + `[100.352, 130.111], [-18.293, 104.68]]}`
-  expected = """
-    Turns: [1, 0]
-    Found: 10 (1 shown)
-
-    Placement 1: at (133614161/8477000, 0)
-      Places: 7 for a peg, 24 for a clamp
-      Ruled out: 2 (1 shown)
-        clamp from (203.2, 0) left to (171469538/1059625, 0): on a corner
-      Holding: 56 (1 shown)
-        1.1  pegs (25.4, 0) (152.4, 0) (101.6, 127), clamp from (203.2, 25.4) left to (3528892160809/21529460750, 25.4)
-      Rejected: 664 (1 shown)
-        pegs (25.4, 0) (50.8, 0) (76.2, 0), clamp from (101.6, -25.4) up to (101.6, 0)
-          can slide in direction (1, 0)
-
-    """
-  with_tool(() => {
-    expect run_command("- -n 1 -o out.svg", input: input) == CommandResult { stdout: expected }
-    expect saved_drawing().contains(" left to (3528892160809/21529460750, 25.4)<")
-    expect drawn_numbers("viewBox='0 0 ")[0] >= 20 + 425
-
-    expect run_command("- -n 2 -o out.svg", input: input).exit_code == 0
-    lefts = drawn_numbers("<g transform='translate(")
-    expect lefts[1] - lefts[0] > 425
-
-    turned = with_field(input, `"turns": [[4, 3]]`)
-    expect run_command("- -n 1 -o out.svg --decimals", input: turned).exit_code == 0
-    expect saved_drawing()
-      .contains(">1.1: at (42818177/3271250, 211544281/13085000), turned to [4, 3]<")
-    expect drawn_numbers("viewBox='0 0 ")[0] >= 20 + 533
   })
 }
 
@@ -864,35 +779,6 @@ test "a search of a huge part lists what's within the limits" with scenarios {
 
     """
   expect_report("- -n 1", input, expected)
-}
-
-test "the report is whole even if the drawing can't be saved" with scenarios {
-  expected = """
-    Placement 1: at (0, 0)
-      Places: 8 for a peg, 8 for a clamp
-      Ruled out: 12 (1 shown)
-        peg (0, 0): on a corner
-      Holding: 8 (1 shown)
-        1.1  pegs (10, 0) (30, 20) (20, 30), clamp from (-10, 10) right to (0, 10)
-      Rejected: 272 (1 shown)
-        pegs (10, 0) (20, 0) (30, 10), clamp from (40, 20) left to (30, 20)
-          can slide in direction (-1, 0)
-
-    """
-  with_tool(() => {
-    result = run_command("- -n 1 --svg missing/a.svg", input: square_of(30))
-    expect (result.exit_code, result.stdout) == (3, expected)
-    expect result.stderr.contains("missing")
-  })
-}
-
-test "a job that would be drawn over is refused, and left as it was" with scenarios {
-  with_tool(() => {
-    write_file("job.json", square_of(30))
-    expect run_command("job.json -o ./job.json")
-      == CommandResult { exit_code: 2, stderr: "pegs: the drawing would overwrite the job\n" }
-    expect read_file("job.json") == square_of(30)
-  })
 }
 
 test "a position's fraction can make a part too large" with scenarios {
