@@ -181,7 +181,7 @@ The tests check these things, and no proof covers them:
 - That the message and the drawing don't say that nothing holds after a search that skipped something.
 - That no number within the limits overflows, and how long a search takes.
 
-test/model.py works jobs out again in fractions. test/oracle.py compares it with the built program's whole report, for random jobs with all kinds of outlines, pitches and placements. test/drawing.py does the same for where each thing is drawn, and test/finding.py for searches, whose placements it types back. test/lettering.py measures the drawing's words. test/decimals.py compares the report and the drawing with and without `--decimals`. test/speed.py and test/drilling.py time searches, test/large.sh runs the largest jobs, and test/overwrite.sh tries to draw over a job.
+test/helpers/model.py works jobs out again in fractions. test/oracle.py compares it with the built program's whole report, for random jobs with all kinds of outlines, pitches and placements. test/drawing.py does the same for where each thing is drawn, and test/finding.py for searches, whose placements it types back. test/lettering.py measures the drawing's words. test/decimals.py compares the report and the drawing with and without `--decimals`. test/speed.py and test/drilling.py time searches, test/large.sh runs the largest jobs, and test/overwrite.sh tries to draw over a job.
 
 ## What's checked at run time
 Either of these would stop the program, and not give a wrong answer:

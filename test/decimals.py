@@ -6,10 +6,10 @@ from collections import Counter
 from fractions import Fraction
 from pathlib import Path
 
-from finding import random_search
-from jobs import points_in, random_job, run, source
-from model import Board, dot
-from oracle import ends_up_inside, read_arrangement, velocity
+from helpers.jobs import random_job, random_search
+from helpers.model import Board, dot
+from helpers.program import run, source
+from helpers.reports import ends_up_inside, points_in, read_arrangement, velocity
 
 FRACTION = re.compile(r"-?\d+/\d+")
 

@@ -6,8 +6,10 @@ import xml.etree.ElementTree as xml
 from collections import Counter
 from itertools import combinations, product
 
-from jobs import points_in, random_job, read_clamp, run, source
-from model import Board
+from helpers.jobs import random_job
+from helpers.model import Board
+from helpers.program import run, source
+from helpers.reports import points_in, read_clamp
 
 SLACK = 0.3  # In pixels. The drawing rounds to a tenth, and the View is fitted to rounded corners.
 MIN_HOLE_SPACING = 6

@@ -4,9 +4,8 @@ import math
 import os
 import random
 
-from jobs import run, source
-from model import covers, dot, edges, minus, moved
-from speed import search
+from helpers.model import covers, dot, edges, minus, moved
+from helpers.program import run, source, timed_search
 
 
 def ring(x, y, corner_count):
@@ -55,4 +54,4 @@ assert seconds < 2 * bare_seconds, f"{seconds:.1f} s with holes, and {bare_secon
 # Whatever the plate, its turn or its clamp, a hole that's inside it is in the way of nothing.
 for seed in range(6):
     job, holes = drilled_plate(random.Random(seed))
-    assert search({**job, "cutter_areas": holes}) == search(job), source(job)
+    assert timed_search({**job, "cutter_areas": holes}) == timed_search(job), source(job)

@@ -6,32 +6,14 @@ from collections import Counter
 from fractions import Fraction
 from pathlib import Path
 
-import oracle
-from jobs import as_typed, random_area, run, scatter, source
-from model import Board, moved, placed, search
+from helpers.jobs import random_search
+from helpers.model import Board, search
+from helpers.program import run, source
+from helpers.reports import check_report
 
 SKIPPED = "Some placements were beyond the limits, and weren't tried"
-TURNS = [(1, 0), (0, 2), (4, 3), (8, 6), (-3, 4), (-5, -12)]
 
 tried = Counter()
-
-
-def random_search(rng):
-    """The part is a few pitches wide. It may be drawn at a slant, or be near the limits."""
-    parts_of_pitch = rng.choice([1, 2, 5, 5])
-    has_turns = rng.random() < 0.3
-    largest = 50_000 if has_turns else 650_000  # A listed turn has to be within the limits.
-    step = Fraction(rng.choice(["0.005", "0.035", "5", "1500", largest]))
-    slant = {"at": (0, 0), "turn": rng.choice([(1, 0), (1, 0), (4, 3), (7, 24)])}
-    part = scatter(rng, rng.randint(3, 6), 2 * parts_of_pitch, step)
-    job = {"pitch": step * parts_of_pitch, "part": as_typed(rng, placed(part, slant))}
-    if rng.random() < 0.4:
-        job["cutter_areas"] = [[moved((0, 0), at, job["pitch"] / 5) for at in random_area(rng)]]
-    if rng.random() < 0.3:
-        job["clamp_length"] = step * rng.randint(1, 9)
-    if has_turns:
-        job["turns"] = rng.choices(TURNS, k=rng.randint(1, 3))
-    return job
 
 
 def fine_search(rng):
@@ -77,7 +59,7 @@ def check(job, limit):
     # A report that's typed back is checked line by line, for the finest position.
     if placements:
         finest = max(placements, key=lambda placement: sum(placement["at"]).denominator)
-        oracle.check({**typed, "placements": [finest]}, [Board(job, finest)], limit)
+        check_report({**typed, "placements": [finest]}, [Board(job, finest)], limit)
         tried["a fraction"] += "/" in source(finest)
 
     tried["something found" if placements else "nothing found"] += 1
@@ -87,13 +69,12 @@ def check(job, limit):
     tried["something skipped, and nothing found"] += skips_some and not placements
 
 
-if __name__ == "__main__":
-    for seed, draw in enumerate([random_search] * 300 + [fine_search] * 30):
-        job = draw(random.Random(seed))
-        try:
-            check(job, limit=1 + seed % 5)
-        except AssertionError as error:
-            raise AssertionError(source(job)) from error
+for seed, draw in enumerate([random_search] * 300 + [fine_search] * 30):
+    job = draw(random.Random(seed))
+    try:
+        check(job, limit=1 + seed % 5)
+    except AssertionError as error:
+        raise AssertionError(source(job)) from error
 
-    # The jobs have to reach each kind of answer.
-    assert len(tried) == 7 and min(tried.values()) >= 10, tried
+# The jobs have to reach each kind of answer.
+assert len(tried) == 7 and min(tried.values()) >= 10, tried

@@ -7,7 +7,7 @@ from collections import Counter
 from fractions import Fraction
 from itertools import combinations
 
-from jobs import run, source
+from helpers.program import run, source
 
 # The font's own figures, in 2048ths of its size. The widths are those of ' ' to '~'.
 ASCENT, DESCENT = 1901, 483

@@ -1,42 +1,8 @@
 #!/usr/bin/env python3
 """Times the built program's search, on plates that are 100 pitches wide."""
-import os
-import pty
 import random
-import resource
-import subprocess
 
-from jobs import source
-
-# In seconds of CPU. Scripts get a build that's several times slower than a release, and in that the
-# slowest plate here takes about 6.
-TIME_LIMIT = 30
-
-
-def search(job):
-    """Returns the line that says how many were found.
-
-    Output to a terminal isn't held back, so this can stop before any arrangements are counted.
-    """
-    with open("job.json", "w") as file:
-        file.write(source(job))
-    screen, terminal = pty.openpty()
-    program = subprocess.Popen(
-        [os.environ["PROGRAM"], "job.json", "-n", "1"],
-        stdout=terminal,
-        stderr=terminal,
-        preexec_fn=lambda: resource.setrlimit(resource.RLIMIT_CPU, (TIME_LIMIT, TIME_LIMIT)),
-    )
-    os.close(terminal)
-    with open(screen) as lines:
-        try:
-            found = next((line.strip() for line in lines if line.startswith("Found")), None)
-        except OSError:  # This is how Linux says that the program has ended.
-            found = None
-    program.kill()
-    program.wait()
-    assert found, f"no answer in {TIME_LIMIT} s: {source(job)[:300]}"
-    return found
+from helpers.program import timed_search
 
 
 def rectangle(left, bottom, right, top):
@@ -58,12 +24,11 @@ def random_plate(rng):
     return {"pitch": 5, "part": part}
 
 
-if __name__ == "__main__":
-    assert search({"pitch": 5, "part": rectangle(0, 0, 502, 502)}) == "Found: 0"
-    for seed in range(24):
-        search(random_plate(random.Random(seed)))
+assert timed_search({"pitch": 5, "part": rectangle(0, 0, 502, 502)}) == "Found: 0"
+for seed in range(24):
+    timed_search(random_plate(random.Random(seed)))
 
-    # Every slide can be blocked here, but what's left of each side turns the part the same way.
-    halves = [(-9, -9, 249, 9), (490, -9, 510, 249), (251, 490, 510, 510), (-9, 251, 9, 510)]
-    job = {"pitch": 5, "part": rectangle(0, 0, 500, 500)}
-    assert search({**job, "cutter_areas": [rectangle(*half) for half in halves]}) == "Found: 0"
+# Every slide can be blocked here, but what's left of each side turns the part the same way.
+halves = [(-9, -9, 249, 9), (490, -9, 510, 249), (251, 490, 510, 510), (-9, 251, 9, 510)]
+job = {"pitch": 5, "part": rectangle(0, 0, 500, 500)}
+assert timed_search({**job, "cutter_areas": [rectangle(*half) for half in halves]}) == "Found: 0"

@@ -1,16 +1,13 @@
-"""Draws random jobs, and runs the built program, $PROGRAM, on them."""
-import json
+"""Draws random jobs."""
 import math
-import os
 import random
-import re
-import subprocess
 from fractions import Fraction
 from itertools import combinations
 
-from model import Board, cross, edges, meet, minus, moved, placed
+from .model import Board, cross, edges, meet, minus, moved, placed
 
 TURNS = [(1, 0), (1, 0), (4, 3), (6, 8), (12, 5), (7, 24)]
+SEARCH_TURNS = [(1, 0), (0, 2), (4, 3), (8, 6), (-3, 4), (-5, -12)]
 STAR_RAYS = [(1, 0), (1, 1), (0, 1), (-1, 1), (-1, 0), (-1, -1), (0, -1), (1, -1)]
 HOOK = [(0, 0), (10, 0), (10, 9), (3, 9), (3, 5), (5, 5), (5, 7), (8, 7), (8, 2), (0, 2)]
 MAX_LENGTH = 10_000_000  # A turn divides this by its length, which is 5 for [3, -4].
@@ -90,24 +87,19 @@ def random_job(seed):
             return job, boards
 
 
-def written(number):
-    """A decimal is short, so a float prints it exactly."""
-    return float(number) if 10_000 % number.denominator == 0 else str(number)
-
-
-def source(job):
-    return json.dumps(job, default=written)
-
-
-def run(job, *options):
-    command = [os.environ["PROGRAM"], "-", *options]
-    return subprocess.run(command, input=source(job), text=True, capture_output=True)
-
-
-def points_in(text):
-    return [(Fraction(x), Fraction(y)) for x, y in re.findall(r"\((\S+), (\S+)\)", text)]
-
-
-def read_clamp(text):
-    [(mount, heading, tip)] = re.findall(r"clamp from (\(.*?\)) (\w+) to (\(.*?\))", text)
-    return (*points_in(mount), heading, *points_in(tip))
+def random_search(rng):
+    """The part is a few pitches wide. It may be drawn at a slant, or be near the limits."""
+    parts_of_pitch = rng.choice([1, 2, 5, 5])
+    has_turns = rng.random() < 0.3
+    largest = 50_000 if has_turns else 650_000  # A listed turn has to be within the limits.
+    step = Fraction(rng.choice(["0.005", "0.035", "5", "1500", largest]))
+    slant = {"at": (0, 0), "turn": rng.choice([(1, 0), (1, 0), (4, 3), (7, 24)])}
+    part = scatter(rng, rng.randint(3, 6), 2 * parts_of_pitch, step)
+    job = {"pitch": step * parts_of_pitch, "part": as_typed(rng, placed(part, slant))}
+    if rng.random() < 0.4:
+        job["cutter_areas"] = [[moved((0, 0), at, job["pitch"] / 5) for at in random_area(rng)]]
+    if rng.random() < 0.3:
+        job["clamp_length"] = step * rng.randint(1, 9)
+    if has_turns:
+        job["turns"] = rng.choices(SEARCH_TURNS, k=rng.randint(1, 3))
+    return job
