@@ -1,19 +1,24 @@
 #!/usr/bin/env python3
 """Checks --decimals for random jobs, against the exact report with its fractions divided out."""
-import random
 import re
-from collections import Counter
 from fractions import Fraction
 from pathlib import Path
 
 from helpers.jobs import random_job, random_search
 from helpers.model import Board, dot
-from helpers.program import run, source
+from helpers.program import run
 from helpers.reports import ends_up_inside, points_in, read_arrangement, velocity
+from helpers.seeds import Tally, check_seeds
 
 FRACTION = re.compile(r"-?\d+/\d+")
 
-tried = Counter()
+tried = Tally(
+    "a tip, rounded",
+    "a position, rounded",
+    "a position, kept",
+    "a center, rounded",
+    "a center, kept",
+)
 
 
 def nearest_decimal(match):
@@ -53,7 +58,7 @@ def expected_report(job, exact):
             _, contacts = read_arrangement(board, previous)
             kind, stays_exact = "a center", not is_true_of(rounded(line), contacts)
         if "/" in line:
-            tried[kind, stays_exact] += 1
+            tried.add(kind + (", kept" if stays_exact else ", rounded"))
         yield line if stays_exact else rounded(line)
 
 
@@ -76,16 +81,13 @@ def check(job, *options):
     return [placement_in(title) for title in re.findall(r"Placement \d+: .*", result.stdout)]
 
 
-for seed in range(2000, 2100):
-    job, _ = random_job(seed)
-    search = random_search(random.Random(seed))
-    try:
-        check(job, "--all")
-        if found := check(search, "-n", str(1 + seed % 5)):
-            typed = {name: value for name, value in search.items() if name != "turns"}
-            check({**typed, "placements": found[:1]}, "--all")
-    except AssertionError as error:
-        raise AssertionError((source(job), source(search))) from error
+def check_search(search, seed):
+    """Its first placement is then typed, so that the position is rounded."""
+    if found := check(search, "-n", str(1 + seed % 5)):
+        typed = {name: value for name, value in search.items() if name != "turns"}
+        check({**typed, "placements": found[:1]}, "--all")
 
-# The jobs have to reach each kind of fraction, both rounded and kept.
-assert len(tried) == 5 and min(tried.values()) >= 10, tried
+
+check_seeds(range(2000, 2100), random_job, lambda job, _: check(job, "--all"))
+check_seeds(range(2000, 2100), random_search, check_search)
+tried.check()

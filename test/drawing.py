@@ -3,18 +3,23 @@
 import math
 import re
 import xml.etree.ElementTree as xml
-from collections import Counter
 from itertools import combinations, product
 
 from helpers.jobs import random_job
-from helpers.model import Board
-from helpers.program import run, source
+from helpers.model import boards_of
+from helpers.program import run
 from helpers.reports import points_in, read_clamp
+from helpers.seeds import Tally, check_seeds
 
 SLACK = 0.3  # In pixels. The drawing rounds to a tenth, and the View is fitted to rounded corners.
 MIN_HOLE_SPACING = 6
 
-tried = Counter()
+tried = Tally(
+    "holes",
+    "no holes",
+    "a cutter's area",
+    "a slanted placement",
+)
 
 
 def numbers(text):
@@ -65,7 +70,7 @@ def check_holes(view, pitch, path, size):
     """Each row is a line with a dot at its start, and then one after each gap."""
     if path is None:
         assert pitch * view.zoom < MIN_HOLE_SPACING + SLACK
-        tried["no holes"] += 1
+        tried.add("no holes")
         return
 
     dash, gap = numbers(path.get("stroke-dasharray"))
@@ -83,7 +88,7 @@ def check_holes(view, pitch, path, size):
     for hole in product(range(left - 1, right + 2), range(bottom - 1, top + 2)):
         is_in_view = all(1 < at < size - 1 for at in view.pixel(hole[0] * pitch, hole[1] * pitch))
         assert hole in drawn or not is_in_view
-    tried["holes"] += 1
+    tried.add("holes")
 
 
 def check_board(board, picture, holes, clamp):
@@ -94,7 +99,7 @@ def check_board(board, picture, holes, clamp):
     areas = picture.find("*[@class='cutter area']")
     for area, drawn in zip(board.areas, areas, strict=True):
         assert view.shows_shape(area, pixels(drawn.get("points")))
-        tried["a cutter's area"] += 1
+        tried.add("a cutter's area")
 
     check_holes(view, board.pitch, picture.find("*[@class='holes']/*"), size)
     pegs = picture.find("*[@class='peg']")
@@ -128,7 +133,8 @@ def check_layout(sheet, panels):
         assert earlier[2] <= later[0] or earlier[3] <= later[1]
 
 
-def check(job, boards):
+def check(job, _seed):
+    boards = boards_of(job)
     report = run(job, "-o", "sheet.svg").stdout
     titles = re.findall(r"^Placement \d+: (.*)", report, re.MULTILINE)
     listed = re.findall(r"(\d+)\.(\d+)  (pegs .*), (clamp .*)", report)
@@ -140,19 +146,16 @@ def check(job, boards):
         captions = [text.text for text in panel.findall("{*}text")]
         assert captions == [f"{number}.{rank}: {titles[index]}", pegs, clamp]
         check_board(boards[index], panel.find("{*}svg"), points_in(pegs), read_clamp(clamp))
-        tried["a slanted placement"] += 0 not in job["placements"][index].get("turn", [0])
+        tried.add("a slanted placement", 0 not in job["placements"][index].get("turn", [0]))
 
 
-for seed in range(1000, 1200):
-    job, boards = random_job(seed)
+def job_to_draw(seed):
+    job = random_job(seed)
     # A long clamp shrinks the picture until its holes run together.
     if seed % 3 == 0 and job["pitch"] < 1000:
         job["clamp_length"] = 50 * job["pitch"]
-        boards = [Board(job, placement) for placement in job["placements"]]
-    try:
-        check(job, boards)
-    except AssertionError as error:
-        raise AssertionError(source(job)) from error
+    return job
 
-# The jobs have to reach each kind of panel.
-assert len(tried) == 4 and min(tried.values()) >= 10, tried
+
+check_seeds(range(1000, 1200), job_to_draw, check)
+tried.check()

@@ -2,26 +2,39 @@
 """Checks the placements that the built program finds for random parts, and types them back."""
 import random
 import re
-from collections import Counter
 from fractions import Fraction
 from pathlib import Path
 
 from helpers.jobs import random_search
-from helpers.model import Board, search
+from helpers.model import search
 from helpers.program import run, source
 from helpers.reports import check_report
+from helpers.seeds import Tally, check_seeds
 
 SKIPPED = "Some placements were beyond the limits, and weren't tried"
 
-tried = Counter()
+tried = Tally(
+    "something found",
+    "nothing found",
+    "a fraction",
+    "found at two turns",
+    "found at a listed turn",
+    "something skipped",
+    "something skipped, and nothing found",
+)
 
 
-def fine_search(rng):
+def fine_search(seed):
     """One edge is along a row, and four decimal places put most positions beyond the limits."""
+    rng = random.Random(seed)
     corners = [(140, 0), (171, 58), (96, 113), (-17, 83)]
     step = Fraction("0.0001")
     part = [[at and at + step * rng.randint(-90_000, 90_000) for at in xy] for xy in corners]
     return {"pitch": Fraction(25), "part": [(Fraction(0), Fraction(0)), *map(tuple, part)]}
+
+
+def draw_search(seed):
+    return random_search(seed) if seed < 300 else fine_search(seed)
 
 
 def summary(turns, count, skips_some, limit):
@@ -42,7 +55,8 @@ def check_last_word(message, drawing, is_found, skips_some):
         assert re.findall(r">([^<]*)</text>", drawing) == [words.capitalize() + "."], drawing
 
 
-def check(job, limit):
+def check(job, seed):
+    limit = 1 + seed % 5
     turns, placements, skips_some = search(job)
     typed = {name: value for name, value in job.items() if name != "turns"}
     for shown, options in [(len(placements), ["--all"]), (limit, ["-n", str(limit)])]:
@@ -59,22 +73,15 @@ def check(job, limit):
     # A report that's typed back is checked line by line, for the finest position.
     if placements:
         finest = max(placements, key=lambda placement: sum(placement["at"]).denominator)
-        check_report({**typed, "placements": [finest]}, [Board(job, finest)], limit)
-        tried["a fraction"] += "/" in source(finest)
+        check_report({**typed, "placements": [finest]}, limit)
+        tried.add("a fraction", "/" in source(finest))
 
-    tried["something found" if placements else "nothing found"] += 1
-    tried["found at two turns"] += len({placement["turn"] for placement in placements}) > 1
-    tried["found at a listed turn"] += bool(placements) and "turns" in job
-    tried["something skipped"] += skips_some
-    tried["something skipped, and nothing found"] += skips_some and not placements
+    tried.add("something found" if placements else "nothing found")
+    tried.add("found at two turns", len({placement["turn"] for placement in placements}) > 1)
+    tried.add("found at a listed turn", bool(placements) and "turns" in job)
+    tried.add("something skipped", skips_some)
+    tried.add("something skipped, and nothing found", skips_some and not placements)
 
 
-for seed, draw in enumerate([random_search] * 300 + [fine_search] * 30):
-    job = draw(random.Random(seed))
-    try:
-        check(job, limit=1 + seed % 5)
-    except AssertionError as error:
-        raise AssertionError(source(job)) from error
-
-# The jobs have to reach each kind of answer.
-assert len(tried) == 7 and min(tried.values()) >= 10, tried
+check_seeds(range(330), draw_search, check)
+tried.check()

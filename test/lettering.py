@@ -3,11 +3,11 @@
 import random
 import re
 import xml.etree.ElementTree as xml
-from collections import Counter
 from fractions import Fraction
 from itertools import combinations
 
-from helpers.program import run, source
+from helpers.program import run
+from helpers.seeds import Tally, check_seeds
 
 # The font's own figures, in 2048ths of its size. The widths are those of ' ' to '~'.
 ASCENT, DESCENT = 1901, 483
@@ -30,7 +30,7 @@ WIDTHS = {
 LEAST_SIZES = {"text": 12, ".title": 14}
 MIN_GAP = 10  # In pixels, beside a line. Any less, and two numbers could read as one.
 
-tried = Counter()
+tried = Tally("long title", "long pegs", "long clamp", "no panels")
 
 
 def box_of_words(text, style):
@@ -42,7 +42,8 @@ def box_of_words(text, style):
     words = " ".join("".join(text.itertext()).split())
     width = sum(int(widths[ord(letter) - 32]) for letter in words) * size / 2048
     width += sum(float(span.get("dx", 0)) for span in text)
-    tried["long", words.split()[0] if selector == "text" else "title"] += width > 380
+    if width > 380:
+        tried.add("long " + (words.split()[0] if selector == "text" else "title"))
     x, y = float(text.get("x", 0)), float(text.get("y"))
     return x, y - ASCENT * size / 2048, x + width + MIN_GAP, y + DESCENT * size / 2048
 
@@ -78,11 +79,12 @@ def check(job, *options):
         for number, rank, pegs, clamp in re.findall(r"(\d+)\.(\d+)  (pegs .*), (clamp .*)", report)
         for line in (f"{number}.{rank}: {titles[number]}", pegs, clamp)
     ]
-    tried["no panels"] += len(boxes) == 1
+    tried.add("no panels", len(boxes) == 1)
 
 
-def random_plate(rng):
+def random_plate(seed):
     """Fine corners make long fractions, and a plate that's typed far away has long decimals."""
+    rng = random.Random(seed)
     parts = 10 ** rng.randint(0, 3)
     corners = [(0, 0), (140, 0), (171, 58), (96, 113), (-17, 83)]
 
@@ -99,13 +101,10 @@ def random_plate(rng):
     return job
 
 
-for seed in range(150):
-    job = random_plate(random.Random(seed))
-    try:
-        check(job, "-n", str(1 + seed % 4))
-        check(job, "-n", str(1 + seed % 4), "--decimals")
-    except AssertionError as error:
-        raise AssertionError(source(job)) from error
+def check_both_notations(job, seed):
+    check(job, "-n", str(1 + seed % 4))
+    check(job, "-n", str(1 + seed % 4), "--decimals")
 
-# The jobs have to reach each kind of long line.
-assert len(+tried) == 4 and min((+tried).values()) >= 10, tried
+
+check_seeds(range(150), random_plate, check_both_notations)
+tried.check()

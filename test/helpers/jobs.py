@@ -4,7 +4,7 @@ import random
 from fractions import Fraction
 from itertools import combinations
 
-from .model import Board, cross, edges, meet, minus, moved, placed
+from .model import boards_of, cross, edges, meet, minus, moved, placed
 
 TURNS = [(1, 0), (1, 0), (4, 3), (6, 8), (12, 5), (7, 24)]
 SEARCH_TURNS = [(1, 0), (0, 2), (4, 3), (8, 6), (-3, 4), (-5, -12)]
@@ -78,17 +78,17 @@ def draw_job(rng):
 
 
 def random_job(seed):
-    """Returns a job, and a Board for each of its placements."""
+    """A job with placements, that's small enough for the model."""
     rng = random.Random(seed)
     while True:
         job = draw_job(rng)
-        boards = [Board(job, placement) for placement in job["placements"]]
-        if sum(board.arrangement_count() for board in boards) <= MAX_ARRANGEMENTS:
-            return job, boards
+        if sum(board.arrangement_count() for board in boards_of(job)) <= MAX_ARRANGEMENTS:
+            return job
 
 
-def random_search(rng):
+def random_search(seed):
     """The part is a few pitches wide. It may be drawn at a slant, or be near the limits."""
+    rng = random.Random(seed)
     parts_of_pitch = rng.choice([1, 2, 5, 5])
     has_turns = rng.random() < 0.3
     largest = 50_000 if has_turns else 650_000  # A listed turn has to be within the limits.

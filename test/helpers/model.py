@@ -132,6 +132,10 @@ class Board:
         return sum(math.comb(len(self.pegs) - (tip in self.pegs), 3) for *_, tip in self.clamps)
 
 
+def boards_of(job):
+    return [Board(job, placement) for placement in job["placements"]]
+
+
 def hold(contacts):
     """Four pushes hold a part if they can balance, with none of them idle."""
     rows = [(*push, cross(point, push)) for point, push in contacts]

@@ -1,13 +1,27 @@
 """Reads the built program's report, and checks it against the spec worked in fractions."""
 import math
 import re
-from collections import Counter
 from fractions import Fraction
 
-from .model import can_move, cross, dot, hold, minus, turned
+from .model import boards_of, can_move, cross, dot, hold, minus, turned
 from .program import run
+from .seeds import Tally
 
-tried = Counter()
+tried = Tally(
+    "a job that holds",
+    "a job that doesn't hold",
+    "a slanted placement that holds",
+    "an order that the clamps decide",
+    "jam",
+    "slide",
+    "turn clockwise",
+    "turn counterclockwise",
+    "peg on a corner",
+    "peg in the cutter's area",
+    "clamp on a corner",
+    "clamp through the part",
+    "clamp in the cutter's area",
+)
 
 
 def points_in(text):
@@ -43,7 +57,7 @@ def check_motion(motion, contacts):
     jams = any(ends_up_inside(motion, at, push) for at, push in contacts)
     assert jams == motion.startswith("start to ") == motion.endswith(", but then jams"), motion
     assert not (jams and can_move(contacts)), (motion, contacts)
-    tried["jam" if jams else re.match(r"slide|turn \w+", motion)[0]] += 1
+    tried.add("jam" if jams else re.match(r"slide|turn \w+", motion)[0])
 
 
 def sections(report):
@@ -70,7 +84,7 @@ def check_ruled_out(board, lines):
     for line in lines:
         place, reason = line.split(": ")
         found[points_in(place)[0] if place.startswith("peg ") else read_clamp(place)] = reason
-        tried[place.split()[0], reason] += 1
+        tried.add(f"{place.split()[0]} {reason}")
     assert found == board.ruled_out and len(lines) == len(found), lines
 
 
@@ -93,7 +107,7 @@ def check_arrangements(number, board, holding, rejected):
         a, b, c = (point for point, _ in contacts[:3])
         ranks.append((abs(cross(minus(b, a), minus(c, a))), board.squareness(read_clamp(line))))
     assert ranks == sorted(ranks, reverse=True), holding
-    tried["an order that the clamps decide"] += len(set(ranks)) > len({area for area, _ in ranks})
+    tried.add("an order that the clamps decide", len(set(ranks)) > len({area for area, _ in ranks}))
 
     for line in rejected:
         arrangement, motion = line.split("; can ")
@@ -114,7 +128,8 @@ def check_placement(number, placement, board, report):
     assert list(lists) == [f"{heading}: {len(lines)}" for heading, lines in counts.items()]
     check_ruled_out(board, ruled_out)
     check_arrangements(number, board, holding, rejected)
-    tried["a slanted placement that holds"] += bool(holding) and 0 not in placement.get("turn", [0])
+    is_slanted = 0 not in placement.get("turn", [0])
+    tried.add("a slanted placement that holds", bool(holding) and is_slanted)
     return len(holding)
 
 
@@ -127,7 +142,8 @@ def check_shortened(whole, short, limit):
     ], short
 
 
-def check_report(job, boards, limit):
+def check_report(job, limit):
+    boards = boards_of(job)
     result = run(job, "--all")
     reports = result.stdout.split("\n\n")
     assert len(reports) == len(boards), result.stderr
@@ -139,4 +155,4 @@ def check_report(job, boards, limit):
     for whole, short in zip(reports, shortened.stdout.split("\n\n"), strict=True):
         check_shortened(whole, short, limit)
     assert result.returncode == shortened.returncode == (0 if held else 1), result.stderr
-    tried["a job that holds" if held else "a job that doesn't hold"] += 1
+    tried.add("a job that holds" if held else "a job that doesn't hold")
