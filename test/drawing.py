@@ -2,14 +2,13 @@
 """Checks where the built program draws everything for random jobs, against the model's board."""
 import math
 import re
-import xml.etree.ElementTree as xml
-from itertools import combinations, product
+from itertools import product
 
 from helpers.jobs import random_job
 from helpers.model import boards_of
-from helpers.program import run
 from helpers.reports import points_in, read_clamp
 from helpers.seeds import Tally, check_seeds
+from helpers.sheets import check_layout, draw_sheet, words_of
 
 SLACK = 0.3  # In pixels. The drawing rounds to a tenth, and the View is fitted to rounded corners.
 MIN_HOLE_SPACING = 6
@@ -119,32 +118,18 @@ def check_board(board, picture, holes, clamp):
     assert 0 < min(left, top) and max(right, bottom) < size < 1.5 * max(right - left, bottom - top)
 
 
-def check_layout(sheet, panels):
-    """Each panel is on the sheet, and clear of the others."""
-    boxes = []
-    for panel in panels:
-        x, y = numbers(panel.get("transform"))
-        width, height = float(panel.find("{*}svg").get("width")), float(panel[-1].get("y"))
-        boxes.append((x, y, x + width, y + height))
-    for left, top, right, bottom in boxes:
-        assert left >= 0 and top >= 0
-        assert right <= float(sheet.get("width")) and bottom <= float(sheet.get("height"))
-    for earlier, later in combinations(boxes, 2):
-        assert earlier[2] <= later[0] or earlier[3] <= later[1]
+def box_of(panel):
+    x, y = numbers(panel.get("transform"))
+    return x, y, x + float(panel.find("{*}svg").get("width")), y + float(panel[-1].get("y"))
 
 
 def check(job, _seed):
-    boards = boards_of(job)
-    report = run(job, "-o", "sheet.svg").stdout
-    titles = re.findall(r"^Placement \d+: (.*)", report, re.MULTILINE)
-    listed = re.findall(r"(\d+)\.(\d+)  (pegs .*), (clamp .*)", report)
-    sheet = xml.parse("sheet.svg").getroot()
+    boards, sheet = boards_of(job), draw_sheet(job)
     panels = sheet.findall("{*}g")
-    check_layout(sheet, panels)
-    for (number, rank, pegs, clamp), panel in zip(listed, panels, strict=True):
-        index = int(number) - 1
-        captions = [text.text for text in panel.findall("{*}text")]
-        assert captions == [f"{number}.{rank}: {titles[index]}", pegs, clamp]
+    check_layout(sheet, [box_of(panel) for panel in panels])
+    for panel in panels:
+        title, pegs, clamp = words_of(panel)
+        index = int(title.split(".")[0]) - 1
         check_board(boards[index], panel.find("{*}svg"), points_in(pegs), read_clamp(clamp))
         tried.add("a slanted placement", 0 not in job["placements"][index].get("turn", [0]))
 

@@ -2,12 +2,10 @@
 """Measures every word that the built program draws for random jobs, as set in DejaVu Sans."""
 import random
 import re
-import xml.etree.ElementTree as xml
 from fractions import Fraction
-from itertools import combinations
 
-from helpers.program import run
 from helpers.seeds import Tally, check_seeds
+from helpers.sheets import check_layout, draw_sheet
 
 # The font's own figures, in 2048ths of its size. The widths are those of ' ' to '~'.
 ASCENT, DESCENT = 1901, 483
@@ -49,37 +47,27 @@ def box_of_words(text, style):
 
 
 def boxes_in(group, style):
-    """Where each line of words and each picture is, as (left, top, right, bottom)."""
-    for text in group.findall("{*}text"):
-        yield box_of_words(text, style)
-    for picture in group.findall("{*}svg"):
-        x, y, width, height = (float(picture.get(at, 0)) for at in ("x", "y", "width", "height"))
-        yield x, y, x + width, y + height
-    for panel in group.findall("{*}g"):
-        x, y = map(float, re.fullmatch(r"translate\((.*),(.*)\)", panel.get("transform")).groups())
-        for left, top, right, bottom in boxes_in(panel, style):
-            yield x + left, y + top, x + right, y + bottom
+    """Where each line of words and each picture is, in the order that they're drawn."""
+    for item in group:
+        tag = item.tag.split("}")[1]
+        if tag == "text":
+            yield box_of_words(item, style)
+        elif tag == "svg":
+            x, y, width, height = (float(item.get(at, 0)) for at in ("x", "y", "width", "height"))
+            yield x, y, x + width, y + height
+        elif tag == "g":
+            shift = re.fullmatch(r"translate\((.*),(.*)\)", item.get("transform"))
+            x, y = map(float, shift.groups())
+            for left, top, right, bottom in boxes_in(item, style):
+                yield x + left, y + top, x + right, y + bottom
 
 
-def check(job, *options):
-    report = run(job, *options, "-o", "words.svg").stdout
-    sheet = xml.parse("words.svg").getroot()
-    boxes = list(boxes_in(sheet, sheet.find("{*}style").text))
-    for left, top, right, bottom in boxes:
-        assert left >= 0 and top >= 0
-        assert right <= float(sheet.get("width")), "words run off the sheet"
-        assert bottom <= float(sheet.get("height"))
-    for a, b in combinations(boxes, 2):
-        assert a[2] <= b[0] or b[2] <= a[0] or a[3] <= b[1] or b[3] <= a[1], "words overlap"
-
-    # Each line is the report's, and is whole.
-    titles = dict(re.findall(r"^Placement (\d+): (.*)", report, re.MULTILINE))
-    assert [text.text for text in sheet.findall("{*}g/{*}text")] == [
-        line
-        for number, rank, pegs, clamp in re.findall(r"(\d+)\.(\d+)  (pegs .*), (clamp .*)", report)
-        for line in (f"{number}.{rank}: {titles[number]}", pegs, clamp)
-    ]
-    tried.add("no panels", len(boxes) == 1)
+def check(job, seed):
+    for notation in [], ["--decimals"]:
+        sheet = draw_sheet(job, "-n", str(1 + seed % 4), *notation)
+        boxes = list(boxes_in(sheet, sheet.find("{*}style").text))
+        check_layout(sheet, boxes)
+        tried.add("no panels", len(boxes) == 1)
 
 
 def random_plate(seed):
@@ -101,10 +89,5 @@ def random_plate(seed):
     return job
 
 
-def check_both_notations(job, seed):
-    check(job, "-n", str(1 + seed % 4))
-    check(job, "-n", str(1 + seed % 4), "--decimals")
-
-
-check_seeds(range(150), random_plate, check_both_notations)
+check_seeds(range(150), random_plate, check)
 tried.check()
