@@ -44,8 +44,8 @@ The report has a section for each placement, and begins:
           can slide in direction (1, 0)
 
 Every position is on the board, where x runs right and y runs up. An *arrangement* is three pegs and one clamp.
-- **Places** counts where a peg or a clamp can touch the part.
-- **Ruled out** lists the places that can't be used, and says why.
+- **Places** counts the places on the outline that can take a peg or a clamp.
+- **Ruled out** lists the ones that can't, and says why.
 - **Holding** lists the arrangements that hold the part, with the best first. To set up 1.1, put pegs in the holes at (10, 0), (70, 10) and (0, 30), and lay the part against them. Then mount the clamp in the hole at (40, 40), and tighten it leftward until its tip meets the part at (24, 40). The drawing has a panel with the same number.
 - **Rejected** lists the arrangements that don't hold, each with a slide or a turn that the part can really make.
 
@@ -157,8 +157,8 @@ A point is "in" a shape if a ray from it crosses the outline an odd number of ti
 **The search for placements** (src/search.stet, src/tracks.stet, src/widest.stet, src/banks.stet, src/reach.stet, src/position.stet)
 - Every placement found is within the limits, and some arrangement that meets the rules above holds the part there.
 - At each turn that's tried, no position that holds the part is missed, if it's within the limits and its x and y are from 0 up to the pitch.
-- The search says so if it skips a turn on its list. Making that list, from your `turns` or from the part's edges, is only tested.
-- It also says so if it skips a position that might hold the part: one where three holes touch the outline between corners, on edges that aren't all parallel. That covers fractions of up to 38 digits.
+- The search is marked as partial if it skips a turn on its list. Making that list, from your `turns` or from the part's edges, is only tested.
+- It's also marked if it skips a position that might hold the part: one where three holes touch the outline between corners, on edges that aren't all parallel. That covers fractions of up to 38 digits.
 - Each placement is ranked by the largest pegs' triangle that holds the part there, and the largest come first.
 - A position is kept in its lowest terms, so it's the same placement whether it's found or typed.
 
@@ -178,7 +178,7 @@ The tests check these things, and no proof covers them:
 - That a motion that jams is shown only if no slide, and no turn about a fixed center, is free.
 - Which places are listed as ruled out, and with which reason.
 - That each placement gets its report, the options and the exit codes.
-- That the message and the drawing don't say that nothing holds after a search that skipped something.
+- That the report warns of a search that's marked as partial, and that the message and the drawing then don't say that nothing holds.
 - That no number within the limits overflows, and how long a search takes.
 
 test/helpers/model.py works jobs out again in fractions. test/oracle.py compares it with the built program's whole report, for random jobs with all kinds of outlines, pitches and placements. test/drawing.py does the same for where each thing is drawn, and test/finding.py for searches, whose placements it types back. test/lettering.py measures the drawing's words. test/decimals.py compares the report and the drawing with and without `--decimals`. test/speed.py and test/drilling.py time searches, test/large.sh runs the largest jobs, and test/overwrite.sh tries to draw over a job.
