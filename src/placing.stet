@@ -140,9 +140,10 @@ fn Placement.move(self, point: Point) -> Point {
   Turn { run, rise, hypotenuse } = @turn
   (x, y) = (point.x * @at.divisor, point.y * @at.divisor)
 
-  // Nothing below overflows an i128. A coordinate and a divisor each fit in 40 bits, which makes
-  // 80, and a turn's run or rise adds 32. Each sum has just three terms of at most that size.
+  // A coordinate and a divisor are each at most 10^12, which fits in 40 bits.
   prove -(1 << 80) <= x <= 1 << 80 and -(1 << 80) <= y <= 1 << 80
+
+  // A turn's run or rise adds 32 bits. Each sum below has three such terms, so it fits in an i128.
   prove -(1 << 112) <= x * run <= 1 << 112 and -(1 << 112) <= x * rise <= 1 << 112
   Point {
     x: in_range(x * run - y * rise + @at.x * hypotenuse),

@@ -33,8 +33,6 @@ pub proof fn shape_is_within(bounds: Bounds, edges: [Edge], spot: Spot) {
     every near: Spot {
       if is_on_edge(near, edge) { bounds.has_spot(near) }
     }
-  } by {
-    edge_is_within(bounds, edge)
   }
 
   if not (bounds.left * spot.divisor <= spot.x <= bounds.right * spot.divisor) {

@@ -191,6 +191,8 @@ proof fn ends_stay_apart(placement: Placement, edge: Edge, from: Point, to: Poin
   (x, y) = (edge.to.x - edge.from.x, edge.to.y - edge.from.y)
   unit = squared_length(placement.turn.run, placement.turn.rise) * placement.at.divisor
     * placement.at.divisor
+
+  // Moving an edge only multiplies its length.
   prove squared_length(to.x - from.x, to.y - from.y) == squared_length(x, y) * unit
-  prove squared_length(x, y) > 0 and unit > 0
+  prove squared_length(x, y) > 0 and unit > 0  // So that stays above 0.
 }

@@ -82,8 +82,6 @@ proof fn same_clamp_is_as_square(a: Clamp, b: Clamp, edge: Edge, setup: Setup) {
   paths.in_order(spot_at(a.mount), spot_of(p), spot_of(q))
   prove a.heading == b.heading
   parallel_edges_are_pushed_alike(p, q, edge, edge)
-  prove (p.push_x * q.push_y) * (p.push_x * q.push_y)
-    == (p.push_y * q.push_x) * (p.push_y * q.push_x)
 }
 
 proof fn clamp_was_found(clamps: [Clamp], wanted: Clamp, setup: Setup) {

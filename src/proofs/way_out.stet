@@ -30,6 +30,7 @@ proof fn when_turns_clear(contact: Contact, motion: Triple) {
 
   if motion.z == 0 { return }
   if speed > 0 or (speed == 0 and depth <= 0) {
+    // Any turn that's this fine, or finer, leaves the contact outside the part.
     prove every angle: Angle {
       if angle.fineness >= depth.abs() { depth_after_turn(contact, motion, angle) <= 0 }
     } by {
