@@ -1,6 +1,6 @@
 # Three Pegs and a Clamp
 
-This program finds ways to hold a flat part for machining, on a plate that's drilled with a regular grid of holes. You give it the part's outline, and the areas that the cutter must reach. It tells you where to put three pegs and one clamp so that the part can neither slide nor turn, even with no friction, and so that none of them is in the cutter's way.
+This program finds ways to hold a flat part for machining, on a board that's drilled with a regular grid of holes. You give it the part's outline, and the areas that the cutter must reach. It tells you where to put three pegs and one clamp so that the part can neither slide nor turn, even with no friction, and so that none of them is in the cutter's way.
 
 **It treats a peg as a point, and a clamp as a line.** A listed hole has its center on the part's outline, so a real peg in that hole would overlap the part by its radius. You have to allow for that, and for the width of your clamp.
 

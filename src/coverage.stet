@@ -1,5 +1,4 @@
 // Whether every placement was tried, and all the words that tell the user so.
-
 import markup
 
 // It's partial if a search skipped a turn or a position that's beyond the limits.
